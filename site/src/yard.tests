@@ -1,6 +1,4 @@
-fn yard_of(text: Str) -> Yard { parse(text) else panic("that isn't a yard") }
-
-fn trip(siding: Int, count: Int) -> Move { Move { siding, count } }
+import ./helpers { trip, yard_of }
 
 test "a yard is read with its cars at the mouths of their sidings" {
   yard = yard_of("fire work _ | _ _")
