@@ -1,0 +1,64 @@
+// Makes up new yards. The same seed always gives the same yard, so a link can share one.
+import random { Rng }
+import ./puzzle { Puzzle }
+import ./words
+import ./yard { Length, Siding, Yard }
+
+// A decoy is a compound among the cars beyond those that the finished train needs.
+pub table Scale | title: Str | cars: Int | decoys: Int | least_par: Int | most_par: Int {
+  small         | "Small"    | 5         | 1           | 7              | 10
+  medium        | "Medium"   | 6         | 2           | 10             | 14
+  large         | "Large"    | 8         | 3           | 13             | 18
+}
+
+fn Scale.lengths(self) -> List<Length> {
+  match self {
+    :small => [3, 2, 2]
+    :medium => [3, 3, 2]
+    :large => [3, 3, 2, 2]
+  }
+}
+
+const max_attempts = 2000
+
+// A yard that takes more searching than this is passed over, to keep the page quick.
+const search_budget = 60_000
+
+pub fn generate(scale: Scale, seed: Int) -> Puzzle? {
+  var rng = random.stream(seed, Int(scale))
+  for _ in 0..max_attempts {
+    train = random_train(scale.cars, edit rng) else continue
+    if words.among(train).size < train.size - 1 + scale.decoys { continue }
+    start = scatter(train, scale.lengths(), edit rng) else continue
+    found = Puzzle.of(start, budget: search_budget) else continue
+    if scale.least_par <= found.par() <= scale.most_par { return found }
+  }
+
+  none
+}
+
+// Walks from word to word through the familiar compounds, and gives none at a dead end.
+fn random_train(size: Int, edit rng: Rng) -> List<Text>? {
+  var train: List<Text> = [(try rng.choice(words.compounds)).front]
+  while train.size < size {
+    last = try train.last()
+    ways =
+      words.compounds.filter(it => it.front == last and not it.is_rare and not train.has(it.back))
+    train.push((try rng.choice(ways)).back)
+  }
+
+  train
+}
+
+fn scatter(take cars: List<Text>, take lengths: List<Length>, edit rng: Rng) -> Yard? {
+  rng.shuffle(edit cars)
+  rng.shuffle(edit lengths)
+  var sidings = lengths.map(length => Siding { length, cars: [], slack: length })
+  for car in cars {
+    edit siding = sidings[try rng.weighted(sidings.map(it => F64(it.slack)))]
+    siding.cars.push(car)
+    siding.slack -= 1
+  }
+
+  Yard.of(sidings)
+}
