@@ -20,7 +20,7 @@ case: book work
 cat: fish walk | bird boat tail
 coat: tail | room
 cup: board cake
-day: dream light time | bed book room
+day: dream light time | bed book mark room side work
 dog: fish house wood
 door: bell step way | post yard
 dream: boat land | time
@@ -31,7 +31,7 @@ fall: back
 farm: hand house land yard | work
 field: work | house stone
 fire: arm ball fly house light place side storm wall wood work | bird boat box dog stone water
-fish: cake tail | eye
+fish: cake tail | eye line way
 fly: paper wheel | way
 foot: ball fall hill note step work | bath board light way
 gate: house post way
@@ -71,7 +71,7 @@ shoe: box
 side: arm board line step walk | band light wall
 sky: light line | box walk way
 snow: ball board drop fall shoe storm | bird cat field line
-star: board fish light ship
+star: board fish light ship | gate
 storm: | water
 sun: bed day fish lamp light room | bath bird dog stone
 table: top | land side
@@ -87,6 +87,6 @@ way: side | mark
 wheel: chair house
 wind: bag fall mill pipe storm
 wood: land wind work worm | yard
-work: book day horse house place room shop top | bag boat box table
+work: book day horse house place room shop top | bag boat box table time
 worm: hole wood
 yard: work | arm bird

@@ -1,0 +1,40 @@
+// A job names a yard to clear. Its code goes in the page's address and in what's saved.
+import time { Date }
+import ./generator { Scale }
+import ./levels { Level, levels }
+
+// A job's number counts from 1, as the player sees it.
+pub type Job = numbered(Int) | daily(Date) | random(Scale, seed: Int)
+
+pub const seed_count = 100_000
+
+pub fn Job.code(self) -> Text {
+  match self {
+    :numbered(number) => "{number}"
+    :daily(date) => "{date}"
+    :random(scale, seed) => "{scale.name}-{seed}"
+  }
+}
+
+pub fn Job.parse(code: Str) -> Job? {
+  if Date.parse(code) is some(date) { return :daily(date) }
+  if code.to_int() is some(number) and 1 <= number <= levels.size { return :numbered(number) }
+  (name, some(digits)) = code.cut('-') else return none
+  seed = try digits.to_int()
+  if not (0 <= seed < seed_count) { return none }
+  :random(try Scale.from_name(name), seed)
+}
+
+// Gives none unless the game has found a yard for this job, and a way to clear it.
+pub fn Job.level(self) -> Level? {
+  match self {
+    :numbered(number) => levels.get(number - 1)
+    :daily(date) => made_up("Daily yard, {date}", :large, seed_count + date.day_number())
+    :random(scale, seed) => made_up("{scale.title} yard no. {seed}", scale, seed)
+  }
+}
+
+fn made_up(name: Str, scale: Scale, seed: Int) -> Level? {
+  advice = "Find an order in which all {scale.cars} cars couple, and then shunt them into it."
+  Level { name, advice, puzzle: try generator.generate(scale, seed) }
+}

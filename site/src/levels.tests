@@ -1,0 +1,18 @@
+import ./words
+
+// A separate search, written in another language, gave these pars.
+test "the levels get steadily harder" {
+  expect levels.map(it => it.puzzle.par()) == [3, 4, 6, 8, 9, 10, 11, 12, 13, 15, 17, 20]
+}
+
+test "no level needs a rare compound" {
+  rare = words.compounds.filter(it => it.is_rare).map(it => it.spelling())
+  for entry in levels {
+    end = entry.puzzle.start.after(entry.puzzle.solution) else panic("refused")
+    expect not words.spelled_by(end.train).any(word => rare.has(word))
+  }
+}
+
+test "The Tangle has as many compounds as its advice says" {
+  expect words.among(levels[10].puzzle.start.roster).size == 12
+}
