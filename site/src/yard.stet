@@ -116,15 +116,23 @@ pub fn Yard.allows(self, move: Move) -> Bool {
     and @refusal(move) is none
 }
 
-// The yard after these moves, or none if one of them is against the rules.
-pub fn Yard.after(self, moves: [Move]) -> Yard? {
-  claim if result is some(end) { end.roster == @roster and end.sidings.size == @sidings.size }
-
-  move = moves.last() else return copy self
-  var yard = try @after(moves[..moves.size - 1])
-  if yard.engine is not :lead or not yard.allows(move) { return none }
+fn Yard.after_move(self, move: Move) -> Yard? {
+  if @engine is not :lead or not @allows(move) { return none }
+  var yard = self
   yard.push(move.siding)
   yard.pull(move)
+  yard
+}
+
+// The yard after these moves, or none if one of them is against the rules.
+pub fn Yard.after(self, moves: [Move]) -> Yard? {
+  claim if moves.is_empty() { result == self }
+  claim if result is some(end) { end.roster == @roster and end.sidings.size == @sidings.size }
+  claim if result is some(end) and moves.last() is some(move) { end.train.size == move.count }
+
+  var yard = self
+  for move in moves { yard = try yard.after_move(move) }
+
   yard
 }
 
@@ -139,8 +147,8 @@ pub proof fn leaves_with_every_car(yard: Yard) {
 
 // Nobody can jam a yard, since a second trip to the same siding can always put the cars back.
 pub proof fn can_be_put_back(yard: Yard, move: Move) {
-  claim if yard.after([move]) is some(next) and next.engine is :lead {
-    next.after([Move { siding: move.siding, count: yard.train.size }]) is some(back)
+  claim if yard.after_move(move) is some(next) and next.engine is :lead {
+    next.after_move(Move { siding: move.siding, count: yard.train.size }) is some(back)
       and back.train == yard.train
       and every i, siding in yard.sidings { back.sidings[i].cars == siding.cars }
   }

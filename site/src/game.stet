@@ -1,0 +1,94 @@
+// One attempt at a puzzle: where the cars are, how the points lie, and the moves so far.
+import ./points { Fork, Points }
+import ./puzzle { Puzzle }
+import ./solver
+import ./words
+import ./yard { Move, Yard }
+
+// `settled` is the yard as the latest move left it, even if the engine has pushed in since.
+pub type Game {
+  pub readonly puzzle: Puzzle,
+  pub readonly moves: List<Move>,
+  pub readonly settled: Yard,
+  pub readonly points: Points,
+  pub readonly is_pushed_in: Bool = false,
+}
+  // The cars only get anywhere by legal moves, and every one of those is counted.
+  claim if @puzzle.start.after(@moves) returns replayed { replayed == @settled }
+
+pub fn Game.new(puzzle: Puzzle) -> Game {
+  Game { puzzle, moves: [], settled: puzzle.start, points: Points(puzzle.start.sidings.size) }
+}
+
+// Gives none if one of the moves is against the rules.
+pub fn Game.replay(puzzle: Puzzle, moves: [Move]) -> Game? {
+  Game { ..Game(puzzle), moves, settled: try puzzle.start.after(moves) }
+}
+
+pub fn Game.is_cleared(self) -> Bool { @settled.engine is :away }
+
+pub fn Game.is_on_lead(self) -> Bool { @settled.engine is :lead and not @is_pushed_in }
+
+pub fn Game.siding(self) -> Int { @points.siding() }
+
+pub fn Game.row(self) -> List<Text> { @settled.row(@siding()) }
+
+pub fn Game.yard(self) -> Yard {
+  var now = @settled
+  if @is_pushed_in { now.push(@siding()) }
+  now
+}
+
+pub fn Game.switch_points(edit self, fork: Fork) {
+  claim if old @is_pushed_in { identical(self, old self) }
+
+  if @is_on_lead() { @points.switch(fork) }
+}
+
+pub fn Game.set_route(edit self, siding: Int) {
+  claim if old @is_pushed_in { identical(self, old self) }
+
+  if @is_on_lead() { @points.lead_to(siding) }
+}
+
+pub fn Game.push_in(edit self) {
+  if @is_on_lead() { @is_pushed_in = true }
+}
+
+// The most cars that the engine could pull out with.
+pub fn Game.longest_pull(self) -> Int {
+  // The engine is never trapped in a siding.
+  claim @settled.allows(Move { siding: @siding(), count: result })
+
+  words.coupled_count(@row())
+}
+
+// Returns false if the rules refuse. Coming out with the same train as went in isn't a move.
+pub fn Game.pull_out(edit self, count: Int) -> Bool {
+  claim if result { @settled.train.size == count } else { identical(self, old self) }
+
+  move = Move { siding: @siding(), count }
+  if not @is_pushed_in or not @settled.allows(move) { return false }
+  if count != @settled.train.size {
+    @moves.push(move)
+    @settled = @puzzle.start.after(@moves) else panic("the move was allowed")
+  }
+
+  @is_pushed_in = false
+  true
+}
+
+pub fn Game.can_undo(self) -> Bool { @is_pushed_in or not @moves.is_empty() }
+
+// Takes back the push if the engine is in a siding, and otherwise the latest move.
+pub fn Game.undo(edit self) {
+  if @is_pushed_in {
+    @is_pushed_in = false
+  } else if @moves.pop() is some(undone) {
+    @settled = @puzzle.start.after(@moves) else panic("the earlier moves were legal")
+    @points.lead_to(undone.siding)
+  }
+}
+
+// The first move of a shortest way to finish from here.
+pub fn Game.best_move(self) -> Move? { (try solver.solve(@settled)).first() }

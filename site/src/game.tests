@@ -1,0 +1,50 @@
+import ./helpers { trip }
+import ./levels { levels }
+
+// The first level is "work shop _ | fire _ | house _".
+fn first_game() -> Game { Game(levels[0].puzzle) }
+
+fn shunt(edit game: Game, siding: Int, count: Int) -> Bool {
+  game.set_route(siding)
+  game.push_in()
+  game.pull_out(count)
+}
+
+test "looking into a siding and backing out again is free" {
+  var game = first_game()
+  expect shunt(edit game, 1, 1) and shunt(edit game, 2, 1)
+  expect game.moves == [trip(1, 1)]
+}
+
+test "the engine can't pull cars from a siding that it hasn't pushed into" {
+  var game = first_game()
+  expect not game.pull_out(1)
+}
+
+test "undo takes back a push, and then a move" {
+  var game = first_game()
+  expect shunt(edit game, 1, 1)
+  game.push_in()
+  game.undo()
+  expect game.is_on_lead() and game.settled.train == ["FIRE"]
+  game.undo()
+  expect game.settled == levels[0].puzzle.start and not game.can_undo()
+}
+
+test "moves that break the rules can't be replayed" {
+  expect Game.replay(levels[0].puzzle, [trip(1, 1), trip(2, 2)]) is not none
+  expect Game.replay(levels[0].puzzle, [trip(2, 1), trip(1, 2)]) is none
+}
+
+test "after any muddle, the best moves still clear the yard" (level: u8, tries: List<(u8, u8)>) {
+  var game = Game(levels[Int(level) % levels.size].puzzle)
+  for (siding, count) in tries { _ = shunt(edit game, siding % 4, count % 4) }
+
+  for _ in 0..40 {
+    move = game.best_move() else break
+    if game.is_pushed_in { game.undo() }
+    expect shunt(edit game, move.siding, move.count)
+  }
+
+  expect game.is_cleared() and game.moves.size >= game.puzzle.par()
+}

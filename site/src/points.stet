@@ -1,0 +1,41 @@
+// The points, which decide where the engine goes. Each set splits the sidings behind it in two.
+import ./yard { max_sidings }
+
+// A fork serves the sidings from `first` up to, but not including, `end`. Its far side has those
+// from `middle` on.
+pub data Fork { first: Int, key middle: Int, end: Int }
+
+// A fork comes before any that it leads to.
+pub fn forks(first: Int, end: Int) -> List<Fork> {
+  if end - first < 2 { return [] }
+  middle = (first + end) / 2
+  [Fork { first, middle, end }] + forks(first, middle) + forks(middle, end)
+}
+
+pub fn Fork.serves(self, siding: Int) -> Bool { @first <= siding < @end }
+
+// `is_far` is indexed by a fork's middle.
+pub type Points { siding_count: Int, is_far: [Bool; max_sidings] = [false; max_sidings] }
+
+pub fn Points.new(siding_count: Int) -> Points { Points { siding_count } }
+
+pub fn Points.turns_far(self, fork: Fork) -> Bool { @is_far[fork.middle] }
+
+// The siding that the engine would reach.
+pub fn Points.siding(self) -> Int {
+  var reached = 0
+  for fork in forks(0, @siding_count) {
+    if fork.first == reached and @turns_far(fork) { reached = fork.middle }
+  }
+
+  reached
+}
+
+pub fn Points.switch(edit self, fork: Fork) { @is_far[fork.middle] = not @is_far[fork.middle] }
+
+// Switches just those points that are on the way to this siding.
+pub fn Points.lead_to(edit self, siding: Int) {
+  for fork in forks(0, @siding_count) {
+    if fork.serves(siding) { @is_far[fork.middle] = siding >= fork.middle }
+  }
+}
