@@ -116,12 +116,11 @@ pub fn Yard.allows(self, move: Move) -> Bool {
     and @refusal(move) is none
 }
 
-fn Yard.after_move(self, move: Move) -> Yard? {
+fn Yard.after_move(take self, move: Move) -> Yard? {
   if @engine is not :lead or not @allows(move) { return none }
-  var yard = self
-  yard.push(move.siding)
-  yard.pull(move)
-  yard
+  @push(move.siding)
+  @pull(move)
+  self
 }
 
 // The yard after these moves, or none if one of them is against the rules.
