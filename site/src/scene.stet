@@ -1,0 +1,74 @@
+// Where the engine and each car are at one moment, whether they're standing or moving.
+import ./plan { Plan, Pose, clearance, ease }
+import ./points { Points }
+import ./route { Route }
+import ./words
+import ./yard { Yard }
+
+// One run of the engine, into a siding or out of it. A yard at rest is the same before and after.
+pub data Run { before: Yard, after: Yard, points: Points }
+
+pub data Car { key word: Text, pose: Pose }
+pub data Coupling { key compound: Text, pose: Pose }
+pub data Scene { engine: Pose, cars: List<Car> = [], couplings: List<Coupling> = [] }
+
+// A departing train runs this far past the edge of the plan, to be out of sight in any window.
+const horizon = 900.0
+
+// `progress` goes from 0 to 1 over the run.
+pub fn Scene.new(plan: Plan, run: Run, progress: F64) -> Scene {
+  pitch = plan.shape.pitch
+  route = Route(plan, run.points.siding())
+  from = engine_distance(plan, route, run.before)
+  engine = from + (engine_distance(plan, route, run.after) - from) * ease(progress)
+  var scene = Scene { engine: route.pose(engine) }
+
+  for index, siding in run.after.sidings {
+    track = Route(plan, index)
+    free_places = siding.length - run.before.sidings[index].slack - siding.cars.size
+    resting = track.mouth() + (F64(free_places) + 0.5) * pitch
+    behind_train = engine + F64(run.after.train.size + 1) * pitch
+    if index != run.points.siding() {
+      scene.line_up(siding.cars, track, resting, pitch)
+    } else if resting - behind_train < 1.0 {
+      // The train has reached the standing cars, so they all move as one.
+      scene.line_up(run.after.row(index), track, engine + pitch, pitch)
+    } else {
+      scene.line_up(run.after.train, track, engine + pitch, pitch)
+      scene.line_up(siding.cars, track, resting, pitch)
+    }
+  }
+
+  // In a fixed order, an element keeps its place in the page, and its animation doesn't restart.
+  scene.cars.sort_by(car => car.word[..])
+  scene.couplings.sort_by(coupling => coupling.compound[..])
+  scene
+}
+
+// Adds cars that stand buffer to buffer, with the middle of the first one at `distance`.
+fn Scene.line_up(edit self, cars: [Text], route: Route, distance: F64, pitch: F64) {
+  for i, word in cars {
+    middle = distance + F64(i) * pitch
+    @cars.push(Car { word, pose: route.pose(middle) })
+    if i > 0 and words.couples(cars[i - 1], word) {
+      @couplings.push(Coupling {
+        compound: cars[i - 1] + word,
+        pose: route.pose(middle - pitch / 2.0),
+      })
+    }
+  }
+}
+
+fn engine_distance(plan: Plan, route: Route, yard: Yard) -> F64 {
+  pitch = plan.shape.pitch
+  tail = match yard.engine {
+    :lead => -clearance
+    :away => plan.start() - horizon
+    :siding(index) => {
+      siding = yard.sidings[index]
+      route.mouth() + F64(siding.length - siding.slack - siding.cars.size) * pitch
+    }
+  }
+
+  tail - (F64(yard.train.size) + 0.5) * pitch
+}

@@ -1,0 +1,62 @@
+import ./game { Game }
+import ./helpers { trip, yard_of }
+import ./levels { levels }
+import ./plan { Shape }
+
+fn x_of(scene: Scene, word: Str) -> F64? {
+  scene.cars.first_where(car => car.word == word)?.pose.x.round()
+}
+
+test "a standing car waits until the train reaches it, and is then shoved along" {
+  before = yard_of("shop | fire _ _").after([trip(0, 1)]) else panic("refused")
+  var after = before, points = Points(2)
+  after.push(1)
+  points.lead_to(1)
+  plan = Plan(before, :wide)
+  run = Run { before, after, points }
+
+  // The sidings begin at 400, and each place is 104 long.
+  expect x_of(Scene(plan, run, 0.0), "SHOP") == -86.0
+  expect x_of(Scene(plan, run, 0.5), "FIRE") == 452.0
+  expect x_of(Scene(plan, run, 1.0), "SHOP") == 452.0
+  expect x_of(Scene(plan, run, 1.0), "FIRE") == 556.0
+}
+
+fn runs_to_clear(take game: Game) -> List<Run> {
+  var runs = List<Run>()
+  for move in copy game.puzzle.solution {
+    before = game.yard()
+    game.set_route(move.siding)
+    game.push_in()
+    inside = game.yard()
+    expect game.pull_out(move.count)
+    runs.push(Run { before, after: inside, points: game.points })
+    runs.push(Run { before: inside, after: game.yard(), points: game.points })
+  }
+
+  runs
+}
+
+fn poses(scene: Scene) -> List<Pose> { scene.cars.map(car => car.pose) + [scene.engine] }
+
+fn gap(a: Pose, b: Pose) -> F64 { (a.x - b.x).hypot(a.y - b.y) }
+
+test "through every level, nothing jumps between runs and nothing runs into anything else" {
+  puzzle = levels[each(0..levels.size)].puzzle
+  plan = Plan(puzzle.start, each(Shape.wide, Shape.upright))
+  runs = runs_to_clear(Game(puzzle))
+  for i in 1..runs.size {
+    ended = poses(Scene(plan, runs[i - 1], 1.0))
+    for j, pose in poses(Scene(plan, runs[i], 0.0)) { expect gap(pose, ended[j]) < 0.1 }
+  }
+
+  for run in runs {
+    for step in 0..=10 {
+      placed = poses(Scene(plan, run, F64(step) / 10.0))
+      expect placed.size == puzzle.start.roster.size + 1
+      for j, pose in placed {
+        expect placed[..j].all(it => gap(it, pose) > 0.9 * plan.shape.pitch)
+      }
+    }
+  }
+}
