@@ -1,19 +1,52 @@
-import ./game { Game }
-import ./levels { levels }
-import ./plan { Plan }
-import ./scene { Run, Scene }
-import ./stock { Stock }
-import ./tracks { Tracks }
+import icons { Icon }
+import ./play
+import ./stage { Stage }
 
 view Page() {
-  start = Game(levels[0].puzzle)
-  plan = Plan(start.settled, :wide)
-  run = Run { before: start.settled, after: start.settled, points: start.points }
-
   <main>
-    <svg viewBox={plan.view_box()} role="img" aria-label="The yard">
-      <Tracks plan={plan}/>
-      <Stock scene={Scene(plan, run, 1.0)} shape={plan.shape} roster={start.settled.roster}/>
-    </svg>
+    <Masthead/>
+    <Stage/>
+    <Cab/>
   </main>
+}
+
+view Masthead() {
+  <header class="masthead dark">
+    <hgroup>
+      <h1>"The Compound Word Yard"</h1>
+      <h2>{play.level.name}</h2>
+    </hgroup>
+    <dl class="score">
+      <div><dt>"Moves"</dt><dd>"{play.game.moves.size}"</dd></div>
+      <div><dt>"Par"</dt><dd>"{play.game.puzzle.par()}"</dd></div>
+    </dl>
+  </header>
+}
+
+// The driver's controls, and a line that says what's going on.
+view Cab() {
+  <footer class="cab">
+    <p role="status" class.objection={play.objection is not none}>{play.message}</p>
+    <div class="row">
+      <button disabled={not play.game.can_undo()} on.click={play.restart()}>
+        <Icon name={icons.rotate_ccw}/><span>"Restart"</span>
+      </button>
+      <button disabled={not play.game.can_undo()} on.click={play.undo()}>
+        <Icon name={icons.undo_2}/><span>"Undo"</span>
+      </button>
+      <button
+        class="primary"
+        disabled={play.game.is_cleared()}
+        on.click={
+          if play.game.is_pushed_in {
+            play.pull_out(play.game.longest_pull())
+          } else {
+            play.push_in()
+          }
+        }
+      >
+        if play.game.is_pushed_in { "Pull out" } else { "Push in" }
+      </button>
+    </div>
+  </footer>
 }

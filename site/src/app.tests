@@ -1,10 +1,78 @@
 import test_tabs { css, open_tab }
+import ./driver { enter, moves_and_par, place_of, pull, says, shunt, tallies }
 
 with test_tabs
 
 test "the first yard is drawn with its cars, its places and its one coupling" {
   tab = open_tab("/")
   expect tab.texts(css(".car")) == ["FIRE", "HOUSE", "SHOP", "WORK"]
+  expect place_of(tab, "SHOP") == "translate(556.0 -124.0)"
   expect tab.count(css(".place")) == 7
   expect tab.texts(css(".coupling")) == ["workshop"]
+  expect tallies(tab) == ["2/3", "1/2", "1/2"] and moves_and_par(tab) == ["0", "3"]
+}
+
+test "going from siding to siding gathers what couples, until the train leaves" {
+  tab = open_tab("/")
+  enter(tab, "B")
+  enter(tab, "C")
+  expect says(tab).starts_with("FIREHOUSE! They couple.")
+  enter(tab, "A")
+  expect tab.texts(css(".coupling")) == ["firehouse", "housework", "workshop"]
+  tab.click("Pull out")
+  expect says(tab) == "Every car is coupled, and the train is away!"
+  expect tallies(tab) == ["0/3", "0/2", "0/2"] and moves_and_par(tab) == ["3", "3"]
+}
+
+test "a train that lacks a car doesn't leave" {
+  tab = open_tab("/")
+  shunt(tab, "B", "FIRE")
+  shunt(tab, "A", "FIRE + WORK + SHOP")
+  expect says(tab) == "The engine has FIRE + WORK + SHOP, with 1 car to go. Choose a siding."
+  expect place_of(tab, "SHOP") == "translate(-86.0 0.0)"
+}
+
+test "cars in the wrong order can be pushed, but not pulled" {
+  tab = open_tab("/")
+  shunt(tab, "C", "HOUSE")
+  shunt(tab, "B", "HOUSE + FIRE")
+  expect says(tab) == "HOUSE + FIRE won't couple: FIREHOUSE is the other way round."
+  pull(tab, "no cars")
+  expect place_of(tab, "HOUSE") == "translate(452.0 0.0)"
+  expect place_of(tab, "FIRE") == "translate(556.0 0.0)"
+  expect tab.texts(css(".coupling")) == ["workshop"]
+}
+
+test "a siding won't keep more cars than its length, and handles show where it can be cut" {
+  tab = open_tab("/")
+  shunt(tab, "A", "WORK + SHOP")
+  shunt(tab, "B", "no cars")
+  expect says(tab) == "Siding B holds only 2 cars, and that would leave 3."
+  expect tab.count(css(".handle")) == 2
+  expect tab.count(css("[aria-label$=WORK] .handle, [aria-label$=SHOP] .handle")) == 2
+  pull(tab, "WORK")
+  expect tallies(tab) == ["0/3", "2/2", "1/2"] and tab.count(css(".coupling")) == 0
+}
+
+test "the engine goes where the points lead, and they're locked while it's there" {
+  tab = open_tab("/")
+  tab.click("Switch the points between B and C")
+  expect tab.texts(css("[aria-current] .letter")) == ["A"]
+  tab.click("Switch the points between A and B")
+  expect (tab.attribute(css(".route"), "d") else "").ends_with(" 400.0,124.0")
+  tab.click("Push in")
+  expect says(tab).starts_with("The engine couples to HOUSE.")
+  tab.click("Switch the points between A and B")
+  expect says(tab) == "The points are locked until the engine pulls out."
+  expect tab.texts(css("[aria-current] .letter")) == ["C"]
+}
+
+test "Undo takes back a move, and Restart takes back all of them" {
+  tab = open_tab("/")
+  shunt(tab, "B", "FIRE")
+  shunt(tab, "C", "FIRE + HOUSE")
+  tab.click("Undo")
+  expect tallies(tab) == ["2/3", "0/2", "1/2"] and moves_and_par(tab) == ["1", "3"]
+  tab.click("Restart")
+  expect tallies(tab) == ["2/3", "1/2", "1/2"] and tab.is_disabled("Undo")
 }

@@ -1,0 +1,36 @@
+main { display: grid; grid-template: auto minmax(11rem, 1fr) auto / minmax(0, 1fr); height: 100dvh }
+
+.masthead {
+  display: flex;
+  align-items: center;
+  gap: 0.25rem 2rem;
+  padding: 0.6rem 1.5rem;
+  color: #fffaea;
+  background: #16332a;
+  border-bottom: 3px solid #d9ac3a;
+}
+
+hgroup { flex: 1; min-width: 0; display: grid; gap: 0 }
+h1 { font: 700 0.75rem var(--font-sans); letter-spacing: 0.16em; text-transform: uppercase; color: #e9c45f }
+h2 { font: 700 1.6rem/1.25 var(--font-heading) }
+
+.score { display: flex; gap: 1.25rem; margin: 0; text-align: center }
+.score div { display: block }
+.score dt { font-size: 0.7rem; letter-spacing: 0.1em; text-transform: uppercase; color: #b9cdbf }
+.score dd { margin: 0; font: 700 1.5rem/1.1 var(--font-sans); font-variant-numeric: tabular-nums }
+
+.cab {
+  display: flex;
+  align-items: center;
+  gap: 0.4rem 1.5rem;
+  padding: 0.7rem 1.5rem;
+  background: light-dark(#fbf5e2, #141f1c);
+  border-top: 3px solid #16332a;
+}
+
+/* The line keeps room for its longest message, so that the yard doesn't jump as it changes. */
+.cab p { flex: 1; margin: 0; display: flex; align-items: center; min-height: 2lh; font: 1.25rem/1.25 var(--font-heading) }
+.cab .objection { color: light-dark(#a52a1a, #ff9f8f) }
+.cab .row { flex-wrap: nowrap }
+.cab button { min-height: 2.75rem }
+.cab .primary { min-width: 8.5rem; font-size: 1.05rem }

@@ -1,0 +1,24 @@
+[role="button"] { cursor: pointer; outline: none; -webkit-tap-highlight-color: transparent }
+.reach { fill: transparent; transition: fill 120ms }
+:focus-visible > .reach { stroke: light-dark(#1c2b24, #fff); stroke-width: 3 }
+
+.route { fill: none; stroke: #ffd23f; stroke-width: 9; stroke-linecap: round; opacity: 0.9 }
+
+.disc { fill: #fffaea; stroke: #1c2b24; stroke-width: 3; transition: scale 120ms, fill 120ms }
+.arrow, .blades { fill: none; stroke: #1c2b24; stroke-linecap: round; stroke-linejoin: round }
+.arrow { stroke-width: 4; transition: rotate 160ms }
+.blades { stroke-width: 2.4 }
+.lever .disc { fill: #ffd23f }
+.parting { stroke: light-dark(#1c2b24, #fffaea); stroke-width: 2.5; stroke-dasharray: 5 4 }
+
+text { text-anchor: middle; fill: #fffaea }
+.letter { font: 700 26px var(--font-heading) }
+.tally { font: 600 15px var(--font-sans) }
+.sign { fill: #1c3a2e; stroke: #fffaea; stroke-width: 2.5 }
+[aria-current] .sign { fill: #ffd23f; stroke: #1c2b24 }
+[aria-current] text { fill: #1c2b24 }
+
+@media (hover: hover) {
+  .siding:hover .reach { fill: rgb(255 255 255 / 0.22) }
+  [role="button"]:hover .disc { scale: 1.18; fill: #ffe58a }
+}

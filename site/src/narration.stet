@@ -1,0 +1,60 @@
+// The sentences with which the page says what's happening.
+import ./game { Game }
+import ./words
+import ./yard { Move }
+
+pub fn letter(siding: Int) -> Text { "ABCD"[siding..siding + 1] }
+
+pub fn situation(game: Game) -> Text {
+  train = game.settled.train
+  if game.is_cleared() { return "Every car is coupled, and the train is away!" }
+  if game.is_pushed_in { return "{meeting(game)} {choices(game)}" }
+  if train.is_empty() {
+    return "The engine has no cars. Choose a siding to push into."
+  }
+
+  waiting = game.settled.roster.size - train.size
+  "The engine has {train_name(train)}, with {waiting.with_noun("car", "cars")} to go. Choose a siding."
+}
+
+fn meeting(game: Game) -> Text {
+  siding = game.siding()
+  back = game.settled.sidings[siding].cars.first() else return "Siding {letter(siding)} is empty."
+  front = game.settled.train.last() else return "The engine couples to {back}."
+  if words.couples(front, back) { "{front}{back}! They couple." } else { mismatch(front, back) }
+}
+
+fn mismatch(front: Str, back: Str) -> Text {
+  if words.couples(back, front) {
+    "{front} + {back} won't couple: {back}{front} is the other way round."
+  } else {
+    "{front} + {back} won't couple: that isn't in the word list."
+  }
+}
+
+fn choices(game: Game) -> Text {
+  shorter = Move { siding: game.siding(), count: game.longest_pull() - 1 }
+  if game.settled.allows(shorter) {
+    "Pull out, or use the scissors to leave cars here."
+  } else if game.row().is_empty() {
+    "Pull out again."
+  } else {
+    "The siding is full, so pull out again."
+  }
+}
+
+// Why the engine can't pull out with this many cars, or none if it can.
+pub fn objection(game: Game, count: Int) -> Text? {
+  (siding, row) = (game.siding(), game.row())
+  match try game.settled.refusal(Move { siding, count }) {
+    :uncoupled => mismatch(row[game.longest_pull() - 1], row[game.longest_pull()])
+    :overfull => {
+      room = game.settled.sidings[siding].length.with_noun("car", "cars")
+      "Siding {letter(siding)} holds only {room}, and that would leave {row.size - count}."
+    }
+  }
+}
+
+pub fn train_name(cars: [Text]) -> Text {
+  if cars.is_empty() { "no cars" } else { cars.join(" + ") }
+}
