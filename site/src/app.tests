@@ -1,4 +1,4 @@
-import test_tabs { css, open_tab }
+import test_tabs { css, open_tab, wait }
 import ./driver { enter, moves_and_par, place_of, pull, says, shunt, tallies }
 
 with test_tabs
@@ -75,4 +75,26 @@ test "Undo takes back a move, and Restart takes back all of them" {
   expect tallies(tab) == ["2/3", "0/2", "1/2"] and moves_and_par(tab) == ["1", "3"]
   tab.click("Restart")
   expect tallies(tab) == ["2/3", "1/2", "1/2"] and tab.is_disabled("Undo")
+}
+
+test "presses that come while the engine is moving all count, and the picture catches up" {
+  tab = open_tab("/")
+  tab.double_click("Push into siding B")
+  tab.click("Push into siding C")
+  expect moves_and_par(tab) == ["1", "3"] and tab.count(css(".handle")) == 0
+  expect place_of(tab, "FIRE") == "translate(452.0 0.0)"
+  wait(3s)
+  expect place_of(tab, "FIRE") == "translate(452.0 124.0)" and tab.count(css(".handle")) == 3
+}
+
+test "Undo in the middle of a run leaves the cars where the game has them" {
+  tab = open_tab("/")
+  enter(tab, "B")
+  tab.click("Pull out")
+  wait(400ms)
+  expect place_of(tab, "FIRE") != "translate(452.0 0.0)"
+  tab.click("Undo")
+  expect place_of(tab, "FIRE") == "translate(452.0 0.0)"
+  wait(2s)
+  expect place_of(tab, "FIRE") == "translate(452.0 0.0)"
 }

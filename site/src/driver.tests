@@ -1,9 +1,15 @@
 // Steps and questions that the page tests share.
-import test_tabs { BrowserTab, css }
+import test_tabs { BrowserTab, css, wait }
 
-pub fn enter(tab: BrowserTab, letter: Str) { tab.click("Push into siding {letter}") }
+pub fn enter(tab: BrowserTab, letter: Str) {
+  tab.click("Push into siding {letter}")
+  wait(2s)
+}
 
-pub fn pull(tab: BrowserTab, cars: Str) { tab.click("Pull out with {cars}") }
+pub fn pull(tab: BrowserTab, cars: Str) {
+  tab.click("Pull out with {cars}")
+  wait(1s)
+}
 
 pub fn shunt(tab: BrowserTab, letter: Str, cars: Str) {
   enter(tab, letter)

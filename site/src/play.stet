@@ -1,8 +1,11 @@
 // The game that's being played, and everything that the player can do to it.
 import ./game { Game }
 import ./levels { levels }
+import ./motion
 import ./narration
 import ./points { Fork }
+import ./scene { Run }
+import ./yard { Yard }
 
 pub var level = levels[0]
 pub var game = Game(levels[0].puzzle)
@@ -34,20 +37,28 @@ pub fn push_in() {
   if not @game.is_on_lead() { return }
   @objection = none
   @game.push_in()
+  run_from(@game.settled)
 }
 
 pub fn pull_out(count: Int) {
   if not @game.is_pushed_in { return }
   @objection = narration.objection(@game, count)
-  _ = @game.pull_out(count)
+  before = @game.yard()
+  if @game.pull_out(count) { run_from(before) }
+}
+
+fn run_from(before: Yard) {
+  motion.add(Run { before, after: @game.yard(), points: @game.points })
 }
 
 pub fn undo() {
+  motion.stop()
   @game.undo()
   @objection = none
 }
 
 pub fn restart() {
+  motion.stop()
   @game = Game(@level.puzzle)
   @objection = none
 }

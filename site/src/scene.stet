@@ -19,8 +19,7 @@ const horizon = 900.0
 pub fn Scene.new(plan: Plan, run: Run, progress: F64) -> Scene {
   pitch = plan.shape.pitch
   route = Route(plan, run.points.siding())
-  from = engine_distance(plan, route, run.before)
-  engine = from + (engine_distance(plan, route, run.after) - from) * ease(progress)
+  engine = run.engine_distance(plan, route, progress)
   var scene = Scene { engine: route.pose(engine) }
 
   for index, siding in run.after.sidings {
@@ -59,7 +58,12 @@ fn Scene.line_up(edit self, cars: [Text], route: Route, distance: F64, pitch: F6
   }
 }
 
-fn engine_distance(plan: Plan, route: Route, yard: Yard) -> F64 {
+pub fn Run.engine_distance(self, plan: Plan, route: Route, progress: F64) -> F64 {
+  from = engine_stop(plan, route, @before)
+  from + (engine_stop(plan, route, @after) - from) * ease(progress)
+}
+
+fn engine_stop(plan: Plan, route: Route, yard: Yard) -> F64 {
   pitch = plan.shape.pitch
   tail = match yard.engine {
     :lead => -clearance

@@ -1,16 +1,18 @@
 // The picture of the yard. What never moves has an <svg> of its own, so it isn't painted again for
 // each frame.
 import ./controls { Cuts, Levers, SidingButton }
+import ./motion
 import ./plan { Plan }
 import ./play
 import ./scene { Run, Scene }
-import ./stock { Stock }
+import ./stock { Steam, Stock }
 import ./tracks { Tracks }
 
 pub view Stage() {
   live plan = Plan(play.level.puzzle.start, :wide)
-  live run = Run { before: play.game.yard(), after: play.game.yard(), points: play.game.points }
-  live scene = Scene(@plan, @run, 1.0)
+  live at_rest = Run { before: play.game.yard(), after: play.game.yard(), points: play.game.points }
+  live run = motion.current else @at_rest
+  live scene = Scene(@plan, @run, motion.progress)
 
   <div class="stage">
     <svg viewBox={@plan.view_box()} aria-hidden="true">
@@ -28,8 +30,13 @@ pub view Stage() {
       }
       <g class="stock">
         <Stock scene={@scene} shape={@plan.shape} roster={@run.after.roster}/>
+        if motion.is_moving {
+          <Steam plan={@plan} run={@run} progress={motion.progress}/>
+        }
       </g>
-      if play.game.is_pushed_in { <Cuts plan={@plan} game={play.game} scene={@scene}/> }
+      if play.game.is_pushed_in and not motion.is_moving {
+        <Cuts plan={@plan} game={play.game} scene={@scene}/>
+      }
     </svg>
   </div>
 }

@@ -1,6 +1,7 @@
 // Draws the rolling stock from above. Each piece is drawn about its middle, facing left.
 import ./plan { Plan, Pose, Shape }
-import ./scene { Car, Coupling, Scene }
+import ./route { Route }
+import ./scene { Car, Coupling, Run, Scene }
 
 pub view Stock(scene: Scene, shape: Shape, roster: [Text]) {
   for coupling in scene.couplings { <Link coupling={coupling} shape={shape}/> }
@@ -63,4 +64,29 @@ view Engine(pose: Pose, shape: Shape) {
       <rect fill="#d5cbb0" x="23" y="-8" width="12" height="16" rx="2"/>
     </g>
   </g>
+}
+
+const puffs_per_run = 24
+
+// The share of a run for which a puff lasts.
+const puff_life = 0.25
+
+// Each puff stays where the chimney was when it came out, and swells as it fades.
+pub view Steam(plan: Plan, run: Run, progress: F64) {
+  live route = Route(plan, run.points.siding())
+
+  for puff in 0..puffs_per_run {
+    birth = (1.0 - puff_life) * F64(puff) / F64(puffs_per_run)
+    age = (progress - birth) / puff_life
+    if 0.0 < age < 1.0 {
+      <circle
+        fill="white"
+        opacity={0.7 * (1.0 - age)}
+        r={7.0 + 22.0 * age}
+        cx="-32"
+        cy={-age * F64(20 + puff % 3 * 14)}
+        transform={@route.pose(run.engine_distance(plan, @route, birth)).transform()}
+      />
+    }
+  }
 }
