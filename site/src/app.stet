@@ -28,6 +28,9 @@ view Cab() {
   <footer class="cab">
     <p role="status" class.objection={play.objection is not none}>{play.message}</p>
     <div class="row">
+      <button disabled={play.game.is_cleared()} on.click={play.ask_for_hint()}>
+        <Icon name={icons.lightbulb}/><span>"Hint"</span>
+      </button>
       <button disabled={not play.game.can_undo()} on.click={play.restart()}>
         <Icon name={icons.rotate_ccw}/><span>"Restart"</span>
       </button>
@@ -37,13 +40,7 @@ view Cab() {
       <button
         class="primary"
         disabled={play.game.is_cleared()}
-        on.click={
-          if play.game.is_pushed_in {
-            play.pull_out(play.game.longest_pull())
-          } else {
-            play.push_in()
-          }
-        }
+        on.click={if play.game.is_pushed_in { play.pull_out(play.cut) } else { play.push_in() }}
       >
         if play.game.is_pushed_in { "Pull out" } else { "Push in" }
       </button>

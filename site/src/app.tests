@@ -98,3 +98,21 @@ test "Undo in the middle of a run leaves the cars where the game has them" {
   wait(2s)
   expect place_of(tab, "FIRE") == "translate(452.0 0.0)"
 }
+
+test "a hint names the next move, and goes once a move is made" {
+  tab = open_tab("/")
+  tab.click("Hint")
+  expect says(tab) == "Hint: push into siding B, and pull out with FIRE."
+  expect tab.count(css("[aria-label$=B] .beacon")) == 1
+  shunt(tab, "C", "HOUSE")
+  expect says(tab).starts_with("The engine has HOUSE") and tab.count(css(".beacon")) == 0
+}
+
+test "after a hint in the wrong siding, the engine backs out without its cars" {
+  tab = open_tab("/")
+  enter(tab, "A")
+  tab.click("Hint")
+  expect says(tab) == "Hint: pull out with no cars, and go to siding B."
+  enter(tab, "B")
+  expect says(tab) == "Hint: pull out with FIRE." and moves_and_par(tab) == ["0", "3"]
+}

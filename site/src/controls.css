@@ -9,6 +9,8 @@
 .arrow { stroke-width: 4; transition: rotate 160ms }
 .blades { stroke-width: 2.4 }
 .lever .disc { fill: #ffd23f }
+.chosen .disc { fill: #17603f; stroke: #fffaea }
+.chosen :is(.arrow, .blades) { stroke: #fffaea }
 .parting { stroke: light-dark(#1c2b24, #fffaea); stroke-width: 2.5; stroke-dasharray: 5 4 }
 
 text { text-anchor: middle; fill: #fffaea }
@@ -17,6 +19,10 @@ text { text-anchor: middle; fill: #fffaea }
 .sign { fill: #1c3a2e; stroke: #fffaea; stroke-width: 2.5 }
 [aria-current] .sign { fill: #ffd23f; stroke: #1c2b24 }
 [aria-current] text { fill: #1c2b24 }
+
+.beacon { fill: #ff7a3d; animation: pulse 700ms infinite alternate }
+
+@keyframes pulse { to { scale: 1.25; opacity: 0.4 } }
 
 @media (hover: hover) {
   .siding:hover .reach { fill: rgb(255 255 255 / 0.22) }

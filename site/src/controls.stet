@@ -66,6 +66,7 @@ pub view SidingButton(plan: Plan, index: Int, siding: Siding, is_routed: Bool) {
       rx="28"
     />
     <g transform={plan.pose(plan.spot(index, plan.buffer(index) + 56.0)).shift()}>
+      if play.hint?.siding == index { <circle class="beacon" r="38"/> }
       <rect class="sign" x="-24" y="-27" width="48" height="54" rx="9"/>
       <text class="letter" y="0">{narration.letter(index)}</text>
       <text class="tally" y="19">"{siding.cars.size}/{siding.length}"</text>
@@ -98,6 +99,7 @@ view Cut(plan: Plan, game: Game, count: Int, pose: Pose) {
       <path class="parting" d="M {@half} {-@side / 2.0} V {@side}"/>
       <g
         class="handle"
+        class.chosen={count == play.cut}
         transform="translate({@half} {@side}) rotate({if @side > 0.0 { 0 } else { 180 }})"
       >
         <circle r="26" fill="transparent"/>

@@ -58,3 +58,15 @@ pub fn objection(game: Game, count: Int) -> Text? {
 pub fn train_name(cars: [Text]) -> Text {
   if cars.is_empty() { "no cars" } else { cars.join(" + ") }
 }
+
+// What to do next in order to make this move.
+pub fn directions(game: Game, move: Move) -> Text {
+  wanted = train_name(game.settled.row(move.siding)[..move.count])
+  if not game.is_pushed_in {
+    "Hint: push into siding {letter(move.siding)}, and pull out with {wanted}."
+  } else if game.siding() == move.siding {
+    "Hint: pull out with {wanted}."
+  } else {
+    "Hint: pull out with {train_name(game.settled.train)}, and go to siding {letter(move.siding)}."
+  }
+}

@@ -5,7 +5,7 @@ import ./motion
 import ./narration
 import ./points { Fork }
 import ./scene { Run }
-import ./yard { Yard }
+import ./yard { Move, Yard }
 
 pub var level = levels[0]
 pub var game = Game(levels[0].puzzle)
@@ -13,9 +13,17 @@ pub var game = Game(levels[0].puzzle)
 // Why the player's latest step was refused.
 pub var objection: Text? = none
 
+// A hint lasts until the next move, whether or not that follows it.
+pub var hint: Move? = none
+pub var was_hinted = false
+
+// How many cars "Pull out" takes.
+pub var cut = 0
+
 pub live message = @objection else commentary()
 
 fn commentary() -> Text {
+  if @hint is some(move) { return narration.directions(@game, move) }
   if @game.can_undo() { narration.situation(@game) } else { @level.advice }
 }
 
@@ -26,9 +34,9 @@ pub fn switch_points(fork: Fork) {
   }
 }
 
-// If the engine is in another siding, it first pulls out with all that's coupled to it.
+// If the engine is in another siding, it pulls out first.
 pub fn go_to(siding: Int) {
-  if siding != @game.siding() { pull_out(@game.longest_pull()) }
+  if siding != @game.siding() { pull_out(@cut) }
   @game.set_route(siding)
   push_in()
 }
@@ -37,28 +45,51 @@ pub fn push_in() {
   if not @game.is_on_lead() { return }
   @objection = none
   @game.push_in()
+  @cut = suggested_cut()
   run_from(@game.settled)
+}
+
+// Without a hint, the engine takes all that's coupled to it.
+fn suggested_cut() -> Int {
+  move = @hint else return @game.longest_pull()
+  if move.siding == @game.siding() { move.count } else { @game.settled.train.size }
 }
 
 pub fn pull_out(count: Int) {
   if not @game.is_pushed_in { return }
   @objection = narration.objection(@game, count)
   before = @game.yard()
-  if @game.pull_out(count) { run_from(before) }
+  if not @game.pull_out(count) { return }
+  if count != before.train.size { @hint = none }
+  run_from(before)
 }
 
 fn run_from(before: Yard) {
   motion.add(Run { before, after: @game.yard(), points: @game.points })
 }
 
-pub fn undo() {
-  motion.stop()
-  @game.undo()
+pub fn ask_for_hint() {
+  if @game.is_cleared() { return }
+  @hint = @game.best_move()
+  @was_hinted = true
   @objection = none
+  @cut = suggested_cut()
+}
+
+pub fn undo() {
+  @game.undo()
+  show_at_once()
 }
 
 pub fn restart() {
-  motion.stop()
   @game = Game(@level.puzzle)
+  @was_hinted = false
+  show_at_once()
+}
+
+// Drops whatever was being said or shown about the yard as it was.
+fn show_at_once() {
+  motion.stop()
   @objection = none
+  @hint = none
 }
