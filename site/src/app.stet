@@ -1,4 +1,7 @@
 import icons { Icon }
+import widgets/toasts
+import ./motion
+import ./waybill { Waybill }
 import ./play
 import ./stage { Stage }
 
@@ -7,7 +10,15 @@ view Page() {
     <Masthead/>
     <Stage/>
     <Cab/>
+    if play.game.is_cleared() and not motion.is_moving { <Ending/> }
+    <toasts.ToastList/>
   </main>
+}
+
+view Ending() {
+  var is_open = true
+
+  if @is_open { <Waybill on.close={@is_open = false}/> }
 }
 
 view Masthead() {
@@ -39,10 +50,16 @@ view Cab() {
       </button>
       <button
         class="primary"
-        disabled={play.game.is_cleared()}
-        on.click={if play.game.is_pushed_in { play.pull_out(play.cut) } else { play.push_in() }}
+        disabled={play.game.is_cleared() and motion.is_moving}
+        on.click={play.drive()}
       >
-        if play.game.is_pushed_in { "Pull out" } else { "Push in" }
+        if play.game.is_cleared() {
+          "Next yard"
+        } else if play.game.is_pushed_in {
+          "Pull out"
+        } else {
+          "Push in"
+        }
       </button>
     </div>
   </footer>

@@ -25,3 +25,12 @@ pub fn tallies(tab: BrowserTab) -> List<Text> { tab.texts(css(".tally")) }
 pub fn place_of(tab: BrowserTab, car: Str) -> Text? {
   tab.attribute(css(".car", text: car), "transform")
 }
+
+pub fn yard_name(tab: BrowserTab) -> Text { tab.texts(css(".masthead h2")).join("") }
+
+// Clears the first yard in par, and waits for the train to leave.
+pub fn clear_first_yard(tab: BrowserTab) {
+  for letter in ["B", "C", "A"] { enter(tab, letter) }
+  tab.click("Pull out")
+  wait(4s)
+}

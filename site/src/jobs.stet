@@ -38,3 +38,12 @@ fn made_up(name: Str, scale: Scale, seed: Int) -> Level? {
   advice = "Find an order in which all {scale.cars} cars couple, and then shunt them into it."
   Level { name, advice, puzzle: try generator.generate(scale, seed) }
 }
+
+// What follows this job. `seed` is used if that's a yard that has to be made up.
+pub fn Job.next(self, seed: Int) -> Job {
+  match self {
+    :numbered(number) if number < levels.size => :numbered(number + 1)
+    :random(scale, _) => :random(scale, seed)
+    else => :random(:large, seed)
+  }
+}

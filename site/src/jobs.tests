@@ -14,3 +14,9 @@ test "each day has a yard of its own" {
   tomorrow = Job.parse("2027-01-09")?.level() else panic("no yard")
   expect today.puzzle != tomorrow.puzzle
 }
+
+test "the numbered yards lead on to made-up ones, which keep their size" {
+  expect Job.numbered(11).next(5).code() == "12"
+  expect Job.numbered(12).next(5).code() == "large-5"
+  expect Job.random(:small, 9).next(5).code() == "small-5"
+}

@@ -31,7 +31,7 @@ pub const levels: List<Level> = [
     "Work out the whole train before you move. Which word can't follow any other?",
   ),
   level(
-    "Campground Loop",
+    "Pinewood Camp",
     "yard _ _ | fly paper | camp back fire",
     "Cars only join the back of the train, so the front one has to be dug out first.",
   ),

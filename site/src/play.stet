@@ -1,12 +1,19 @@
 // The game that's being played, and everything that the player can do to it.
+import router
+import widgets/toasts
 import ./game { Game }
 import ./levels { levels }
+import ./jobs { Job }
+import ./logbook
+import ./saved { Bookmark }
+import ./words
 import ./motion
 import ./narration
 import ./points { Fork }
 import ./scene { Run }
 import ./yard { Move, Yard }
 
+pub var job = Job.numbered(1)
 pub var level = levels[0]
 pub var game = Game(levels[0].puzzle)
 
@@ -21,6 +28,52 @@ pub var was_hinted = false
 pub var cut = 0
 
 pub live message = @objection else commentary()
+pub live stars = logbook.stars_for(@game.moves.size, @game.puzzle.par(), @was_hinted)
+
+// A yard that the address names comes before the one that was being played.
+task resume {
+  bookmark = copy saved.bookmark
+  code = router.query("yard") else bookmark.code
+  if not load(code) {
+    toasts.show("There's no such yard, so here is another.", kind: :warning)
+    _ = load(bookmark.code)
+    router.replace("?yard={@job.code()}")
+  }
+
+  if @job.code() == bookmark.code and Game.replay(@level.puzzle, bookmark.moves) is some(resumed) {
+    @game = resumed
+    @was_hinted = bookmark.was_hinted
+  }
+}
+
+// Returns false, and changes nothing, unless the code names a yard that can be cleared.
+fn load(code: Str) -> Bool {
+  named = Job.parse(code) else return false
+  @level = named.level() else return false
+  @job = named
+  @game = Game(@level.puzzle)
+  true
+}
+
+pub fn open(chosen: Job) {
+  if chosen == @job and not @game.is_cleared() { return }
+  if not load(chosen.code()) {
+    toasts.show("No way was found to clear that yard. Please try another.", kind: :warning)
+    return
+  }
+
+  restart()
+  router.replace("?yard={@job.code()}")
+}
+
+pub fn open_next() { open(@job.next(Random.below(jobs.seed_count))) }
+
+fn save() {
+  saved.set_bookmark(Bookmark { code: @job.code(), moves: @game.moves, was_hinted: @was_hinted })
+  if @game.is_cleared() {
+    saved.record(@job.code(), @stars, words.spelled_by(@game.settled.train))
+  }
+}
 
 fn commentary() -> Text {
   if @hint is some(move) { return narration.directions(@game, move) }
@@ -39,6 +92,17 @@ pub fn go_to(siding: Int) {
   if siding != @game.siding() { pull_out(@cut) }
   @game.set_route(siding)
   push_in()
+}
+
+// What the main button does.
+pub fn drive() {
+  if @game.is_cleared() {
+    open_next()
+  } else if @game.is_pushed_in {
+    pull_out(@cut)
+  } else {
+    push_in()
+  }
 }
 
 pub fn push_in() {
@@ -62,6 +126,7 @@ pub fn pull_out(count: Int) {
   if not @game.pull_out(count) { return }
   if count != before.train.size { @hint = none }
   run_from(before)
+  save()
 }
 
 fn run_from(before: Yard) {
@@ -74,17 +139,20 @@ pub fn ask_for_hint() {
   @was_hinted = true
   @objection = none
   @cut = suggested_cut()
+  save()
 }
 
 pub fn undo() {
   @game.undo()
   show_at_once()
+  save()
 }
 
 pub fn restart() {
   @game = Game(@level.puzzle)
   @was_hinted = false
   show_at_once()
+  save()
 }
 
 // Drops whatever was being said or shown about the yard as it was.

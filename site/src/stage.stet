@@ -14,7 +14,7 @@ pub view Stage() {
   live run = motion.current else @at_rest
   live scene = Scene(@plan, @run, motion.progress)
 
-  <div class="stage">
+  <div class="stage" key={play.job.code()}>
     <svg viewBox={@plan.view_box()} aria-hidden="true">
       <Tracks plan={@plan}/>
     </svg>

@@ -1,6 +1,7 @@
 // The rules of shunting. The engine works from the lead, a track that fans out into dead-end
 // sidings. Every list of cars runs from the engine's end toward the buffers, which is also the
 // order in which their words are read.
+import json { Json }
 import ./words { coupled_count, is_coupled }
 
 pub const max_sidings = 4
@@ -16,6 +17,7 @@ pub type Place = lead | siding(Int) | away
 
 // One trip: the engine pushes into a siding, and comes out with this many cars behind it.
 pub data Move { siding: Int, count: Int }
+Move is Json
 
 // Why the engine can't pull out with a certain number of cars.
 pub type Refusal = uncoupled | overfull

@@ -1,0 +1,21 @@
+// What the browser keeps between visits.
+import json { Json }
+import storage
+import ./logbook { Logbook, Stars }
+import ./yard { Move }
+
+// Only the moves of the latest game are kept, so that it's rebuilt under the rules when it's read.
+pub data Bookmark { code: Text = "1", moves: List<Move> = [], was_hinted: Bool = false }
+Bookmark is Json
+
+live logbook_slot = storage.slot("logbook", Logbook {})
+live bookmark_slot = storage.slot("bookmark", Bookmark {})
+
+pub live log = @logbook_slot.value
+pub live bookmark = @bookmark_slot.value
+
+pub fn record(code: Text, stars: Stars, compounds: List<Text>) {
+  @logbook_slot.change(it => it.record(code, stars, compounds))
+}
+
+pub fn set_bookmark(latest: Bookmark) { @bookmark_slot.set(latest) }

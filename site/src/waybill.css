@@ -1,0 +1,47 @@
+.stars { color: light-dark(#d8d0ba, #46514c); letter-spacing: 0.06em; white-space: nowrap }
+.earned { color: #e0a316 }
+
+.waybill { width: min(40rem, 100vw - 2rem); max-width: none }
+
+.slip {
+  display: grid;
+  justify-items: center;
+  gap: 0.9rem;
+  padding: 1.5rem 1rem;
+  text-align: center;
+  border: 4px double #c39a33;
+  border-radius: 0.5rem;
+}
+
+.slip > * { margin: 0 }
+.slip small { letter-spacing: 0.14em; text-transform: uppercase }
+.slip h2 { font: 700 2.2rem/1 var(--font-heading) }
+.slip .stars { font-size: 3rem; line-height: 1 }
+.slip .earned { display: inline-block; animation: stamp 350ms backwards }
+.slip .earned:nth-child(2) { animation-delay: 180ms }
+.slip .earned:nth-child(3) { animation-delay: 360ms }
+.slip button { min-height: 2.75rem; padding-inline: 1.25rem }
+.freight { font: italic 1.2rem/1.4 var(--font-heading); text-wrap: balance }
+
+.consist { display: flex; flex-wrap: wrap; justify-content: center; gap: 0.6rem 3px; padding: 0; list-style: none }
+
+.consist li {
+  position: relative;
+  margin: 0;
+  padding: 0.45rem 0.55rem;
+  font: 700 1rem var(--font-heading);
+  color: #fffaea;
+  background: #1d6a48;
+  border-radius: 0.3rem;
+}
+
+/* These are the car's two wheels. */
+.consist li::after {
+  content: "";
+  position: absolute;
+  inset: auto 0 -7px;
+  height: 12px;
+  background: radial-gradient(circle, light-dark(#26221c, #b9c2bd) 5px, transparent 6px) 0 0 / 50% 100%;
+}
+
+@keyframes stamp { from { scale: 2.5; opacity: 0 } }

@@ -1,0 +1,43 @@
+// The slip that's shown once the train has left.
+import widgets/dialog
+import ./jobs { Job }
+import ./logbook { Stars, allowance }
+import ./play
+import ./words
+
+pub view StarRow(stars: Stars) {
+  <span class="stars" role="img" aria-label="{stars} of 3 stars">
+    for star in 1..=3 { <span class.earned={star <= stars}>"★"</span> }
+  </span>
+}
+
+pub view Waybill(on.close) {
+  live train = play.game.settled.train
+
+  <dialog.AlertDialog class="waybill" aria-label="Yard cleared" on.close={on.close()}>
+    <div class="slip">
+      <small>{play.level.name}</small>
+      <h2>"Yard cleared!"</h2>
+      <StarRow stars={play.stars}/>
+      <ol class="consist" aria-label="The train">
+        for car in @train { <li>{car}</li> }
+      </ol>
+      <p class="freight">{words.spelled_by(@train).join(" · ").lower_ascii()}</p>
+      <p class="verdict">{verdict()}</p>
+      <div class="row">
+        <button on.click={play.restart()}>"Play it again"</button>
+        <button class="primary" autofocus on.click={play.open_next()}>"Next yard"</button>
+      </div>
+    </div>
+  </dialog.AlertDialog>
+}
+
+fn verdict() -> Text {
+  (moves, par) = (play.game.moves.size, play.game.puzzle.par())
+  match play.stars {
+    3 => "{moves} moves. It can't be done in fewer."
+    2 if play.was_hinted => "{moves} moves. Clear it in {par} with no hints for the third star."
+    2 => "{moves} moves. Clear it in {par} for the third star."
+    else => "{moves} moves. Clear it in {allowance(par)} for a second star."
+  }
+}
