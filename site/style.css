@@ -2,6 +2,15 @@
 
 @palette { color: #17603f; gray: warm }
 
-:root { --font-heading: Rockwell, "Roboto Slab", Georgia, "Liberation Serif", serif }
+:root {
+  --font-heading: Rockwell, "Roboto Slab", Georgia, "Liberation Serif", serif;
+  --grass: #a3bd74;
+  --paper: #fbf5e2;
+  --alarm: #a52a1a;
+}
 
-dialog { background: light-dark(#fbf5e2, #18241f) }
+@media (prefers-color-scheme: dark) {
+  :root { --grass: #203733; --paper: #16221e; --alarm: #ff9f8f }
+}
+
+dialog { background: var(--paper) }

@@ -24,13 +24,13 @@ h2 { font: 700 1.6rem/1.25 var(--font-heading) }
   align-items: center;
   gap: 0.4rem 1.5rem;
   padding: 0.7rem 1.5rem;
-  background: light-dark(#fbf5e2, #141f1c);
+  background: var(--paper);
   border-top: 3px solid #16332a;
 }
 
 /* The line keeps room for its longest message, so that the yard doesn't jump as it changes. */
 .cab p { flex: 1; margin: 0; display: flex; align-items: center; min-height: 2lh; font: 1.25rem/1.25 var(--font-heading) }
-.cab .objection { color: light-dark(#a52a1a, #ff9f8f) }
+.cab .objection { color: var(--alarm) }
 .cab .row { flex-wrap: nowrap }
 .cab button { min-height: 2.75rem }
 .cab .primary { min-width: 8.5rem; font-size: 1.05rem }
