@@ -34,3 +34,21 @@ h2 { font: 700 1.6rem/1.25 var(--font-heading) }
 .cab .row { flex-wrap: nowrap }
 .cab button { min-height: 2.75rem }
 .cab .primary { min-width: 8.5rem; font-size: 1.05rem }
+
+@media (max-width: 44rem) {
+  .masthead { gap: 0.25rem 0.75rem; padding: 0.4rem 0.75rem }
+  h1 { font-size: 0.6rem; letter-spacing: 0.08em }
+  h2 { font-size: 1.15rem }
+  .score { gap: 0.7rem }
+  .score dt { font-size: 0.6rem }
+  .score dd { font-size: 1.2rem }
+  .cab { flex-direction: column; align-items: stretch; padding: 0.4rem 0.75rem 0.6rem }
+  .cab p { min-height: 3lh; font-size: 1rem; line-height: 1.15 }
+  .cab .primary { flex: 1; min-width: 0; font-size: 1rem }
+}
+
+@media (max-height: 30rem) {
+  .masthead, .cab { padding-block: 0.2rem }
+  h2, .score dd { font-size: 1.1rem }
+  .cab p { font-size: 0.95rem }
+}

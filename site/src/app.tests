@@ -1,10 +1,10 @@
 import test_tabs { css, open_tab, wait }
-import ./driver { enter, moves_and_par, place_of, pull, says, shunt, tallies }
+import ./driver { enter, moves_and_par, place_of, pull, says, shunt, tallies, visit }
 
 with test_tabs
 
 test "the first yard is drawn with its cars, its places and its one coupling" {
-  tab = open_tab("/")
+  tab = visit("/")
   expect tab.texts(css(".car")) == ["FIRE", "HOUSE", "SHOP", "WORK"]
   expect place_of(tab, "SHOP") == "translate(556.0 -124.0)"
   expect tab.count(css(".place")) == 7
@@ -13,7 +13,7 @@ test "the first yard is drawn with its cars, its places and its one coupling" {
 }
 
 test "going from siding to siding gathers what couples, until the train leaves" {
-  tab = open_tab("/")
+  tab = visit("/")
   enter(tab, "B")
   enter(tab, "C")
   expect says(tab).starts_with("FIREHOUSE! They couple.")
@@ -25,7 +25,7 @@ test "going from siding to siding gathers what couples, until the train leaves" 
 }
 
 test "a train that lacks a car doesn't leave" {
-  tab = open_tab("/")
+  tab = visit("/")
   shunt(tab, "B", "FIRE")
   shunt(tab, "A", "FIRE + WORK + SHOP")
   expect says(tab) == "The engine has FIRE + WORK + SHOP, with 1 car to go. Choose a siding."
@@ -33,7 +33,7 @@ test "a train that lacks a car doesn't leave" {
 }
 
 test "cars in the wrong order can be pushed, but not pulled" {
-  tab = open_tab("/")
+  tab = visit("/")
   shunt(tab, "C", "HOUSE")
   shunt(tab, "B", "HOUSE + FIRE")
   expect says(tab) == "HOUSE + FIRE won't couple: FIREHOUSE is the other way round."
@@ -44,7 +44,7 @@ test "cars in the wrong order can be pushed, but not pulled" {
 }
 
 test "a siding won't keep more cars than its length, and handles show where it can be cut" {
-  tab = open_tab("/")
+  tab = visit("/")
   shunt(tab, "A", "WORK + SHOP")
   shunt(tab, "B", "no cars")
   expect says(tab) == "Siding B holds only 2 cars, and that would leave 3."
@@ -55,7 +55,7 @@ test "a siding won't keep more cars than its length, and handles show where it c
 }
 
 test "the engine goes where the points lead, and they're locked while it's there" {
-  tab = open_tab("/")
+  tab = visit("/")
   tab.click("Switch the points between B and C")
   expect tab.texts(css("[aria-current] .letter")) == ["A"]
   tab.click("Switch the points between A and B")
@@ -68,7 +68,7 @@ test "the engine goes where the points lead, and they're locked while it's there
 }
 
 test "Undo takes back a move, and Restart takes back all of them" {
-  tab = open_tab("/")
+  tab = visit("/")
   shunt(tab, "B", "FIRE")
   shunt(tab, "C", "FIRE + HOUSE")
   tab.click("Undo")
@@ -78,7 +78,7 @@ test "Undo takes back a move, and Restart takes back all of them" {
 }
 
 test "presses that come while the engine is moving all count, and the picture catches up" {
-  tab = open_tab("/")
+  tab = visit("/")
   tab.double_click("Push into siding B")
   tab.click("Push into siding C")
   expect moves_and_par(tab) == ["1", "3"] and tab.count(css(".handle")) == 0
@@ -88,7 +88,7 @@ test "presses that come while the engine is moving all count, and the picture ca
 }
 
 test "Undo in the middle of a run leaves the cars where the game has them" {
-  tab = open_tab("/")
+  tab = visit("/")
   enter(tab, "B")
   tab.click("Pull out")
   wait(400ms)
@@ -100,7 +100,7 @@ test "Undo in the middle of a run leaves the cars where the game has them" {
 }
 
 test "a hint names the next move, and goes once a move is made" {
-  tab = open_tab("/")
+  tab = visit("/")
   tab.click("Hint")
   expect says(tab) == "Hint: push into siding B, and pull out with FIRE."
   expect tab.count(css("[aria-label$=B] .beacon")) == 1
@@ -109,7 +109,7 @@ test "a hint names the next move, and goes once a move is made" {
 }
 
 test "after a hint in the wrong siding, the engine backs out without its cars" {
-  tab = open_tab("/")
+  tab = visit("/")
   enter(tab, "A")
   tab.click("Hint")
   expect says(tab) == "Hint: pull out with no cars, and go to siding B."

@@ -2,16 +2,18 @@
 .reach { fill: transparent; transition: fill 120ms }
 :focus-visible > .reach { stroke: light-dark(#1c2b24, #fff); stroke-width: 3 }
 
-.route { fill: none; stroke: #ffd23f; stroke-width: 9; stroke-linecap: round; opacity: 0.9 }
+.route { fill: none; stroke: #ffd23f; stroke-width: 9; stroke-linecap: round; transition: opacity 500ms }
 
 .disc { fill: #fffaea; stroke: #1c2b24; stroke-width: 3; transition: scale 120ms, fill 120ms }
 .arrow, .blades { fill: none; stroke: #1c2b24; stroke-linecap: round; stroke-linejoin: round }
 .arrow { stroke-width: 4; transition: rotate 160ms }
 .blades { stroke-width: 2.4 }
 .lever .disc { fill: #ffd23f }
+.lever.locked .disc { fill: #b9b6a8 }
+.route.locked { opacity: 0 }
 .chosen .disc { fill: #17603f; stroke: #fffaea }
 .chosen :is(.arrow, .blades) { stroke: #fffaea }
-.parting { stroke: light-dark(#1c2b24, #fffaea); stroke-width: 2.5; stroke-dasharray: 5 4 }
+.parting { stroke: light-dark(#1c2b24, #fffaea); stroke-width: 2.5 }
 
 text { text-anchor: middle; fill: #fffaea }
 .letter { font: 700 26px var(--font-heading) }
@@ -26,5 +28,5 @@ text { text-anchor: middle; fill: #fffaea }
 
 @media (hover: hover) {
   .siding:hover .reach { fill: rgb(255 255 255 / 0.22) }
-  [role="button"]:hover .disc { scale: 1.18; fill: #ffe58a }
+  [role="button"]:hover .disc { scale: 1.18 }
 }

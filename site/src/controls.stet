@@ -24,12 +24,17 @@ view Hotspot(label: Str, on.press, children: view(), ...g) {
 }
 
 // The lit route, and a lever on each set of points.
-pub view Levers(plan: Plan, points: Points) {
-  <path class="route" d={tracks.trace(plan, points.siding(), 0.0, plan.mouth())}/>
+pub view Levers(plan: Plan, points: Points, is_locked: Bool) {
+  <path
+    class="route"
+    class.locked={is_locked}
+    d={tracks.trace(plan, points.siding(), 0.0, plan.mouth())}
+  />
   for fork in plan.forks() {
     is_far = points.turns_far(fork)
     <Hotspot
       class="lever"
+      class.locked={is_locked}
       label="Switch the points between {narration.letter(fork.middle - 1)} and {narration.letter(fork.middle)}"
       transform={plan.pose(plan.toe(fork)).shift()}
       on.press={play.switch_points(fork)}
@@ -86,17 +91,20 @@ pub view Cuts(plan: Plan, game: Game, scene: Scene) {
 
 view Cut(plan: Plan, game: Game, count: Int, pose: Pose) {
   live half = plan.shape.pitch / 2.0
-  live side = if plan.shape == :wide { 48.0 } else { -66.0 }
+  live side = if plan.shape == :wide { 48.0 } else { -70.0 }
+
+  // On an upright plan the words stay level round the curves, and so do their buttons.
+  live frame = if plan.shape == :wide { pose } else { Pose { ..pose, degrees: 90.0 } }
 
   <Hotspot
     class="cut"
     label="Pull out with {narration.train_name(game.row()[..count])}"
-    transform={pose.transform()}
+    transform={@frame.transform()}
     on.press={play.pull_out(count)}
   >
     <rect class="reach" x={-@half} y="-44" width={2.0 * @half} height="88" rx="10"/>
     if game.settled.allows(Move { siding: game.siding(), count }) {
-      <path class="parting" d="M {@half} {-@side / 2.0} V {@side}"/>
+      <path class="parting" d="M {@half} {0.3 * @side} V {@side}"/>
       <g
         class="handle"
         class.chosen={count == play.cut}

@@ -1,5 +1,12 @@
 // Steps and questions that the page tests share.
-import test_tabs { BrowserTab, css, wait }
+import test_tabs { BrowserTab, css, open_tab, wait }
+
+// A low frame rate keeps long games quick.
+pub fn visit(address: Str) -> BrowserTab {
+  tab = open_tab(address)
+  tab.set_frame_rate(10)
+  tab
+}
 
 pub fn enter(tab: BrowserTab, letter: Str) {
   tab.click("Push into siding {letter}")

@@ -1,12 +1,12 @@
 import test_tabs { css, open_blank_tab, open_tab }
-import ./driver { moves_and_par, shunt, tallies, yard_name }
+import ./driver { moves_and_par, shunt, tallies, yard_name, visit }
 
 with test_tabs
 
 test "a game carries on at the next visit, and can still be undone" {
-  tab = open_tab("/?yard=2")
+  tab = visit("/?yard=2")
   shunt(tab, "B", "TEA")
-  later = open_tab("/")
+  later = visit("/")
   expect yard_name(later) == "Teatime Halt" and tallies(later) == ["2/2", "1/2", "0/1"]
   later.click("Undo")
   later.reload()
@@ -14,22 +14,22 @@ test "a game carries on at the next visit, and can still be undone" {
 }
 
 test "a link opens the same yard for anyone, without the moves of another yard" {
-  shunt(open_tab("/"), "B", "FIRE")
-  mine = open_tab("/?yard=medium-42")
+  shunt(visit("/"), "B", "FIRE")
+  mine = visit("/?yard=medium-42")
   theirs = open_tab("/?yard=medium-42", browser: "friend")
   expect yard_name(mine) == "Medium yard no. 42" and mine.count(css(".car")) == 6
   expect mine.texts(css(".car")) == theirs.texts(css(".car")) and moves_and_par(mine)[0] == "0"
 }
 
 test "a link to no yard says so, and opens the first" {
-  tab = open_tab("/?yard=99")
+  tab = visit("/?yard=99")
   expect tab.is_visible("There's no such yard, so here is another.")
   expect yard_name(tab) == "First Coupling"
 }
 
 test "saved moves are only believed if they keep the rules" {
   (count, moves) = each((1, "1"), (3, "0"))
-  tab = open_tab("/")
+  tab = visit("/")
   tab.store(:local, "bookmark", `{"code": "1", "moves": [{"siding": 0, "count": ` + "{count}}]}")
   tab.reload()
   expect moves_and_par(tab) == [moves, "3"]

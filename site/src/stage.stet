@@ -2,14 +2,29 @@
 // each frame.
 import ./controls { Cuts, Levers, SidingButton }
 import ./motion
-import ./plan { Plan }
+import ./plan { Plan, Shape }
+import ./scenery { Scenery }
 import ./play
 import ./scene { Run, Scene }
 import ./stock { Steam, Stock }
 import ./tracks { Tracks }
 
+var shape = fitting_shape()
+
+fn fitting_shape() -> Shape {
+  (width, height) = Window.size()
+  if width < height { :upright } else { :wide }
+}
+
+task follow_window {
+  loop {
+    await Window.wait_for(["resize"])
+    @shape = fitting_shape()
+  }
+}
+
 pub view Stage() {
-  live plan = Plan(play.level.puzzle.start, :wide)
+  live plan = Plan(play.level.puzzle.start, @shape)
   live at_rest = Run { before: play.game.yard(), after: play.game.yard(), points: play.game.points }
   live run = motion.current else @at_rest
   live scene = Scene(@plan, @run, motion.progress)
@@ -17,9 +32,10 @@ pub view Stage() {
   <div class="stage" key={play.job.code()}>
     <svg viewBox={@plan.view_box()} aria-hidden="true">
       <Tracks plan={@plan}/>
+      <Scenery plan={@plan} seed={play.level.name.bytes.sum(it => Int(it))}/>
     </svg>
     <svg class="moving" viewBox={@plan.view_box()} role="group" aria-label="The yard">
-      <Levers plan={@plan} points={@run.points}/>
+      <Levers plan={@plan} points={@run.points} is_locked={@run.after.engine is not :lead}/>
       for index, siding in @run.after.sidings key index {
         <SidingButton
           plan={@plan}

@@ -16,7 +16,8 @@
 
 text { text-anchor: middle }
 .car text { font: 700 20px var(--font-heading); fill: #26221c }
-.upright .board, .upright text { scale: 1.22 1.16 }
+.upright .board, .upright text { scale: 1.2 1.14 }
+.upright .board { stroke: var(--paint); stroke-width: 7; paint-order: stroke }
 
 .coupling text {
   font: italic 700 17px var(--font-heading);
@@ -33,7 +34,7 @@ text { text-anchor: middle }
 .tanks { fill: #17603f; stroke: #e3b93e; stroke-width: 1.2 }
 .bands { stroke: #e3b93e; stroke-width: 2 }
 .cab { fill: #f1e9d2; stroke: #17603f; stroke-width: 3 }
-.lamplight { fill: light-dark(transparent, rgb(255 233 160 / 0.16)) }
+.lamplight { fill: light-dark(transparent, rgb(255 233 160 / 0.2)); filter: blur(6px) }
 
 @keyframes rise { from { opacity: 0; scale: 0.3 } }
 @keyframes spark { from { opacity: 0.95; scale: 0.2 } }

@@ -14,7 +14,7 @@ pub view Stock(scene: Scene, shape: Shape, roster: [Text]) {
 view Link(coupling: Coupling, shape: Shape) {
   <g class="coupling" transform={coupling.pose.transform()}>
     <circle class="spark" r="44"/>
-    <rect class="brass" x="-12" y="-5" width="24" height="10" rx="5"/>
+    <rect class="brass" x="-12" y="-8" width="24" height="16" rx="5"/>
     if shape == :wide { <text y="-38">{coupling.compound.lower_ascii()}</text> }
   </g>
 }

@@ -1,4 +1,4 @@
-.stars { color: light-dark(#d8d0ba, #46514c); letter-spacing: 0.06em; white-space: nowrap }
+.stars { color: rgb(140 135 115 / 0.35); letter-spacing: 0.06em; white-space: nowrap }
 .earned { color: #e0a316 }
 
 .waybill { width: min(40rem, 100vw - 2rem); max-width: none }
@@ -41,7 +41,7 @@
   position: absolute;
   inset: auto 0 -7px;
   height: 12px;
-  background: radial-gradient(circle, light-dark(#26221c, #b9c2bd) 5px, transparent 6px) 0 0 / 50% 100%;
+  background: radial-gradient(circle, var(--foreground) 5px, transparent 6px) 0 0 / 50% 100%;
 }
 
 @keyframes stamp { from { scale: 2.5; opacity: 0 } }

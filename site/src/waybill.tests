@@ -1,10 +1,10 @@
 import test_tabs { css, open_tab }
-import ./driver { clear_first_yard, moves_and_par, shunt, yard_name }
+import ./driver { clear_first_yard, moves_and_par, shunt, yard_name, visit }
 
 with test_tabs
 
 test "the waybill lists the train and its compounds, and leads to the next yard" {
-  tab = open_tab("/")
+  tab = visit("/")
   clear_first_yard(tab)
   expect tab.texts(css(".consist li")) == ["FIRE", "HOUSE", "WORK", "SHOP"]
   expect tab.is_visible("firehouse · housework · workshop")
@@ -19,7 +19,7 @@ test "wasted moves cost stars" {
     (1, 2, "5 moves. Clear it in 3 for the third star."),
     (2, 1, "7 moves. Clear it in 5 for a second star."),
   )
-  tab = open_tab("/")
+  tab = visit("/")
   for _ in 0..detours {
     shunt(tab, "B", "FIRE")
     shunt(tab, "B", "no cars")
@@ -30,7 +30,7 @@ test "wasted moves cost stars" {
 }
 
 test "a hint costs the third star even after a reload, but not on a fresh attempt" {
-  tab = open_tab("/")
+  tab = visit("/")
   tab.click("Hint")
   tab.reload()
   clear_first_yard(tab)
