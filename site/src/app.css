@@ -14,6 +14,9 @@ hgroup { flex: 1; min-width: 0; display: grid; gap: 0 }
 h1 { font: 700 0.75rem var(--font-sans); letter-spacing: 0.16em; text-transform: uppercase; color: #e9c45f }
 h2 { font: 700 1.6rem/1.25 var(--font-heading) }
 
+.tools { display: flex; gap: 0.25rem }
+.tools button { color: inherit }
+
 .score { display: flex; gap: 1.25rem; margin: 0; text-align: center }
 .score div { display: block }
 .score dt { font-size: 0.7rem; letter-spacing: 0.1em; text-transform: uppercase; color: #b9cdbf }
@@ -36,7 +39,9 @@ h2 { font: 700 1.6rem/1.25 var(--font-heading) }
 .cab .primary { min-width: 8.5rem; font-size: 1.05rem }
 
 @media (max-width: 44rem) {
-  .masthead { gap: 0.25rem 0.75rem; padding: 0.4rem 0.75rem }
+  .masthead { flex-wrap: wrap; gap: 0 0.75rem; padding: 0.4rem 0.75rem 0 }
+  .tools { width: 100%; justify-content: space-between; gap: 0 }
+  .tools button { padding-inline: 0.4rem; font-size: 0.85rem }
   h1 { font-size: 0.6rem; letter-spacing: 0.08em }
   h2 { font-size: 1.15rem }
   .score { gap: 0.7rem }

@@ -2,6 +2,7 @@ import icons { Icon }
 import widgets/toasts
 import ./motion
 import ./waybill { Waybill }
+import ./panels { Panels }
 import ./play
 import ./stage { Stage }
 
@@ -11,6 +12,7 @@ view Page() {
     <Stage/>
     <Cab/>
     if play.game.is_cleared() and not motion.is_moving { <Ending/> }
+    <Panels/>
     <toasts.ToastList/>
   </main>
 }
@@ -31,6 +33,9 @@ view Masthead() {
       <div><dt>"Moves"</dt><dd>"{play.game.moves.size}"</dd></div>
       <div><dt>"Par"</dt><dd>"{play.game.puzzle.par()}"</dd></div>
     </dl>
+    <div class="tools">
+      <button class="ghost" on.click={panels.show(:yards)}><Icon name={icons.map}/>"Yards"</button>
+    </div>
   </header>
 }
 

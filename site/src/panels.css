@@ -1,0 +1,3 @@
+.panel { width: min(56rem, 100vw - 1rem); max-width: none }
+header { display: flex; align-items: center; justify-content: space-between; margin-bottom: 0.75rem }
+h2 { margin: 0; font: 700 1.7rem var(--font-heading) }

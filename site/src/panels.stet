@@ -1,0 +1,34 @@
+// The dialogs that open from the masthead.
+import icons { Icon }
+import widgets/dialog
+import ./play
+import ./timetable { Timetable }
+
+pub table Panel | title: Str {
+  yards         | "Yards"
+}
+
+var shown: Panel? = none
+
+pub fn show(panel: Panel) { @shown = panel }
+
+pub view Panels() {
+  panel = @shown else return
+
+  <dialog.Dialog class="panel" aria-label={panel.title} on.close={@shown = none}>
+    <header>
+      <h2>{panel.title}</h2>
+      <button class="ghost icon" aria-label="Close" on.click={@shown = none}>
+        <Icon name={icons.x}/>
+      </button>
+    </header>
+    match panel {
+      :yards => <Timetable
+        on.choose={
+          @shown = none
+          play.open(value)
+        }
+      />
+    }
+  </dialog.Dialog>
+}

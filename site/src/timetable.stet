@@ -1,0 +1,55 @@
+// The choice of yards.
+import locale
+import ./generator { Scale }
+import ./jobs { Job }
+import ./levels { levels }
+import ./play
+import ./saved
+import ./waybill { StarRow }
+
+pub view Timetable(on.choose: Job) {
+  var today = locale.local_date(Clock.now())
+
+  <div class="jobs">
+    for i, level in levels key i {
+      <Ticket
+        job={:numbered(i + 1)}
+        name="{i + 1}. {level.name}"
+        detail="{level.puzzle.start.roster.size} cars · par {level.puzzle.par()}"
+        on.choose={on.choose(value)}
+      />
+    }
+  </div>
+  <h3>"Specials"</h3>
+  <div class="jobs">
+    if @today is some(date) {
+      <Ticket
+        job={:daily(date)}
+        name="Today's yard"
+        detail={locale.date(date)}
+        on.choose={on.choose(value)}
+      />
+    }
+    for scale in Scale.all {
+      <button
+        class="plain ticket"
+        on.click={on.choose(:random(scale, Random.below(jobs.seed_count)))}
+      >
+        <strong>"New {scale.name} yard"</strong>
+        <small>"{scale.cars} cars, made to order"</small>
+      </button>
+    }
+  </div>
+}
+
+view Ticket(job: Job, name: Str, detail: Str, on.choose: Job) {
+  <button
+    class="plain ticket"
+    aria-current={if job == play.job { "true" }}
+    on.click={on.choose(job)}
+  >
+    <strong>{name}</strong>
+    <small>{detail}</small>
+    <StarRow stars={saved.log.best(job.code())}/>
+  </button>
+}

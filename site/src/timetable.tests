@@ -1,0 +1,44 @@
+import test_tabs { BrowserTab, css, wait }
+import ./driver { clear_first_yard, enter, moves_and_par, shunt, tallies, visit, yard_name }
+
+with test_tabs
+
+fn choose(tab: BrowserTab, name: Str) {
+  tab.click("Yards")
+  tab.click(css(".ticket strong", text: name))
+}
+
+test "a ticket has its yard's size, its par and the best stars so far" {
+  tab = visit("/")
+  clear_first_yard(tab)
+  tab.click("Play it again")
+  tab.click("Hint")
+  clear_first_yard(tab)
+  tab.press("escape")
+  tab.click("Yards")
+  expect tab.texts(css(".ticket small"))[11] == "8 cars · par 20"
+  expect tab.count(css(".ticket .earned")) == 3 and tab.count(css("[aria-current] .earned")) == 3
+}
+
+test "another yard can be chosen while the engine is moving" {
+  tab = visit("/")
+  tab.click("Push into siding C")
+  choose(tab, "12. Land's End")
+  expect tallies(tab) == ["2/2", "4/4", "0/1", "2/2"] and tab.is_visible("Push in")
+}
+
+test "choosing the yard that's being played doesn't lose its moves" {
+  tab = visit("/")
+  shunt(tab, "B", "FIRE")
+  choose(tab, "1. First Coupling")
+  expect moves_and_par(tab) == ["1", "3"] and tab.count(css("dialog")) == 0
+}
+
+test "the specials are yards that a reload brings back" {
+  (name, cars) = each(("Today's yard", 8), ("New small yard", 5))
+  tab = visit("/")
+  choose(tab, name)
+  before = tab.texts(css(".car"))
+  tab.reload()
+  expect before.size == cars and tab.texts(css(".car")) == before
+}
