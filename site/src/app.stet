@@ -35,6 +35,9 @@ view Masthead() {
     </dl>
     <div class="tools">
       <button class="ghost" on.click={panels.show(:yards)}><Icon name={icons.map}/>"Yards"</button>
+      <button class="ghost" on.click={panels.show(:word_list)}>
+        <Icon name={icons.book_open}/>"Word list"
+      </button>
     </div>
   </header>
 }

@@ -1,11 +1,13 @@
 // The dialogs that open from the masthead.
 import icons { Icon }
 import widgets/dialog
+import ./word_list { WordList }
 import ./play
 import ./timetable { Timetable }
 
 pub table Panel | title: Str {
   yards         | "Yards"
+  word_list     | "Word list"
 }
 
 var shown: Panel? = none
@@ -23,6 +25,7 @@ pub view Panels() {
       </button>
     </header>
     match panel {
+      :word_list => <WordList/>
       :yards => <Timetable
         on.choose={
           @shown = none
