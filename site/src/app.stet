@@ -1,5 +1,6 @@
 import icons { Icon }
 import widgets/toasts
+import ./keys
 import ./motion
 import ./waybill { Waybill }
 import ./panels { Panels }
@@ -7,7 +8,7 @@ import ./play
 import ./stage { Stage }
 
 view Page() {
-  <main>
+  <main on.keydown={keys.press(event)}>
     <Masthead/>
     <Stage/>
     <Cab/>
@@ -37,6 +38,9 @@ view Masthead() {
       <button class="ghost" on.click={panels.show(:yards)}><Icon name={icons.map}/>"Yards"</button>
       <button class="ghost" on.click={panels.show(:word_list)}>
         <Icon name={icons.book_open}/>"Word list"
+      </button>
+      <button class="ghost" on.click={panels.show(:help)}>
+        <Icon name={icons.info}/>"How to play"
       </button>
     </div>
   </header>

@@ -2,12 +2,14 @@
 import icons { Icon }
 import widgets/dialog
 import ./word_list { WordList }
+import ./help { Help }
 import ./play
 import ./timetable { Timetable }
 
 pub table Panel | title: Str {
   yards         | "Yards"
   word_list     | "Word list"
+  help          | "How to play"
 }
 
 var shown: Panel? = none
@@ -25,6 +27,7 @@ pub view Panels() {
       </button>
     </header>
     match panel {
+      :help => <Help/>
       :word_list => <WordList/>
       :yards => <Timetable
         on.choose={

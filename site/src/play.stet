@@ -94,6 +94,17 @@ pub fn go_to(siding: Int) {
   push_in()
 }
 
+// Moves the cut along the train if the engine is in a siding, and otherwise moves the route.
+pub fn step(change: Int) {
+  siding = @game.siding()
+  @objection = none
+  if @game.is_pushed_in {
+    if @game.settled.allows(Move { siding, count: @cut + change }) { @cut += change }
+  } else if 0 <= siding + change < @game.settled.sidings.size {
+    @game.set_route(siding + change)
+  }
+}
+
 // What the main button does.
 pub fn drive() {
   if @game.is_cleared() {

@@ -9,7 +9,7 @@ import ./scene { Run, Scene }
 import ./stock { Steam, Stock }
 import ./tracks { Tracks }
 
-var shape = fitting_shape()
+pub var shape = fitting_shape()
 
 fn fitting_shape() -> Shape {
   (width, height) = Window.size()
