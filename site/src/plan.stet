@@ -34,7 +34,10 @@ pub fn Plan.forks(self) -> List<Fork> { forks(0, @lengths.size) }
 pub const clearance = 34.0
 
 // The lead has room for the engine and every car but one, since a whole train never stops.
-pub fn Plan.start(self) -> F64 { -F64(@car_count) * @shape.pitch - clearance - 24.0 }
+pub fn Plan.start(self) -> F64 { @ahead_of(F64(@car_count - 1)) }
+
+// A little way in front of an engine that stands on the lead with this many cars.
+fn Plan.ahead_of(self, cars: F64) -> F64 { -(cars + 1.0) * @shape.pitch - clearance - 36.0 }
 
 pub fn Plan.mouth(self) -> F64 { @shape.throat + @shape.fan }
 
@@ -93,8 +96,9 @@ pub fn Plan.pose(self, spot: Spot, bearing: F64 = 0.0) -> Pose {
   }
 }
 
-pub fn Plan.view_box(self) -> Text {
-  corner = @pose(Spot { along: @start(), across: -@half_breadth() })
-  size = @pose(Spot { along: @end() - @start(), across: 2.0 * @half_breadth() })
+// Shows the sidings, and enough of the lead for this many cars.
+pub fn Plan.view_box(self, cars: F64) -> Text {
+  corner = @pose(Spot { along: @ahead_of(cars), across: -@half_breadth() })
+  size = @pose(Spot { along: @end() - @ahead_of(cars), across: 2.0 * @half_breadth() })
   "{corner.x} {corner.y} {size.x} {size.y}"
 }

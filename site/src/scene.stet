@@ -76,3 +76,12 @@ fn engine_stop(plan: Plan, route: Route, yard: Yard) -> F64 {
 
   tail - (F64(yard.train.size) + 0.5) * pitch
 }
+
+// How many cars' worth of the lead is in view. The picture draws back only for a long train, so
+// that the words are as large as they can be.
+pub fn Run.lead_in_view(self, progress: F64) -> F64 {
+  (from, to) = (lead_needed(@before), lead_needed(@after))
+  from + (to - from) * ease(progress)
+}
+
+fn lead_needed(yard: Yard) -> F64 { F64(max(3, yard.train.size)) }

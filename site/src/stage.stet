@@ -27,14 +27,15 @@ pub view Stage() {
   live plan = Plan(play.level.puzzle.start, @shape)
   live at_rest = Run { before: play.game.yard(), after: play.game.yard(), points: play.game.points }
   live run = motion.current else @at_rest
+  live view_box = @plan.view_box(@run.lead_in_view(motion.progress))
   live scene = Scene(@plan, @run, motion.progress)
 
   <div class="stage" key={play.job.code()}>
-    <svg viewBox={@plan.view_box()} aria-hidden="true">
+    <svg viewBox={@view_box} aria-hidden="true">
       <Tracks plan={@plan}/>
       <Scenery plan={@plan} seed={play.level.name.bytes.sum(it => Int(it))}/>
     </svg>
-    <svg class="moving" viewBox={@plan.view_box()} role="group" aria-label="The yard">
+    <svg class="moving" viewBox={@view_box} role="group" aria-label="The yard">
       <Levers plan={@plan} points={@run.points} is_locked={@run.after.engine is not :lead}/>
       for index, siding in @run.after.sidings key index {
         <SidingButton

@@ -1,5 +1,9 @@
+import json
 import test_tabs { css, open_tab }
-import ./driver { enter, place_of, pull, tallies, visit }
+import ./levels { levels }
+import ./saved { Bookmark }
+import ./yard { Move }
+import ./driver { enter, place_of, pull, says, tallies, visit }
 
 with test_tabs
 
@@ -12,4 +16,17 @@ test "on a phone the tracks run down the screen, and turning it keeps the game" 
   expect place_of(tab, "SHOP") == "translate(-124.0 373.0)"
   pull(tab, "WORK")
   expect tallies(tab) == ["1/3", "1/2", "1/2"]
+}
+
+test "the picture draws back to keep the longest train in view" {
+  (width, height) = each((1280, 720), (360, 740))
+  tab = visit("/?yard=12")
+  solution = levels[11].puzzle.solution
+  all_but_one = solution[..19] + [Move { siding: solution[19].siding, count: 7 }]
+  tab.store(:local, "bookmark", json.encode(Bookmark { code: "12", moves: all_but_one }))
+  tab.resize(width, height)
+  tab.reload()
+  expect says(tab).contains("with 1 car to go")
+  (stage, engine) = (tab.bounding_box(css(".stage")), tab.bounding_box(css(".tanks")))
+  expect engine.x > stage.x + 10.0 and engine.y > stage.y + 10.0
 }
