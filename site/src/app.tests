@@ -19,6 +19,7 @@ test "going from siding to siding gathers what couples, until the train leaves" 
   expect says(tab).starts_with("FIREHOUSE! They couple.")
   enter(tab, "A")
   expect tab.texts(css(".coupling")) == ["firehouse", "housework", "workshop"]
+  expect says(tab) == "HOUSEWORK! They couple. That's every car, so pull out!"
   tab.click("Pull out")
   expect says(tab) == "Every car is coupled, and the train is away!"
   expect tallies(tab) == ["0/3", "0/2", "0/2"] and moves_and_par(tab) == ["3", "3"]

@@ -91,7 +91,7 @@ pub view Cuts(plan: Plan, game: Game, scene: Scene) {
 
 view Cut(plan: Plan, game: Game, count: Int, pose: Pose) {
   live half = plan.shape.pitch / 2.0
-  live side = if plan.shape == :wide { 48.0 } else { -70.0 }
+  live side = if plan.shape == :wide { 48.0 } else { -64.0 }
 
   // On an upright plan the words stay level round the curves, and so do their buttons.
   live frame = if plan.shape == :wide { pose } else { Pose { ..pose, degrees: 90.0 } }
@@ -108,7 +108,7 @@ view Cut(plan: Plan, game: Game, count: Int, pose: Pose) {
       <g
         class="handle"
         class.chosen={count == play.cut}
-        transform="translate({@half} {@side}) rotate({if @side > 0.0 { 0 } else { 180 }})"
+        transform="translate({@half} {@side}) scale(1 {if @side > 0.0 { 1 } else { -1 }})"
       >
         <circle r="26" fill="transparent"/>
         <circle class="disc" r="19"/>

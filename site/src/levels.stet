@@ -8,7 +8,7 @@ pub const levels: List<Level> = [
   level(
     "First Coupling",
     "work shop _ | fire _ | house _",
-    "Gather every car into one train. Choose siding B to fetch FIRE first.",
+    "Cars couple only if they make a compound word. Gather all four: press siding B to fetch FIRE.",
   ),
   level(
     "Teatime Halt",

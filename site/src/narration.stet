@@ -33,6 +33,7 @@ fn mismatch(front: Str, back: Str) -> Text {
 }
 
 fn choices(game: Game) -> Text {
+  if game.longest_pull() == game.settled.roster.size { return "That's every car, so pull out!" }
   shorter = Move { siding: game.siding(), count: game.longest_pull() - 1 }
   if game.settled.allows(shorter) {
     "Pull out, or use the scissors to leave cars here."

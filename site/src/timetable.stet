@@ -4,6 +4,7 @@ import ./generator { Scale }
 import ./jobs { Job }
 import ./levels { levels }
 import ./play
+import ./puzzle { Puzzle }
 import ./saved
 import ./waybill { StarRow }
 
@@ -15,18 +16,18 @@ pub view Timetable(on.choose: Job) {
       <Ticket
         job={:numbered(i + 1)}
         name="{i + 1}. {level.name}"
-        detail="{level.puzzle.start.roster.size} cars · par {level.puzzle.par()}"
+        detail={summary(level.puzzle)}
         on.choose={on.choose(value)}
       />
     }
   </div>
   <h3>"Specials"</h3>
   <div class="jobs">
-    if @today is some(date) {
+    if @today is some(date) and Job.daily(date).level() is some(daily) {
       <Ticket
         job={:daily(date)}
         name="Today's yard"
-        detail={locale.date(date)}
+        detail={summary(daily.puzzle)}
         on.choose={on.choose(value)}
       />
     }
@@ -41,6 +42,8 @@ pub view Timetable(on.choose: Job) {
     }
   </div>
 }
+
+fn summary(puzzle: Puzzle) -> Text { "{puzzle.start.roster.size} cars · par {puzzle.par()}" }
 
 view Ticket(job: Job, name: Str, detail: Str, on.choose: Job) {
   <button
