@@ -5,6 +5,7 @@ import ./motion
 import ./waybill { Waybill }
 import ./panels { Panels }
 import ./play
+import ./saved
 import ./stage { Stage }
 
 view Page() {
@@ -41,6 +42,13 @@ view Masthead() {
       </button>
       <button class="ghost" on.click={panels.show(:help)}>
         <Icon name={icons.info}/>"How to play"
+      </button>
+      <button
+        class="ghost icon"
+        aria-label={if saved.is_muted { "Turn the sound on" } else { "Turn the sound off" }}
+        on.click={saved.toggle_sound()}
+      >
+        <Icon name={if saved.is_muted { icons.volume_x } else { icons.volume_2 }}/>
       </button>
     </div>
   </header>

@@ -1,6 +1,7 @@
 // Plays the engine's runs one after another. The game itself never waits for them, so a quick
 // player loses no presses, and the picture catches up.
 import ./scene { Run }
+import ./sound
 
 var runs: List<Run> = []
 
@@ -11,7 +12,12 @@ pub live current: Run? = @runs.first()
 pub live is_moving = not @runs.is_empty()
 
 pub fn add(run: Run) {
-  if not Window.matches_media("(prefers-reduced-motion: reduce)") { @runs.push(run) }
+  sound.set_off(run)
+  if Window.matches_media("(prefers-reduced-motion: reduce)") {
+    sound.arrive(run)
+  } else {
+    @runs.push(run)
+  }
 }
 
 pub fn stop() {
@@ -29,7 +35,7 @@ fn advance(elapsed_ms: F64) {
   @progress += elapsed_ms / duration_ms(run)
   if @progress < 1.0 { return }
   @progress = 0.0
-  _ = @runs.remove(0)
+  sound.arrive(@runs.remove(0))
 }
 
 task drive {

@@ -10,7 +10,9 @@ Bookmark is Json
 
 live logbook_slot = storage.slot("logbook", Logbook {})
 live bookmark_slot = storage.slot("bookmark", Bookmark {})
+live muted_slot = storage.slot("muted", false)
 
+pub live is_muted = @muted_slot.value
 pub live log = @logbook_slot.value
 pub live bookmark = @bookmark_slot.value
 
@@ -19,3 +21,5 @@ pub fn record(code: Text, stars: Stars, compounds: List<Text>) {
 }
 
 pub fn set_bookmark(latest: Bookmark) { @bookmark_slot.set(latest) }
+
+pub fn toggle_sound() { @muted_slot.set(not @is_muted) }

@@ -34,3 +34,10 @@ test "saved moves are only believed if they keep the rules" {
   tab.reload()
   expect moves_and_par(tab) == [moves, "3"]
 }
+
+test "the sound stays off" {
+  tab = visit("/")
+  tab.click("Turn the sound off")
+  tab.reload()
+  expect tab.is_visible("Turn the sound on")
+}
