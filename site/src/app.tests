@@ -117,3 +117,8 @@ test "after a hint in the wrong siding, the engine backs out without its cars" {
   enter(tab, "B")
   expect says(tab) == "Hint: pull out with FIRE." and moves_and_par(tab) == ["0", "3"]
 }
+
+test "pressing things at random never breaks the page" {
+  set_time_limit(120s)
+  visit(each("/", "/?yard=7", "/?yard=large-3")).run_random_steps(120)
+}

@@ -1,9 +1,10 @@
 // Steps and questions that the page tests share.
 import test_tabs { BrowserTab, css, open_tab, wait }
 
-// A low frame rate keeps long games quick.
+// A low frame rate keeps long games quick, and so does silence, since sound needs a real browser.
 pub fn visit(address: Str) -> BrowserTab {
   tab = open_tab(address)
+  tab.store(:local, "muted", "true")
   tab.set_frame_rate(10)
   tab
 }

@@ -1,5 +1,5 @@
 import test_tabs { css, open_blank_tab, open_tab }
-import ./driver { moves_and_par, shunt, tallies, yard_name, visit }
+import ./driver { clear_first_yard, moves_and_par, shunt, tallies, yard_name, visit }
 
 with test_tabs
 
@@ -35,8 +35,12 @@ test "saved moves are only believed if they keep the rules" {
   expect moves_and_par(tab) == [moves, "3"]
 }
 
-test "the sound stays off" {
+test "a yard can be cleared with the sound on, and once it's turned off it stays off" {
+  set_time_limit(120s)
   tab = visit("/")
+  tab.click("Turn the sound on")
+  clear_first_yard(tab)
+  tab.click("Play it again")
   tab.click("Turn the sound off")
   tab.reload()
   expect tab.is_visible("Turn the sound on")
