@@ -1,8 +1,8 @@
 import ./helpers { trip }
-import ./levels { levels }
+import ./levels
 
 // The first level is "work shop _ | fire _ | house _".
-fn first_game() -> Game { Game(levels[0].puzzle) }
+fn first_game() -> Game { Game(levels.numbered(1).puzzle) }
 
 fn shunt(edit game: Game, siding: Int, count: Int) -> Bool {
   game.set_route(siding)
@@ -28,16 +28,16 @@ test "undo takes back a push, and then a move" {
   game.undo()
   expect game.is_on_lead() and game.settled.train == ["FIRE"]
   game.undo()
-  expect game.settled == levels[0].puzzle.start and not game.can_undo()
+  expect game.settled == levels.numbered(1).puzzle.start and not game.can_undo()
 }
 
 test "moves that break the rules can't be replayed" {
-  expect Game.replay(levels[0].puzzle, [trip(1, 1), trip(2, 2)]) is not none
-  expect Game.replay(levels[0].puzzle, [trip(2, 1), trip(1, 2)]) is none
+  expect Game.replay(levels.numbered(1).puzzle, [trip(1, 1), trip(2, 2)]) is not none
+  expect Game.replay(levels.numbered(1).puzzle, [trip(2, 1), trip(1, 2)]) is none
 }
 
 test "after any muddle, the best moves still clear the yard" (level: u8, tries: List<(u8, u8)>) {
-  var game = Game(levels[Int(level) % levels.size].puzzle)
+  var game = Game(levels.numbered(1 + Int(level) % levels.count).puzzle)
   for (siding, count) in tries { _ = shunt(edit game, siding % 4, count % 4) }
 
   for _ in 0..40 {

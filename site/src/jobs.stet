@@ -1,9 +1,8 @@
 // A job names a yard to clear. Its code goes in the page's address and in what's saved.
 import time { Date }
 import ./generator { Scale }
-import ./levels { Level, levels }
+import ./levels { Level }
 
-// A job's number counts from 1, as the player sees it.
 pub type Job = numbered(Int) | daily(Date) | random(Scale, seed: Int)
 
 pub const seed_count = 100_000
@@ -18,7 +17,7 @@ pub fn Job.code(self) -> Text {
 
 pub fn Job.parse(code: Str) -> Job? {
   if Date.parse(code) is some(date) { return :daily(date) }
-  if code.to_int() is some(number) and 1 <= number <= levels.size { return :numbered(number) }
+  if code.to_int() is some(number) and 1 <= number <= levels.count { return :numbered(number) }
   (name, some(digits)) = code.cut('-') else return none
   seed = try digits.to_int()
   if not (0 <= seed < seed_count) { return none }
@@ -28,7 +27,7 @@ pub fn Job.parse(code: Str) -> Job? {
 // Gives none unless the game has found a yard for this job, and a way to clear it.
 pub fn Job.level(self) -> Level? {
   match self {
-    :numbered(number) => levels.get(number - 1)
+    :numbered(number) => levels.numbered(number)
     :daily(date) => made_up("Daily yard, {date}", :large, seed_count + date.day_number())
     :random(scale, seed) => made_up("{scale.title} yard no. {seed}", scale, seed)
   }
@@ -42,7 +41,7 @@ fn made_up(name: Str, scale: Scale, seed: Int) -> Level? {
 // What follows this job. `seed` is used if that's a yard that has to be made up.
 pub fn Job.next(self, seed: Int) -> Job {
   match self {
-    :numbered(number) if number < levels.size => :numbered(number + 1)
+    :numbered(number) if number < levels.count => :numbered(number + 1)
     :random(scale, _) => :random(scale, seed)
     else => :random(:large, seed)
   }

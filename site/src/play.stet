@@ -2,7 +2,7 @@
 import router
 import widgets/toasts
 import ./game { Game }
-import ./levels { levels }
+import ./levels
 import ./jobs { Job }
 import ./logbook
 import ./saved { Bookmark }
@@ -14,8 +14,8 @@ import ./scene { Run }
 import ./yard { Move, Yard }
 
 pub var job = Job.numbered(1)
-pub var level = levels[0]
-pub var game = Game(levels[0].puzzle)
+pub var level = levels.numbered(1)
+pub var game = Game(levels.numbered(1).puzzle)
 
 // Why the player's latest step was refused.
 pub var objection: Text? = none

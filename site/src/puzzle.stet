@@ -9,6 +9,11 @@ pub type Puzzle { pub readonly start: Yard, pub readonly solution: List<Move> }
 
 pub fn Puzzle.of(take start: Yard, budget: Int = solver.full_budget) -> Puzzle? {
   solution = try solver.solve(start, budget: budget)
+  Puzzle.checked(start, solution)
+}
+
+// Gives none unless these moves really do clear the yard.
+pub fn Puzzle.checked(take start: Yard, take solution: List<Move>) -> Puzzle? {
   if start.engine is not :lead or not start.is_cleared_by(solution) { return none }
   Puzzle { start, solution }
 }

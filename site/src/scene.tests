@@ -1,6 +1,6 @@
 import ./game { Game }
 import ./helpers { trip, yard_of }
-import ./levels { levels }
+import ./levels
 import ./plan { Shape }
 
 fn x_of(scene: Scene, word: Str) -> F64? {
@@ -42,7 +42,7 @@ fn poses(scene: Scene) -> List<Pose> { scene.cars.map(car => car.pose) + [scene.
 fn gap(a: Pose, b: Pose) -> F64 { (a.x - b.x).hypot(a.y - b.y) }
 
 test "through every level, nothing jumps between runs and nothing runs into anything else" {
-  puzzle = levels[each(0..levels.size)].puzzle
+  puzzle = levels.numbered(each(1..=levels.count)).puzzle
   plan = Plan(puzzle.start, each(Shape.wide, Shape.upright))
   runs = runs_to_clear(Game(puzzle))
   for i in 1..runs.size {

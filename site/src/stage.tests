@@ -1,6 +1,6 @@
 import json
 import test_tabs { css, open_tab }
-import ./levels { levels }
+import ./levels
 import ./saved { Bookmark }
 import ./yard { Move }
 import ./driver { enter, place_of, pull, says, tallies, visit }
@@ -21,7 +21,7 @@ test "on a phone the tracks run down the screen, and turning it keeps the game" 
 test "the picture draws back to keep the longest train in view" {
   (width, height) = each((1280, 720), (360, 740))
   tab = visit("/?yard=12")
-  solution = levels[11].puzzle.solution
+  solution = levels.numbered(12).puzzle.solution
   all_but_one = solution[..19] + [Move { siding: solution[19].siding, count: 7 }]
   tab.store(:local, "bookmark", json.encode(Bookmark { code: "12", moves: all_but_one }))
   tab.resize(width, height)

@@ -2,7 +2,7 @@
 import locale
 import ./generator { Scale }
 import ./jobs { Job }
-import ./levels { levels }
+import ./levels
 import ./play
 import ./puzzle { Puzzle }
 import ./saved
@@ -12,10 +12,11 @@ pub view Timetable(on.choose: Job) {
   var today = locale.local_date(Clock.now())
 
   <div class="jobs">
-    for i, level in levels key i {
+    for number in 1..=levels.count {
+      level = levels.numbered(number)
       <Ticket
-        job={:numbered(i + 1)}
-        name="{i + 1}. {level.name}"
+        job={:numbered(number)}
+        name="{number}. {level.name}"
         detail={summary(level.puzzle)}
         on.choose={on.choose(value)}
       />
