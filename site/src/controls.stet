@@ -93,6 +93,9 @@ view Cut(plan: Plan, game: Game, count: Int, pose: Pose) {
   live half = plan.shape.pitch / 2.0
   live side = if plan.shape == :wide { 48.0 } else { -64.0 }
 
+  // A car's button stops short of the handles, or it would cover part of its neighbor's.
+  live reach = @side.abs() - 20.0
+
   // On an upright plan the words stay level round the curves, and so do their buttons.
   live frame = if plan.shape == :wide { pose } else { Pose { ..pose, degrees: 90.0 } }
 
@@ -102,7 +105,7 @@ view Cut(plan: Plan, game: Game, count: Int, pose: Pose) {
     transform={@frame.transform()}
     on.press={play.pull_out(count)}
   >
-    <rect class="reach" x={-@half} y="-44" width={2.0 * @half} height="88" rx="10"/>
+    <rect class="reach" x={-@half} y={-@reach} width={2.0 * @half} height={2.0 * @reach} rx="10"/>
     if game.settled.allows(Move { siding: game.siding(), count }) {
       <path class="parting" d="M {@half} {0.3 * @side} V {@side}"/>
       <g

@@ -30,3 +30,13 @@ test "the picture draws back to keep the longest train in view" {
   (stage, engine) = (tab.bounding_box(css(".stage")), tab.bounding_box(css(".tanks")))
   expect engine.x > stage.x + 10.0 and engine.y > stage.y + 10.0
 }
+
+test "the edge of a pair of scissors belongs to it, and not to the next car" {
+  tab = visit("/")
+  tab.resize(1280, 720)
+  enter(tab, "A")
+  tab.point_at(css("[aria-label$=WORK] .disc"), 27.0, 8.0)
+  tab.pointer_down()
+  tab.pointer_up()
+  expect says(tab).starts_with("The engine has WORK, with 3 cars")
+}
