@@ -38,7 +38,7 @@ h2 { font: 700 1.6rem/1.25 var(--font-heading) }
 .cab button { min-height: 2.75rem }
 .cab .primary { min-width: 8.5rem; font-size: 1.05rem }
 
-@media (max-width: 44rem) {
+@media (max-width: 36rem), (max-width: 52rem) and (orientation: portrait) {
   .masthead { flex-wrap: wrap; gap: 0 0.75rem; padding: 0.4rem 0.75rem 0 }
   .tools { width: 100%; justify-content: space-between; gap: 0 }
   .tools button { padding-inline: 0.4rem; font-size: 0.85rem }
@@ -49,11 +49,13 @@ h2 { font: 700 1.6rem/1.25 var(--font-heading) }
   .score dd { font-size: 1.2rem }
   .cab { flex-direction: column; align-items: stretch; padding: 0.4rem 0.75rem 0.6rem }
   .cab p { min-height: 3lh; font-size: 1rem; line-height: 1.15 }
+  .cab button { padding-inline: 0.55rem; font-size: 0.85rem }
   .cab .primary { flex: 1; min-width: 0; font-size: 1rem }
 }
 
 @media (max-height: 30rem) {
-  .masthead, .cab { padding-block: 0.2rem }
+  .masthead, .cab { column-gap: 0.75rem; padding: 0.2rem 0.75rem }
+  h1 { font-size: 0.6rem }
   h2, .score dd { font-size: 1.1rem }
   .cab p { font-size: 0.95rem }
 }

@@ -41,7 +41,8 @@ pub view Help() {
         " or switch the yellow points yourself. Then pull out with all that's coupled, or press the scissors to part the train there."
       </li>
       <li>
-        <b>"Sidings are short."</b> " Each sign shows how many places are taken, out of how many."
+        <b>"Sidings are short."</b>
+        " Each sign shows how many cars have been left there, and how many fit."
       </li>
       <li>
         <b>"Match par for three stars."</b>

@@ -19,7 +19,8 @@ pub fn situation(game: Game) -> Text {
 
 fn meeting(game: Game) -> Text {
   siding = game.siding()
-  back = game.settled.sidings[siding].cars.first() else return "Siding {letter(siding)} is empty."
+  back = game.settled.sidings[siding].cars.first()
+    else return "Siding {letter(siding)} has nothing to couple to."
   front = game.settled.train.last() else return "The engine couples to {back}."
   if words.couples(front, back) { "{front}{back}! They couple." } else { mismatch(front, back) }
 }

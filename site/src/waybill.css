@@ -1,13 +1,13 @@
 .stars { color: rgb(140 135 115 / 0.35); letter-spacing: 0.06em; white-space: nowrap }
 .earned { color: #e0a316 }
 
-.waybill { width: min(40rem, 100vw - 2rem); max-width: none }
+.waybill { width: min(40rem, 100vw - 2rem); max-width: none; padding: 0.6rem }
 
 .slip {
   display: grid;
   justify-items: center;
   gap: 0.9rem;
-  padding: 1.5rem 1rem;
+  padding: 1.75rem 0.75rem;
   text-align: center;
   border: 4px double #c39a33;
   border-radius: 0.5rem;

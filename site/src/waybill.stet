@@ -22,7 +22,7 @@ pub view Waybill(on.close) {
       <ol class="consist" aria-label="The train">
         for car in @train { <li>{car}</li> }
       </ol>
-      <p class="freight">{words.spelled_by(@train).join(" · ").lower_ascii()}</p>
+      <p class="freight">{words.spelled_by(@train).join(", ").lower_ascii()}</p>
       <p class="verdict">{verdict()}</p>
       <div class="row">
         <button on.click={play.restart()}>"Play it again"</button>

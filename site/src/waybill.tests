@@ -7,7 +7,7 @@ test "the waybill lists the train and its compounds, and leads to the next yard"
   tab = visit("/")
   clear_first_yard(tab)
   expect tab.texts(css(".consist li")) == ["FIRE", "HOUSE", "WORK", "SHOP"]
-  expect tab.is_visible("firehouse · housework · workshop")
+  expect tab.is_visible("firehouse, housework, workshop")
   expect tab.is_visible("3 moves. It can't be done in fewer.") and tab.count(css(".earned")) == 3
   tab.click(css("dialog .primary"))
   expect yard_name(tab) == "Teatime Halt" and moves_and_par(tab) == ["0", "4"]
