@@ -61,6 +61,7 @@ test "the engine goes where the points lead, and they're locked while it's there
   expect tab.texts(css("[aria-current] .letter")) == ["A"]
   tab.click("Switch the points between A and B")
   expect (tab.attribute(css(".route"), "d") else "").ends_with(" 400.0,124.0")
+  expect tab.attribute(css("[aria-label$='A and B'] .arrow"), "style") == "rotate: 40deg;"
   tab.click("Push in")
   expect says(tab).starts_with("The engine couples to HOUSE.")
   tab.click("Switch the points between A and B")

@@ -42,3 +42,10 @@ test "keys don't drive the engine from behind a dialog" {
   tab.press("escape")
   expect tab.is_disabled("Undo")
 }
+
+test "the handle that Pull out would use is marked" {
+  tab = visit("/")
+  press_all(tab, "a up")
+  wait(2s)
+  expect tab.count(css(".chosen")) == 1 and tab.count(css("[aria-label$=WORK] .chosen")) == 1
+}
