@@ -62,7 +62,7 @@ view Cab() {
       <button disabled={play.game.is_cleared()} on.click={play.ask_for_hint()}>
         <Icon name={icons.lightbulb}/><span>"Hint"</span>
       </button>
-      <button disabled={not play.game.can_undo()} on.click={play.restart()}>
+      <button disabled={not play.game.can_undo() and not play.was_hinted} on.click={play.restart()}>
         <Icon name={icons.rotate_ccw}/><span>"Restart"</span>
       </button>
       <button disabled={not play.game.can_undo()} on.click={play.undo()}>

@@ -39,3 +39,11 @@ test "a hint costs the third star even after a reload, but not on a fresh attemp
   clear_first_yard(tab)
   expect tab.count(css(".earned")) == 3
 }
+
+test "Restart forgets a hint that was taken before the first move" {
+  tab = visit("/")
+  tab.click("Hint")
+  tab.click("Restart")
+  clear_first_yard(tab)
+  expect tab.count(css(".earned")) == 3
+}
