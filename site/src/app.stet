@@ -2,11 +2,11 @@ import icons { Icon }
 import widgets/toasts
 import ./keys
 import ./motion
-import ./waybill { Waybill }
 import ./panels { Panels }
 import ./play
 import ./saved
 import ./stage { Stage }
+import ./waybill { Waybill }
 
 view Page() {
   <main on.keydown={keys.press(event)}>
@@ -60,13 +60,13 @@ view Cab() {
     <p role="status" class.objection={play.objection is not none}>{play.message}</p>
     <div class="row">
       <button disabled={play.game.is_cleared()} on.click={play.ask_for_hint()}>
-        <Icon name={icons.lightbulb}/><span>"Hint"</span>
+        <Icon name={icons.lightbulb}/>"Hint"
       </button>
       <button disabled={not play.game.can_undo() and not play.was_hinted} on.click={play.restart()}>
-        <Icon name={icons.rotate_ccw}/><span>"Restart"</span>
+        <Icon name={icons.rotate_ccw}/>"Restart"
       </button>
       <button disabled={not play.game.can_undo()} on.click={play.undo()}>
-        <Icon name={icons.undo_2}/><span>"Undo"</span>
+        <Icon name={icons.undo_2}/>"Undo"
       </button>
       <button
         class="primary"

@@ -1,10 +1,10 @@
 // The dialogs that open from the masthead.
 import icons { Icon }
 import widgets/dialog
-import ./word_list { WordList }
 import ./help { Help }
 import ./play
 import ./timetable { Timetable }
+import ./word_list { WordList }
 
 pub table Panel | title: Str {
   yards         | "Yards"

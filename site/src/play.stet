@@ -2,15 +2,15 @@
 import router
 import widgets/toasts
 import ./game { Game }
-import ./levels
 import ./jobs { Job }
+import ./levels
 import ./logbook
-import ./saved { Bookmark }
-import ./words
 import ./motion
 import ./narration
 import ./points { Fork }
+import ./saved { Bookmark }
 import ./scene { Run }
+import ./words
 import ./yard { Move, Yard }
 
 pub var job = Job.numbered(1)

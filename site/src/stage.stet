@@ -3,9 +3,9 @@
 import ./controls { Cuts, Levers, SidingButton }
 import ./motion
 import ./plan { Plan, Shape }
-import ./scenery { Scenery }
 import ./play
 import ./scene { Run, Scene }
+import ./scenery { Scenery }
 import ./stock { Steam, Stock }
 import ./tracks { Tracks }
 
