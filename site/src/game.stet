@@ -65,6 +65,7 @@ pub fn Game.longest_pull(self) -> Int {
 
 // Returns false if the rules refuse. Coming out with the same train as went in isn't a move.
 pub fn Game.pull_out(edit self, count: Int) -> Bool {
+  claim result == old (@is_pushed_in and @settled.allows(Move { siding: @siding(), count }))
   claim if result { @settled.train.size == count } else { identical(self, old self) }
 
   move = Move { siding: @siding(), count }
