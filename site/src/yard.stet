@@ -112,21 +112,59 @@ pub fn Yard.pull(edit self, move: Move) {
   @engine = if @sidings.all(it => it.cars.is_empty()) { :away } else { :lead }
 }
 
+// The siding and the cars are there, those that are pulled all couple, and the rest fit.
+pub spec fn keeps_the_rules(yard: Yard, move: Move) -> Bool {
+  siding = yard.sidings.get(move.siding) else return false
+  cars = yard.train + siding.cars
+  0 <= move.count <= cars.size
+    and is_coupled(cars[..move.count])
+    and cars.size - move.count <= siding.length
+}
+
+// Whether this move takes the cars from where they were to where they are now.
+pub spec fn shunts(move: Move, was: Yard, now: Yard) -> Bool {
+  now.train.size == move.count
+    and now.sidings.size == was.sidings.size
+    and every i, siding in was.sidings {
+      now.sidings[i].length == siding.length
+        and if i == move.siding {
+          now.train + now.sidings[i].cars == was.train + siding.cars
+        } else {
+          now.sidings[i] == siding
+        }
+    }
+}
+
 pub fn Yard.allows(self, move: Move) -> Bool {
+  claim result == keeps_the_rules(self, move)
+
   0 <= move.siding < @sidings.size
     and 0 <= move.count <= @row(move.siding).size
     and @refusal(move) is none
 }
 
 fn Yard.after_move(take self, move: Move) -> Yard? {
+  claim (result is not none) == (old @engine is :lead and keeps_the_rules(old self, move))
+  claim if result is some(next) { shunts(move, old self, next) }
+  claim if result is some(next) {
+    next.engine == if next.sidings.all(it => it.cars.is_empty()) { Place.away } else { Place.lead }
+  }
+
   if @engine is not :lead or not @allows(move) { return none }
   @push(move.siding)
   @pull(move)
   self
 }
 
+// Each move is made from where the one before it ended, and nothing follows one that's refused.
+pub spec fn played(start: Yard, moves: [Move]) -> Yard? {
+  latest = moves.last() else return start
+  (try played(start, moves[..moves.size - 1])).after_move(latest)
+}
+
 // The yard after these moves, or none if one of them is against the rules.
 pub fn Yard.after(self, moves: [Move]) -> Yard? {
+  claim result == played(self, moves)
   claim if moves.is_empty() { result == self }
   claim if result is some(end) { end.roster == @roster and end.sidings.size == @sidings.size }
   claim if result is some(end) and moves.last() is some(move) { end.train.size == move.count }
@@ -139,6 +177,16 @@ pub fn Yard.after(self, moves: [Move]) -> Yard? {
 
 pub fn Yard.is_cleared_by(self, moves: [Move]) -> Bool {
   @after(moves) is some(end) and end.engine is :away
+}
+
+// If a list of moves is accepted, then every one of them was legal in its turn, and was made.
+pub proof fn makes_every_move(start: Yard, moves: [Move], at: Int) {
+  require played(start, moves) is not none and 0 <= at < moves.size
+  claim played(start, moves[..at]) is some(was)
+    and played(start, moves[..at + 1]) is some(now)
+    and was.engine is :lead
+    and keeps_the_rules(was, moves[at])
+    and shunts(moves[at], was, now)
 }
 
 pub proof fn leaves_with_every_car(yard: Yard) {

@@ -43,3 +43,21 @@ test "a move that names no siding, or cars that aren't there, is refused" {
   move = each(trip(-1, 0), trip(2, 0), trip(0, -1), trip(0, 2))
   expect yard_of("fire | work").after([move]) is none
 }
+
+test "every move of a list is made, in its turn" {
+  moves = [trip(0, 2), trip(1, 1), trip(2, 0), trip(1, 1)]
+  end = yard_of("work shop _ | fire _ | house _").after(moves) else panic("refused")
+  expect end.sidings.map(it => it.cars.join(" ")) == ["", "FIRE", "WORK HOUSE"]
+  expect end.train == ["SHOP"]
+}
+
+test "one illegal move spoils a list, wherever it comes" {
+  yard = yard_of("work shop _ | fire _ | house _")
+  var moves: List<Move> = [trip(0, 2), trip(1, 1), trip(2, 0), trip(1, 1)]
+
+  // In turn, these name no siding, overfill one, pull SHOP + FIRE twice, and take too many cars.
+  (at, illegal) =
+    each((0, trip(3, 1)), (1, trip(1, 0)), (2, trip(1, 3)), (3, trip(1, 2)), (4, trip(0, 2)))
+  moves.insert(at, illegal)
+  expect yard.after(moves) is none
+}
