@@ -3,7 +3,7 @@ import ./points { Fork, Points }
 import ./puzzle { Puzzle }
 import ./solver
 import ./words
-import ./yard { Move, Yard }
+import ./yard { Move, Place, Yard, played }
 
 // `settled` is the yard as the latest move left it, even if the engine has pushed in since.
 pub type Game {
@@ -14,7 +14,11 @@ pub type Game {
   pub readonly is_pushed_in: Bool = false,
 }
   // The cars only get anywhere by legal moves, and every one of those is counted.
-  claim if @puzzle.start.after(@moves) returns replayed { replayed == @settled }
+  claim played(@puzzle.start, @moves) == @settled
+  // The points always lead to one of this yard's sidings.
+  claim @points.siding_count == @settled.sidings.size
+  // Between moves the engine is on the lead, unless it has left, and then it can't push in.
+  claim @settled.engine is :lead or (@settled.engine is :away and not @is_pushed_in)
 
 pub fn Game.new(puzzle: Puzzle) -> Game {
   Game { puzzle, moves: [], settled: puzzle.start, points: Points(puzzle.start.sidings.size) }
@@ -33,7 +37,13 @@ pub fn Game.siding(self) -> Int { @points.siding() }
 
 pub fn Game.row(self) -> List<Text> { @settled.row(@siding()) }
 
+// The yard as the page draws it.
 pub fn Game.yard(self) -> Yard {
+  claim never panics except ["deep recursion"]
+  claim result.engine == if @is_pushed_in { Place.siding(@siding()) } else { @settled.engine }
+  claim result.train == @settled.train
+  claim result.sidings.map(it => it.cars) == @settled.sidings.map(it => it.cars)
+
   var now = @settled
   if @is_pushed_in { now.push(@siding()) }
   now
@@ -41,17 +51,27 @@ pub fn Game.yard(self) -> Yard {
 
 pub fn Game.switch_points(edit self, fork: Fork) {
   claim if old @is_pushed_in { identical(self, old self) }
+  claim identical(self, Game { ..old self, points: @points })
 
   if @is_on_lead() { @points.switch(fork) }
 }
 
 pub fn Game.set_route(edit self, siding: Int) {
   claim if old @is_pushed_in { identical(self, old self) }
+  claim identical(self, Game { ..old self, points: @points })
+  claim if @settled.engine is :lead and not @is_pushed_in and 0 <= siding < @settled.sidings.size {
+    @siding() == siding
+  }
 
   if @is_on_lead() { @points.lead_to(siding) }
 }
 
+// The engine can push anything, so nothing stops it unless it has already left the yard.
 pub fn Game.push_in(edit self) {
+  claim never panics
+  claim @is_pushed_in == (old @settled.engine is not :away)
+  claim identical(self, Game { ..old self, is_pushed_in: @is_pushed_in })
+
   if @is_on_lead() { @is_pushed_in = true }
 }
 

@@ -1,4 +1,4 @@
-import ./helpers { trip }
+import ./helpers { trip, yard_of }
 import ./levels
 
 // The first level is "work shop _ | fire _ | house _".
@@ -14,6 +14,16 @@ test "looking into a siding and backing out again is free" {
   var game = first_game()
   expect shunt(edit game, 1, 1) and shunt(edit game, 2, 1)
   expect game.moves == [trip(1, 1)]
+}
+
+test "a long train can push into any siding, even a full one whose car won't couple" {
+  puzzle = Puzzle.of(yard_of("fire work shop | camp | _ | _ _")) else panic("there's no way")
+  var game = Game(puzzle)
+  expect shunt(edit game, 0, 3)
+  siding = each(0..4)
+  game.set_route(siding)
+  game.push_in()
+  expect game.yard().engine == :siding(siding) and game.yard().train == ["FIRE", "WORK", "SHOP"]
 }
 
 test "the engine can't pull cars from a siding that it hasn't pushed into" {

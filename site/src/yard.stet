@@ -70,6 +70,7 @@ pub fn Yard.row(self, siding: Int) -> List<Text> { @train + @sidings[siding].car
 // The engine can push anything, so it's never refused for what the cars say.
 pub fn Yard.push(edit self, siding: Int) {
   require @engine is :lead and 0 <= siding < @sidings.size
+  claim never panics
   claim @engine == :siding(siding) and @train == old @train and @roster == old @roster
   claim @sidings.size == old @sidings.size
   claim every i, before in old @sidings {
