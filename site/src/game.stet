@@ -3,7 +3,7 @@ import ./points { Fork, Points }
 import ./puzzle { Puzzle }
 import ./solver
 import ./words
-import ./yard { Move, Place, Yard, played }
+import ./yard { Move, Place, Yard, played, shunts }
 
 // `settled` is the yard as the latest move left it, even if the engine has pushed in since.
 pub type Game {
@@ -21,11 +21,18 @@ pub type Game {
   claim @settled.engine is :lead or (@settled.engine is :away and not @is_pushed_in)
 
 pub fn Game.new(puzzle: Puzzle) -> Game {
+  claim result.puzzle == puzzle and result.moves.is_empty() and not result.is_pushed_in
+
   Game { puzzle, moves: [], settled: puzzle.start, points: Points(puzzle.start.sidings.size) }
 }
 
-// Gives none if one of the moves is against the rules.
+// Gives none if one of the moves is against the rules or moves no car. The page saves neither.
 pub fn Game.replay(puzzle: Puzzle, moves: [Move]) -> Game? {
+  claim (result is none) == (played(puzzle.start, moves) is none)
+  claim if result is some(game) {
+    game.puzzle == puzzle and game.moves == moves and not game.is_pushed_in
+  }
+
   Game { ..Game(puzzle), moves, settled: try puzzle.start.after(moves) }
 }
 
@@ -87,6 +94,16 @@ pub fn Game.longest_pull(self) -> Int {
 pub fn Game.pull_out(edit self, count: Int) -> Bool {
   claim result == old (@is_pushed_in and @settled.allows(Move { siding: @siding(), count }))
   claim if result { @settled.train.size == count } else { identical(self, old self) }
+  claim @puzzle == old @puzzle and @points == old @points
+  spec trip = Move { siding: old @siding(), count }
+  claim if result { shunts(trip, old @settled, @settled) and not @is_pushed_in }
+
+  // A trip adds one move if it takes or leaves cars, and otherwise none.
+  claim if @settled.train == old @settled.train {
+    @moves == old @moves
+  } else {
+    @moves == old @moves + [trip]
+  }
 
   move = Move { siding: @siding(), count }
   if not @is_pushed_in or not @settled.allows(move) { return false }
@@ -103,6 +120,13 @@ pub fn Game.can_undo(self) -> Bool { @is_pushed_in or not @moves.is_empty() }
 
 // Takes back the push if the engine is in a siding, and otherwise the latest move.
 pub fn Game.undo(edit self) {
+  claim @puzzle == old @puzzle and not @is_pushed_in
+  claim if not old @is_pushed_in and (old @moves).last() is some(latest) {
+    @moves + [latest] == old @moves and shunts(latest, @settled, old @settled)
+  } else {
+    identical(self, Game { ..old self, is_pushed_in: false })
+  }
+
   if @is_pushed_in {
     @is_pushed_in = false
   } else if @moves.pop() is some(undone) {

@@ -41,6 +41,22 @@ test "undo takes back a push, and then a move" {
   expect game.settled == levels.numbered(1).puzzle.start and not game.can_undo()
 }
 
+test "undo takes back only the latest of several moves, and leads the points to its siding" {
+  var game = first_game()
+  expect shunt(edit game, 1, 1) and shunt(edit game, 2, 2) and shunt(edit game, 0, 4)
+  game.undo()
+  expect game.moves == [trip(1, 1), trip(2, 2)] and game.is_on_lead()
+  game.undo()
+  expect game.moves == [trip(1, 1)] and game.settled.train == ["FIRE"] and game.siding() == 2
+}
+
+test "a look can't be replayed as a move, wherever it comes" {
+  var moves: List<Move> = [trip(1, 1), trip(2, 2)]
+  at = each(0..=2)
+  moves.insert(at, trip(0, at))
+  expect Game.replay(levels.numbered(1).puzzle, moves) is none
+}
+
 test "moves that break the rules can't be replayed" {
   expect Game.replay(levels.numbered(1).puzzle, [trip(1, 1), trip(2, 2)]) is not none
   expect Game.replay(levels.numbered(1).puzzle, [trip(2, 1), trip(1, 2)]) is none

@@ -35,6 +35,13 @@ test "saved moves are only believed if they keep the rules" {
   expect moves_and_par(tab) == [moves, "3"]
 }
 
+test "a saved trip that moves no car isn't counted" {
+  tab = visit("/")
+  tab.store(:local, "bookmark", `{"code": "1", "moves": [{"siding": 0, "count": 0}]}`)
+  tab.reload()
+  expect moves_and_par(tab) == ["0", "3"] and tab.is_disabled("Undo")
+}
+
 test "a yard can be cleared with the sound on, and once it's turned off it stays off" {
   set_time_limit(120s)
   tab = visit("/")

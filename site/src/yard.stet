@@ -144,14 +144,16 @@ pub fn Yard.allows(self, move: Move) -> Bool {
     and @refusal(move) is none
 }
 
+// A trip that takes no car and leaves none is only a look, so it isn't accepted as a move.
 fn Yard.after_move(take self, move: Move) -> Yard? {
-  claim (result is not none) == (old @engine is :lead and keeps_the_rules(old self, move))
+  claim (result is not none)
+    == old (@engine is :lead and keeps_the_rules(self, move) and move.count != @train.size)
   claim if result is some(next) { shunts(move, old self, next) }
   claim if result is some(next) {
     next.engine == if next.sidings.all(it => it.cars.is_empty()) { Place.away } else { Place.lead }
   }
 
-  if @engine is not :lead or not @allows(move) { return none }
+  if @engine is not :lead or not @allows(move) or move.count == @train.size { return none }
   @push(move.siding)
   @pull(move)
   self
@@ -163,7 +165,7 @@ pub spec fn played(start: Yard, moves: [Move]) -> Yard? {
   (try played(start, moves[..moves.size - 1])).after_move(latest)
 }
 
-// The yard after these moves, or none if one of them is against the rules.
+// The yard after these moves, or none if one of them is against the rules or moves no car.
 pub fn Yard.after(self, moves: [Move]) -> Yard? {
   claim result == played(self, moves)
   claim if moves.is_empty() { result == self }
@@ -180,7 +182,7 @@ pub fn Yard.is_cleared_by(self, moves: [Move]) -> Bool {
   @after(moves) is some(end) and end.engine is :away
 }
 
-// If a list of moves is accepted, then every one of them was legal in its turn, and was made.
+// If a list of moves is accepted, then every one of them was legal in its turn, and moved cars.
 pub proof fn makes_every_move(start: Yard, moves: [Move], at: Int) {
   require played(start, moves) is not none and 0 <= at < moves.size
   claim played(start, moves[..at]) is some(was)
@@ -188,6 +190,7 @@ pub proof fn makes_every_move(start: Yard, moves: [Move], at: Int) {
     and was.engine is :lead
     and keeps_the_rules(was, moves[at])
     and shunts(moves[at], was, now)
+    and now.train != was.train
 }
 
 pub proof fn leaves_with_every_car(yard: Yard) {
