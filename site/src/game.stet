@@ -92,6 +92,7 @@ pub fn Game.longest_pull(self) -> Int {
 
 // Returns false if the rules refuse. Coming out with the same train as went in isn't a move.
 pub fn Game.pull_out(edit self, count: Int) -> Bool {
+  claim never panics except ["deep recursion"]
   claim result == old (@is_pushed_in and @settled.allows(Move { siding: @siding(), count }))
   claim if result { @settled.train.size == count } else { identical(self, old self) }
   claim @puzzle == old @puzzle and @points == old @points
@@ -120,6 +121,7 @@ pub fn Game.can_undo(self) -> Bool { @is_pushed_in or not @moves.is_empty() }
 
 // Takes back the push if the engine is in a siding, and otherwise the latest move.
 pub fn Game.undo(edit self) {
+  claim never panics except ["deep recursion"]
   claim @puzzle == old @puzzle and not @is_pushed_in
   claim if not old @is_pushed_in and (old @moves).last() is some(latest) {
     @moves + [latest] == old @moves and shunts(latest, @settled, old @settled)
