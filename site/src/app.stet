@@ -33,7 +33,7 @@ view Masthead() {
     </hgroup>
     <dl class="score">
       <div><dt>"Moves"</dt><dd>"{play.game.moves.size}"</dd></div>
-      <div><dt>"Par"</dt><dd>"{play.game.puzzle.par()}"</dd></div>
+      <div><dt>"Par"</dt><dd>"{play.level.puzzle.par()}"</dd></div>
     </dl>
     <div class="tools">
       <button class="ghost" on.click={panels.show(:yards)}><Icon name={icons.map}/>"Yards"</button>
@@ -62,7 +62,10 @@ view Cab() {
       <button disabled={play.game.is_cleared()} on.click={play.ask_for_hint()}>
         <Icon name={icons.lightbulb}/>"Hint"
       </button>
-      <button disabled={not play.game.can_undo() and not play.was_hinted} on.click={play.restart()}>
+      <button
+        disabled={not play.game.can_undo() and not play.game.was_hinted}
+        on.click={play.restart()}
+      >
         <Icon name={icons.rotate_ccw}/>"Restart"
       </button>
       <button disabled={not play.game.can_undo()} on.click={play.undo()}>

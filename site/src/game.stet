@@ -1,39 +1,85 @@
-// One attempt at a puzzle: where the cars are, how the points lie, and the moves so far.
+// One attempt at a yard: where the cars are, how the points lie, and all that its score depends on.
+import json { Json }
+import ./jobs { Job }
+import ./levels { Level }
 import ./points { Fork, Points }
-import ./puzzle { Puzzle }
 import ./solver
 import ./words
 import ./yard { Move, Place, Yard, played, shunts }
 
 // `settled` is the yard as the latest move left it, even if the engine has pushed in since.
 pub type Game {
-  pub readonly puzzle: Puzzle,
+  pub readonly job: Job,
+  pub readonly level: Level,
   pub readonly moves: List<Move>,
   pub readonly settled: Yard,
   pub readonly points: Points,
   pub readonly is_pushed_in: Bool = false,
+  pub readonly was_hinted: Bool = false,
 }
+  // The yard that's being played, and so its par, is the one that the job names.
+  claim @job.level() == @level
   // The cars only get anywhere by legal moves, and every one of those is counted.
-  claim played(@puzzle.start, @moves) == @settled
+  claim played(@level.puzzle.start, @moves) == @settled
   // The points always lead to one of this yard's sidings.
   claim @points.siding_count == @settled.sidings.size
   // Between moves the engine is on the lead, unless it has left, and then it can't push in.
   claim @settled.engine is :lead or (@settled.engine is :away and not @is_pushed_in)
+  // A game stays in its own yard, and never forgets a hint.
+  claim every method { @job == old @job and (@was_hinted or not old @was_hinted) }
 
-pub fn Game.new(puzzle: Puzzle) -> Game {
-  claim result.puzzle == puzzle and result.moves.is_empty() and not result.is_pushed_in
+// Gives none unless this job has a yard that can be cleared.
+pub fn Game.of(job: Job) -> Game? {
+  claim (result is none) == (job.level() is none)
+  claim if result is some(game) { game.job == job and is_fresh(game) }
 
-  Game { puzzle, moves: [], settled: puzzle.start, points: Points(puzzle.start.sidings.size) }
+  fresh(job, try job.level())
 }
 
-// Gives none if one of the moves is against the rules or moves no car. The page saves neither.
-pub fn Game.replay(puzzle: Puzzle, moves: [Move]) -> Game? {
-  claim (result is none) == (played(puzzle.start, moves) is none)
+pub fn Game.restarted(self) -> Game {
+  claim result.job == @job and is_fresh(result)
+
+  fresh(@job, @level)
+}
+
+pub spec fn is_fresh(game: Game) -> Bool {
+  game.moves.is_empty() and not game.is_pushed_in and not game.was_hinted
+}
+
+fn fresh(job: Job, level: Level) -> Game {
+  proved require job.level() == level
+
+  start = level.puzzle.start
+  Game { job, level, moves: [], settled: start, points: Points(start.sidings.size) }
+}
+
+// Only the moves of the latest game are kept, so that it's rebuilt under the rules when it's read.
+pub data Bookmark { code: Text = "1", moves: List<Move> = [], was_hinted: Bool = false }
+Bookmark is Json
+
+pub fn Game.bookmark(self) -> Bookmark {
+  Bookmark { code: @job.code(), moves: @moves, was_hinted: @was_hinted }
+}
+
+// Gives none if the bookmark is another yard's, or if one of its moves is against the rules or
+// moves no car. The page saves no such move.
+pub fn Game.resumed(self, bookmark: Bookmark) -> Game? {
   claim if result is some(game) {
-    game.puzzle == puzzle and game.moves == moves and not game.is_pushed_in
+    game.job == @job and game.bookmark() == bookmark and not game.is_pushed_in
   }
 
-  Game { ..Game(puzzle), moves, settled: try puzzle.start.after(moves) }
+  if bookmark.code != @job.code() { return none }
+  settled = try @level.puzzle.start.after(bookmark.moves)
+  Game { ..@restarted(), moves: bookmark.moves, settled, was_hinted: bookmark.was_hinted }
+}
+
+// A bookmark always brings back the moves, the cars and the hint, when its yard is opened again.
+pub proof fn carries_on(left: Game, opened: Game) {
+  require left.job == opened.job
+  claim opened.resumed(left.bookmark()) is some(later)
+    and later.moves == left.moves
+    and later.settled == left.settled
+    and later.was_hinted == left.was_hinted
 }
 
 pub fn Game.is_cleared(self) -> Bool { @settled.engine is :away }
@@ -95,7 +141,7 @@ pub fn Game.pull_out(edit self, count: Int) -> Bool {
   claim never panics except ["deep recursion"]
   claim result == old (@is_pushed_in and @settled.allows(Move { siding: @siding(), count }))
   claim if result { @settled.train.size == count } else { identical(self, old self) }
-  claim @puzzle == old @puzzle and @points == old @points
+  claim @was_hinted == old @was_hinted and @points == old @points
   spec trip = Move { siding: old @siding(), count }
   claim if result { shunts(trip, old @settled, @settled) and not @is_pushed_in }
 
@@ -110,7 +156,7 @@ pub fn Game.pull_out(edit self, count: Int) -> Bool {
   if not @is_pushed_in or not @settled.allows(move) { return false }
   if count != @settled.train.size {
     @moves.push(move)
-    @settled = @puzzle.start.after(@moves) else panic("the move was allowed")
+    @settled = @level.puzzle.start.after(@moves) else panic("the move was allowed")
   }
 
   @is_pushed_in = false
@@ -122,7 +168,7 @@ pub fn Game.can_undo(self) -> Bool { @is_pushed_in or not @moves.is_empty() }
 // Takes back the push if the engine is in a siding, and otherwise the latest move.
 pub fn Game.undo(edit self) {
   claim never panics except ["deep recursion"]
-  claim @puzzle == old @puzzle and not @is_pushed_in
+  claim @was_hinted == old @was_hinted and not @is_pushed_in
   claim if not old @is_pushed_in and (old @moves).last() is some(latest) {
     @moves + [latest] == old @moves and shunts(latest, @settled, old @settled)
   } else {
@@ -132,10 +178,15 @@ pub fn Game.undo(edit self) {
   if @is_pushed_in {
     @is_pushed_in = false
   } else if @moves.pop() is some(undone) {
-    @settled = @puzzle.start.after(@moves) else panic("the earlier moves were legal")
+    @settled = @level.puzzle.start.after(@moves) else panic("the earlier moves were legal")
     @points.lead_to(undone.siding)
   }
 }
 
 // The first move of a shortest way to finish from here.
-pub fn Game.best_move(self) -> Move? { (try solver.solve(@settled)).first() }
+pub fn Game.take_hint(edit self) -> Move? {
+  claim identical(self, Game { ..old self, was_hinted: true })
+
+  @was_hinted = true
+  (try solver.solve(@settled)).first()
+}

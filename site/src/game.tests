@@ -1,8 +1,14 @@
-import ./helpers { trip, yard_of }
+import ./helpers { trip }
 import ./levels
 
+fn numbered_game(number: Int) -> Game {
+  Game.of(:numbered(number)) else panic("there's no such yard")
+}
+
 // The first level is "work shop _ | fire _ | house _".
-fn first_game() -> Game { Game(levels.numbered(1).puzzle) }
+fn first_game() -> Game { numbered_game(1) }
+
+fn replay(moves: [Move]) -> Game? { first_game().resumed(Bookmark { code: "1", moves }) }
 
 fn shunt(edit game: Game, siding: Int, count: Int) -> Bool {
   game.set_route(siding)
@@ -17,13 +23,13 @@ test "looking into a siding and backing out again is free" {
 }
 
 test "a long train can push into any siding, even a full one whose car won't couple" {
-  puzzle = Puzzle.of(yard_of("fire work shop | camp | _ | _ _")) else panic("there's no way")
-  var game = Game(puzzle)
-  expect shunt(edit game, 0, 3)
+  // This level is "wind pipe | shell sea bag tail | _ | fish line".
+  var game = numbered_game(12)
+  expect shunt(edit game, 0, 2)
   siding = each(0..4)
   game.set_route(siding)
   game.push_in()
-  expect game.yard().engine == :siding(siding) and game.yard().train == ["FIRE", "WORK", "SHOP"]
+  expect game.yard().engine == :siding(siding) and game.yard().train == ["WIND", "PIPE"]
 }
 
 test "the engine can't pull cars from a siding that it hasn't pushed into" {
@@ -54,23 +60,29 @@ test "a look can't be replayed as a move, wherever it comes" {
   var moves: List<Move> = [trip(1, 1), trip(2, 2)]
   at = each(0..=2)
   moves.insert(at, trip(0, at))
-  expect Game.replay(levels.numbered(1).puzzle, moves) is none
+  expect replay(moves) is none
 }
 
 test "moves that break the rules can't be replayed" {
-  expect Game.replay(levels.numbered(1).puzzle, [trip(1, 1), trip(2, 2)]) is not none
-  expect Game.replay(levels.numbered(1).puzzle, [trip(2, 1), trip(1, 2)]) is none
+  expect replay([trip(1, 1), trip(2, 2)]) is not none
+  expect replay([trip(2, 1), trip(1, 2)]) is none
+}
+
+test "a bookmark is only resumed in its own yard, even if its moves would suit another" {
+  moves: List<Move> = [trip(1, 1)]
+  expect numbered_game(2).resumed(Bookmark { code: "2", moves })?.settled.train == ["TEA"]
+  expect numbered_game(2).resumed(Bookmark { code: "1", moves }) is none
 }
 
 test "after any muddle, the best moves still clear the yard" (level: u8, tries: List<(u8, u8)>) {
-  var game = Game(levels.numbered(1 + Int(level) % levels.count).puzzle)
+  var game = numbered_game(1 + Int(level) % levels.count)
   for (siding, count) in tries { _ = shunt(edit game, siding % 4, count % 4) }
 
   for _ in 0..40 {
-    move = game.best_move() else break
+    move = game.take_hint() else break
     if game.is_pushed_in { game.undo() }
     expect shunt(edit game, move.siding, move.count)
   }
 
-  expect game.is_cleared() and game.moves.size >= game.puzzle.par()
+  expect game.is_cleared() and game.moves.size >= game.level.puzzle.par()
 }

@@ -3,32 +3,30 @@ import router
 import widgets/toasts
 import ./game { Game }
 import ./jobs { Job }
-import ./levels
 import ./logbook
 import ./motion
 import ./narration
 import ./points { Fork }
-import ./saved { Bookmark }
+import ./saved
 import ./scene { Run }
 import ./words
 import ./yard { Move, Yard }
 
-pub var job = Job.numbered(1)
-pub var level = levels.numbered(1)
-pub var game = Game(levels.numbered(1).puzzle)
+pub var game = Game.of(:numbered(1)) else panic("there's no first yard")
+pub live job = @game.job
+pub live level = @game.level
 
 // Why the player's latest step was refused.
 pub var objection: Text? = none
 
 // A hint lasts until the next move, whether or not that follows it.
 pub var hint: Move? = none
-pub var was_hinted = false
 
 // How many cars "Pull out" takes.
 pub var cut = 0
 
 pub live message = @objection else commentary()
-pub live stars = logbook.stars_for(@game.moves.size, @game.puzzle.par(), @was_hinted)
+pub live stars = logbook.stars_for(@game.moves.size, @level.puzzle.par(), @game.was_hinted)
 
 // A yard that the address names comes before the one that was being played.
 task resume {
@@ -40,18 +38,13 @@ task resume {
     router.replace("?yard={@job.code()}")
   }
 
-  if @job.code() == bookmark.code and Game.replay(@level.puzzle, bookmark.moves) is some(resumed) {
-    @game = resumed
-    @was_hinted = bookmark.was_hinted
-  }
+  if @game.resumed(bookmark) is some(resumed) { @game = resumed }
 }
 
 // Returns false, and changes nothing, unless the code names a yard that can be cleared.
 fn load(code: Str) -> Bool {
   named = Job.parse(code) else return false
-  @level = named.level() else return false
-  @job = named
-  @game = Game(@level.puzzle)
+  @game = Game.of(named) else return false
   true
 }
 
@@ -69,7 +62,7 @@ pub fn open(chosen: Job) {
 pub fn open_next() { open(@job.next(Random.below(jobs.seed_count))) }
 
 fn save() {
-  saved.set_bookmark(Bookmark { code: @job.code(), moves: @game.moves, was_hinted: @was_hinted })
+  saved.set_bookmark(@game.bookmark())
   if @game.is_cleared() {
     saved.record(@job.code(), @stars, words.spelled_by(@game.settled.train))
   }
@@ -146,8 +139,7 @@ fn run_from(before: Yard) {
 
 pub fn ask_for_hint() {
   if @game.is_cleared() { return }
-  @hint = @game.best_move()
-  @was_hinted = true
+  @hint = @game.take_hint()
   @objection = none
   @cut = suggested_cut()
   save()
@@ -160,8 +152,7 @@ pub fn undo() {
 }
 
 pub fn restart() {
-  @game = Game(@level.puzzle)
-  @was_hinted = false
+  @game = @game.restarted()
   show_at_once()
   save()
 }

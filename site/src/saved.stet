@@ -1,12 +1,7 @@
 // What the browser keeps between visits.
-import json { Json }
 import storage
+import ./game { Bookmark }
 import ./logbook { Logbook, Stars }
-import ./yard { Move }
-
-// Only the moves of the latest game are kept, so that it's rebuilt under the rules when it's read.
-pub data Bookmark { code: Text = "1", moves: List<Move> = [], was_hinted: Bool = false }
-Bookmark is Json
 
 live logbook_slot = storage.slot("logbook", Logbook {})
 live bookmark_slot = storage.slot("bookmark", Bookmark {})

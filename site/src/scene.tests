@@ -24,7 +24,7 @@ test "a standing car waits until the train reaches it, and is then shoved along"
 
 fn runs_to_clear(take game: Game) -> List<Run> {
   var runs = List<Run>()
-  for move in copy game.puzzle.solution {
+  for move in copy game.level.puzzle.solution {
     before = game.yard()
     game.set_route(move.siding)
     game.push_in()
@@ -42,9 +42,9 @@ fn poses(scene: Scene) -> List<Pose> { scene.cars.map(car => car.pose) + [scene.
 fn gap(a: Pose, b: Pose) -> F64 { (a.x - b.x).hypot(a.y - b.y) }
 
 test "through every level, nothing jumps between runs and nothing runs into anything else" {
-  puzzle = levels.numbered(each(1..=levels.count)).puzzle
-  plan = Plan(puzzle.start, each(Shape.wide, Shape.upright))
-  runs = runs_to_clear(Game(puzzle))
+  game = Game.of(:numbered(each(1..=levels.count))) else panic("there's no such yard")
+  plan = Plan(game.settled, each(Shape.wide, Shape.upright))
+  runs = runs_to_clear(game)
   for i in 1..runs.size {
     ended = poses(Scene(plan, runs[i - 1], 1.0))
     for j, pose in poses(Scene(plan, runs[i], 0.0)) { expect gap(pose, ended[j]) < 0.1 }
@@ -53,7 +53,7 @@ test "through every level, nothing jumps between runs and nothing runs into anyt
   for run in runs {
     for step in 0..=10 {
       placed = poses(Scene(plan, run, F64(step) / 10.0))
-      expect placed.size == puzzle.start.roster.size + 1
+      expect placed.size == game.settled.roster.size + 1
       for j, pose in placed {
         expect placed[..j].all(it => gap(it, pose) > 0.9 * plan.shape.pitch)
       }

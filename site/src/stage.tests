@@ -1,7 +1,7 @@
 import json
 import test_tabs { css, open_tab }
+import ./game { Bookmark }
 import ./levels
-import ./saved { Bookmark }
 import ./yard { Move }
 import ./driver { enter, place_of, pull, says, tallies, visit }
 
