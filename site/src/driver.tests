@@ -1,5 +1,7 @@
 // Steps and questions that the page tests share.
 import test_tabs { BrowserTab, css, open_tab, wait }
+import ./narration
+import ./yard { Move, Yard }
 
 // A low frame rate keeps long games quick, and so does silence, since sound needs a real browser.
 pub fn visit(address: Str) -> BrowserTab {
@@ -35,6 +37,16 @@ pub fn place_of(tab: BrowserTab, car: Str) -> Text? {
 }
 
 pub fn yard_name(tab: BrowserTab) -> Text { tab.texts(css(".masthead h2")).join("") }
+
+// Makes these moves by pressing the sidings and the scissors, from where `start` has the cars.
+pub fn play_moves(tab: BrowserTab, start: Yard, moves: [Move]) {
+  for at, move in moves {
+    end = start.after(moves[..at + 1]) else panic("refused")
+    shunt(tab, "ABCD"[move.siding..move.siding + 1], narration.train_name(end.train))
+  }
+
+  wait(3s)
+}
 
 // Clears the first yard in par, and waits for the train to leave.
 pub fn clear_first_yard(tab: BrowserTab) {

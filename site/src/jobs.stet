@@ -24,6 +24,11 @@ pub fn Job.parse(code: Str) -> Job? {
   :random(try Scale.from_name(name), seed)
 }
 
+// An address leads back to the job that it was made for, so no two jobs share a code or a score.
+pub proof fn code_reads_back(address: Str) {
+  claim if Job.parse(address) is some(job) { Job.parse(job.code()) == job }
+}
+
 // Gives none unless the game has found a yard for this job, and a way to clear it.
 pub fn Job.level(self) -> Level? {
   match self {

@@ -9,7 +9,6 @@ import ./narration
 import ./points { Fork }
 import ./saved
 import ./scene { Run }
-import ./words
 import ./yard { Move, Yard }
 
 pub var game = Game.of(:numbered(1)) else panic("there's no first yard")
@@ -26,7 +25,7 @@ pub var hint: Move? = none
 pub var cut = 0
 
 pub live message = @objection else commentary()
-pub live stars = logbook.stars_for(@game.moves.size, @level.puzzle.par(), @game.was_hinted)
+pub live stars = logbook.stars_earned(@game)
 
 // A yard that the address names comes before the one that was being played.
 task resume {
@@ -63,9 +62,7 @@ pub fn open_next() { open(@job.next(Random.below(jobs.seed_count))) }
 
 fn save() {
   saved.set_bookmark(@game.bookmark())
-  if @game.is_cleared() {
-    saved.record(@job.code(), @stars, words.spelled_by(@game.settled.train))
-  }
+  if @game.is_cleared() { saved.record(@game) }
 }
 
 fn commentary() -> Text {

@@ -1,7 +1,7 @@
 // What the browser keeps between visits.
 import storage
-import ./game { Bookmark }
-import ./logbook { Logbook, Stars }
+import ./game { Bookmark, Game }
+import ./logbook { Logbook }
 
 live logbook_slot = storage.slot("logbook", Logbook {})
 live bookmark_slot = storage.slot("bookmark", Bookmark {})
@@ -11,9 +11,7 @@ pub live is_muted = @muted_slot.value
 pub live log = @logbook_slot.value
 pub live bookmark = @bookmark_slot.value
 
-pub fn record(code: Text, stars: Stars, compounds: List<Text>) {
-  @logbook_slot.change(it => it.record(code, stars, compounds))
-}
+pub fn record(game: Game) { @logbook_slot.change(it => it.record(game)) }
 
 pub fn set_bookmark(latest: Bookmark) { @bookmark_slot.set(latest) }
 

@@ -1,5 +1,7 @@
 import test_tabs { css, open_tab }
-import ./driver { clear_first_yard, moves_and_par, shunt, yard_name, visit }
+import ./driver { clear_first_yard, moves_and_par, play_moves, shunt, yard_name, visit }
+import ./helpers { trip }
+import ./jobs { Job }
 
 with test_tabs
 
@@ -46,4 +48,34 @@ test "Restart forgets a hint that was taken before the first move" {
   tab.click("Restart")
   clear_first_yard(tab)
   expect tab.count(css(".earned")) == 3
+}
+
+test "each kind of yard is scored by its own par, and recorded under its own code alone" {
+  set_time_limit(120s)
+  (address, detours, score, recorded) = each(
+    ("02", 1, "6 of 4", `{"2":2}`),
+    ("2", 2, "8 of 4", `{"2":1}`),
+    ("small-7", 0, "10 of 10", `{"small-7":3}`),
+    ("2027-01-08", 0, "13 of 13", `{"2027-01-08":3}`),
+  )
+  puzzle = Job.parse(address)?.level()?.puzzle else panic("there's no such yard")
+  first = puzzle.solution[0]
+  tab = visit("/?yard={address}")
+  for _ in 0..detours {
+    play_moves(tab, puzzle.start, [first, trip(first.siding, 0)])
+  }
+
+  expect tab.stored(:local, "logbook") is none
+  play_moves(tab, puzzle.start, puzzle.solution)
+  expect moves_and_par(tab).join(" of ") == score
+  expect (tab.stored(:local, "logbook") else "").starts_with(`{"stars":` + recorded)
+}
+
+test "two tabs that play side by side each keep the other's stars" {
+  second = Job.numbered(2).level()?.puzzle else panic("there's no such yard")
+  (one, other) = (visit("/?yard=1"), visit("/?yard=2"))
+  other.click("Hint")
+  clear_first_yard(one)
+  play_moves(other, second.start, second.solution)
+  expect (one.stored(:local, "logbook") else "").starts_with(`{"stars":{"1":3,"2":2}`)
 }
