@@ -32,6 +32,15 @@ pub fn moves_and_par(tab: BrowserTab) -> List<Text> { tab.texts(css(".score dd")
 
 pub fn tallies(tab: BrowserTab) -> List<Text> { tab.texts(css(".tally")) }
 
+pub fn shows_sidings(tab: BrowserTab, wanted: Yard) -> Bool {
+  for index, siding in wanted.sidings {
+    shown = tab.attribute("Push into siding {narration.letter(index)}", "aria-description")
+    if shown != "{siding.cars.size} of {siding.length} places: {siding.cars.join(", ")}" { return false }
+  }
+
+  tab.count(css(".siding")) == wanted.sidings.size
+}
+
 pub fn place_of(tab: BrowserTab, car: Str) -> Text? {
   tab.attribute(css(".car", text: car), "transform")
 }
@@ -42,7 +51,7 @@ pub fn yard_name(tab: BrowserTab) -> Text { tab.texts(css(".masthead h2")).join(
 pub fn play_moves(tab: BrowserTab, start: Yard, moves: [Move]) {
   for at, move in moves {
     end = start.after(moves[..at + 1]) else panic("refused")
-    shunt(tab, "ABCD"[move.siding..move.siding + 1], narration.train_name(end.train))
+    shunt(tab, narration.letter(move.siding), narration.train_name(end.train))
   }
 
   wait(3s)

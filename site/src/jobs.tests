@@ -1,3 +1,28 @@
+import ./helpers { yard_of }
+
+// People have shared these links, and saved moves and stars under them. If this fails, then a
+// change to the generator, the word list, the search or Stet's random numbers has sent them to
+// other yards. A separate search, written in another language, gave the pars.
+test "a link leads to the yard that it has always led to" {
+  (code, par, layout) = each(
+    ("small-0", 10, "yard boat | wheel _ _ | house water"),
+    ("small-7", 10, "tail _ | gate _ | coat side way"),
+    ("small-99999", 8, "house pin _ | shop _ | work wheel"),
+    ("medium-0", 10, "work book boat | dog _ | yard house _"),
+    ("medium-42", 12, "house work _ | yard mark book | boat _"),
+    ("medium-99999", 12, "sun house light | top side work | _ _"),
+    ("large-0", 15, "top work tail | light _ | coat foot _ | house hill"),
+    ("large-3", 13, "yard _ | work house _ | case wheel pin | book boat"),
+    ("large-99999", 14, "table _ | work bird time | day _ | paper fly house"),
+    ("2027-01-08", 13, "work paper | back day | light house _ | fly home _"),
+    ("2027-01-09", 13, "coat fly | work paper rain | light _ _ | house tail"),
+    ("2028-02-29", 13, "line paper | time play horse | fly _ _ | work house"),
+    ("9999-12-31", 16, "paper bird _ | bath coat house | work _ | top fly"),
+  )
+  puzzle = Job.parse(code)?.level()?.puzzle else panic("no yard")
+  expect puzzle.start == yard_of(layout) and puzzle.par() == par
+}
+
 test "a job's code reads back as that job" {
   code = each("1", "12", "2027-01-08", "small-0", "large-99999")
   job = Job.parse(code) else panic("it wasn't read")

@@ -47,14 +47,17 @@ fn load(code: Str) -> Bool {
   true
 }
 
+// Choosing the yard that's being played keeps its moves, and only puts it in the address.
 pub fn open(chosen: Job) {
-  if chosen == @job and not @game.is_cleared() { return }
-  if not load(chosen.code()) {
-    toasts.show("No way was found to clear that yard. Please try another.", kind: :warning)
-    return
+  if chosen != @job or @game.is_cleared() {
+    if not load(chosen.code()) {
+      toasts.show("No way was found to clear that yard. Please try another.", kind: :warning)
+      return
+    }
+
+    restart()
   }
 
-  restart()
   router.replace("?yard={@job.code()}")
 }
 

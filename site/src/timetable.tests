@@ -1,4 +1,4 @@
-import test_tabs { BrowserTab, css, wait }
+import test_tabs { BrowserTab, css, open_blank_tab, open_tab, wait }
 import ./driver { clear_first_yard, enter, moves_and_par, shunt, tallies, visit, yard_name }
 
 with test_tabs
@@ -41,4 +41,23 @@ test "the specials are yards that a reload brings back" {
   before = tab.texts(css(".car"))
   tab.reload()
   expect before.size == cars and tab.texts(css(".car")) == before
+}
+
+test "once a yard is chosen, the address leads a friend to it, even if it was already being played" {
+  shunt(visit("/?yard=2"), "B", "TEA")
+  mine = visit("/")
+  choose(mine, each("2. Teatime Halt", "3. Harbor Sidings", "Today's yard", "New medium yard"))
+  theirs = open_tab(mine.address(), browser: "friend")
+  expect yard_name(theirs) == yard_name(mine)
+  expect theirs.texts(css(".car")) == mine.texts(css(".car"))
+}
+
+// A test begins just after 09:00 UTC on 2027-03-01.
+test "today's yard is named by the player's own date" {
+  (zone, date) = each(("Europe/London", "2027-03-01"), ("Pacific/Honolulu", "2027-02-28"))
+  tab = open_blank_tab()
+  tab.set_time_zone(zone)
+  tab.visit("/")
+  choose(tab, "Today's yard")
+  expect tab.address() == "/?yard={date}"
 }
