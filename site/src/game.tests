@@ -74,12 +74,17 @@ test "a bookmark is only resumed in its own yard, even if its moves would suit a
   expect numbered_game(2).resumed(Bookmark { code: "1", moves }) is none
 }
 
-test "after any muddle, the best moves still clear the yard" (level: u8, tries: List<(u8, u8)>) {
+test "after any muddle, the best moves still clear the yard, and waste none" (
+  level: u8,
+  tries: List<(u8, u8)>,
+) {
   var game = numbered_game(1 + Int(level) % levels.count)
   for (siding, count) in tries { _ = shunt(edit game, siding % 4, count % 4) }
 
-  for _ in 0..40 {
-    move = game.take_hint() else break
+  // hints.tests shows that the search's way is a shortest one.
+  way = solver.solve(game.settled) else panic("there's no way out")
+  for _ in way {
+    move = game.take_hint() else panic("there's no hint")
     if game.is_pushed_in { game.undo() }
     expect shunt(edit game, move.siding, move.count)
   }

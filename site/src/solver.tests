@@ -1,5 +1,6 @@
 import random
 import ./helpers { trip, yard_of }
+import ./plain_search
 
 // A slow search that knows nothing but the real rules.
 fn fewest_moves(start: Yard) -> Int? {
@@ -53,6 +54,33 @@ test "it finds as short a way as a plain search does, or agrees that there's non
   start = small_yard(seed)
   found = solve(start)
   expect found?.size == fewest_moves(start)
+  expect found?.size == plain_search.finishes(start).values().min()
+  if found is some(moves) { expect start.is_cleared_by(moves) }
+}
+
+// These words always make a train, but there may not be enough spare places to sort them.
+fn yard_with(cars: Int, sidings: Int, seed: Int) -> Yard {
+  var rng = random.stream(seed, 10 * cars + sidings)
+  var places: List<Str> = ["fire", "light", "house", "boat", "yard", "work", "day", "book"]
+  places.truncate(cars)
+  for _ in 0..min(rng.below(3), 4 * sidings - cars) { places.push("_") }
+
+  rng.shuffle(edit places)
+  var tracks = List.filled(sidings, List<Text>())
+  for at, place in places {
+    var track = if at < sidings { at } else { rng.below(sidings) }
+    while tracks[track].size == 4 { track = (track + 1) % sidings }
+    tracks[track].push(place)
+  }
+
+  yard_of(tracks.map(it => it.join(" ")).join("|"))
+}
+
+test "it agrees with a plain search on up to eight cars and four sidings" {
+  set_time_limit(120s)
+  start = yard_with(each(4..=8), each(2..=4), each(0..12))
+  found = solve(start)
+  expect found?.size == plain_search.finishes(start).values().min()
   if found is some(moves) { expect start.is_cleared_by(moves) }
 }
 
