@@ -1,3 +1,5 @@
+import codec
+import sha256
 import ./helpers { yard_of }
 
 // People have shared these links, and saved moves and stars under them. If this fails, then a
@@ -21,6 +23,32 @@ test "a link leads to the yard that it has always led to" {
   )
   puzzle = Job.parse(code)?.level()?.puzzle else panic("no yard")
   expect puzzle.start == yard_of(layout) and puzzle.par() == par
+}
+
+// A small change, as to the search's budget, may send only one link in a hundred somewhere else.
+test "a year of daily links, and 365 of each size, all still lead to their yards" {
+  set_time_limit(120s)
+  (kind, digest) = each(
+    ("daily", "defb22b50bc2d5fb"),
+    ("small", "b173821a50a850fb"),
+    ("medium", "d7d62bd590d22e1e"),
+    ("large", "49b2dbc5000cd1e7"),
+  )
+  expect codec.hex(sha256.sha256(layouts(kind)))[..16] == digest
+}
+
+fn layouts(kind: Str) -> Text {
+  var listing = ""
+  for number in 0..365 {
+    day = Date.parse("2027-01-01")?.plus_days(number) else panic("no such day")
+    code = if kind == "daily" { "{day}" } else { "{kind}-{number}" }
+    level = Job.parse(code)?.level() else panic("no yard")
+    for siding in level.puzzle.start.sidings {
+      listing.add("{siding.length} {siding.cars.join(" ")}|")
+    }
+  }
+
+  listing
 }
 
 test "a job's code reads back as that job" {
