@@ -3,6 +3,19 @@ test "coupling depends on order" {
   expect couples("HOUSE", "BOAT") and couples("BOAT", "HOUSE")
 }
 
+// The claims about coupling all take `couples` on trust, so this tries every pair of listed words.
+test "two words couple exactly when the second is on the first one's line of the list" {
+  lines = source.upper_ascii().lines()
+  all_words =
+    Set.of(lines.join(" ").replace(":", "").replace("| ", "").split(' ').map(it => Text(it)))
+  for front in all_words {
+    line = lines.first_where(it => it.starts_with("{front}:")) else ""
+    for back in all_words {
+      expect couples(front, back) == "{line} ".contains(" {back} ")
+    }
+  }
+}
+
 test "a compound only couples at its own seam" {
   expect not couples("FIREW", "ORK") and not couples("FIREWORK", "")
 }
