@@ -35,7 +35,9 @@ pub fn tallies(tab: BrowserTab) -> List<Text> { tab.texts(css(".tally")) }
 pub fn shows_sidings(tab: BrowserTab, wanted: Yard) -> Bool {
   for index, siding in wanted.sidings {
     shown = tab.attribute("Push into siding {narration.letter(index)}", "aria-description")
-    if shown != "{siding.cars.size} of {siding.length} places: {siding.cars.join(", ")}" { return false }
+    if shown != "{siding.cars.size} of {siding.length} places: {siding.cars.join(", ")}" {
+      return false
+    }
   }
 
   tab.count(css(".siding")) == wanted.sidings.size

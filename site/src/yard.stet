@@ -180,7 +180,9 @@ pub fn Yard.after(self, moves: [Move]) -> Yard? {
 
 pub fn Yard.is_cleared_by(self, moves: [Move]) -> Bool {
   claim result == (played(self, moves) is some(end) and end.engine is :away)
-  claim if result { played(self, moves) is some(end) and is_permutation(end.train, @roster) }
+  claim if result {
+    played(self, moves) is some(end) and is_permutation(end.train, @roster)
+  }
 
   @after(moves) is some(end) and end.engine is :away
 }
