@@ -44,6 +44,16 @@ test "cars in the wrong order can be pushed, but not pulled" {
   expect tab.texts(css(".coupling")) == ["workshop"]
 }
 
+test "a car that's shoved on a look stays there, since it isn't coupled to the train that leaves" {
+  tab = visit("/")
+  shunt(tab, "C", "HOUSE")
+  enter(tab, "B")
+  expect place_of(tab, "FIRE") == "translate(556.0 0.0)"
+  pull(tab, "HOUSE")
+  wait(1s)
+  expect place_of(tab, "FIRE") == "translate(556.0 0.0)" and moves_and_par(tab) == ["1", "3"]
+}
+
 test "a siding won't keep more cars than its length, and handles show where it can be cut" {
   tab = visit("/")
   shunt(tab, "A", "WORK + SHOP")
