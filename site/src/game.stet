@@ -145,6 +145,9 @@ pub fn Game.pull_out(edit self, count: Int) -> Bool {
   spec trip = Move { siding: old @siding(), count }
   claim if result { shunts(trip, old @settled, @settled) and not @is_pushed_in }
 
+  // The cars that are left behind stay where the push put them.
+  claim every i, siding in (old @yard()).sidings { @yard().sidings[i].slack == siding.slack }
+
   // A trip adds one move if it takes or leaves cars, and otherwise none.
   claim if @settled.train == old @settled.train {
     @moves == old @moves
