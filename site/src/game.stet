@@ -5,9 +5,10 @@ import ./levels { Level }
 import ./points { Fork, Points }
 import ./solver
 import ./words
-import ./yard { Move, Place, Yard, played, shunts }
+import ./yard { Move, Place, Yard, is_arranged_like, played, shunts, stays_in_step }
 
-// `settled` is the yard as the latest move left it, even if the engine has pushed in since.
+// `settled` is the yard as the latest trip left it, even if the engine has pushed in since. A look
+// isn't among the moves, though it may have shoved a siding's cars further in.
 pub type Game {
   pub readonly job: Job,
   pub readonly level: Level,
@@ -20,7 +21,7 @@ pub type Game {
   // The yard that's being played, and so its par, is the one that the job names.
   claim @job.level() == @level
   // The cars only get anywhere by legal moves, and every one of those is counted.
-  claim played(@level.puzzle.start, @moves) == @settled
+  claim played(@level.puzzle.start, @moves) is some(counted) and is_arranged_like(@settled, counted)
   // The points always lead to one of this yard's sidings.
   claim @points.siding_count == @settled.sidings.size
   // Between moves the engine is on the lead, unless it has left, and then it can't push in.
@@ -78,7 +79,7 @@ pub proof fn carries_on(left: Game, opened: Game) {
   require left.job == opened.job
   claim opened.resumed(left.bookmark()) is some(later)
     and later.moves == left.moves
-    and later.settled == left.settled
+    and is_arranged_like(later.settled, left.settled)
     and later.was_hinted == left.was_hinted
 }
 
@@ -157,11 +158,12 @@ pub fn Game.pull_out(edit self, count: Int) -> Bool {
 
   move = Move { siding: @siding(), count }
   if not @is_pushed_in or not @settled.allows(move) { return false }
-  if count != @settled.train.size {
-    @moves.push(move)
-    @settled = @level.puzzle.start.after(@moves) else panic("the move was allowed")
-  }
-
+  var next = @settled
+  next.push(move.siding)
+  next.pull(move)
+  proof stays_in_step(@level.puzzle.start, @moves, move, @settled, next)
+  if count != @settled.train.size { @moves.push(move) }
+  @settled = next
   @is_pushed_in = false
   true
 }
@@ -173,7 +175,9 @@ pub fn Game.undo(edit self) {
   claim never panics except ["deep recursion"]
   claim @was_hinted == old @was_hinted and not @is_pushed_in
   claim if not old @is_pushed_in and (old @moves).last() is some(latest) {
-    @moves + [latest] == old @moves and shunts(latest, @settled, old @settled)
+    @moves + [latest] == old @moves
+      and played(@level.puzzle.start, old @moves) is some(counted)
+      and shunts(latest, @settled, counted)
   } else {
     identical(self, Game { ..old self, is_pushed_in: false })
   }

@@ -5,8 +5,9 @@ import json { Json }
 import ./words { coupled_count, is_coupled }
 
 pub const max_sidings = 4
+const max_length = 4
 
-pub type Length = Int where 1 <= it <= 4
+pub type Length = Int where 1 <= it <= max_length
 
 // `slack` is the number of empty places between the last car and the buffer. It only says where the
 // cars stand, since the engine can always push them further in.
@@ -38,28 +39,29 @@ pub type Yard {
   claim every car: Text {
     @train.count_of(car) + standing(@sidings, car) == @roster.count_of(car)
   }
-  // A train only leaves with every car in it.
-  claim if @engine is :away {
-    every siding in @sidings { siding.cars.is_empty() }
-  }
+  // A train leaves as soon as it has every car in it, and never before.
+  claim (@engine is :away) == @sidings.all(it => it.cars.is_empty())
   // The siding that the engine is in has been pushed back as far as its train needs.
   claim if @engine is :siding(index) {
     @sidings.get(index) is some(siding)
       and siding.slack <= max(0, siding.length - siding.cars.size - @train.size)
   }
   claim 2 <= @sidings.size <= max_sidings
+  // Every car once fitted in a siding, which tells the prover that a move can't run out of memory.
+  claim @train.size + @sidings.sum(it => it.cars.size) <= max_sidings * max_length
 
 spec fn standing(sidings: [Siding], car: Text) -> Int {
   sidings.sum(siding => siding.cars.count_of(car))
 }
 
-// Gives none if there are too few sidings or too many, or if the cars don't fit in one.
+// Gives none if there are too few sidings or too many, no cars, or cars that don't fit.
 pub fn Yard.of(take sidings: List<Siding>) -> Yard? {
   claim if result is some(yard) {
     yard.sidings == old sidings and yard.train.is_empty() and yard.engine == :lead
   }
 
   if not (2 <= sidings.size <= max_sidings) { return none }
+  if sidings.all(it => it.cars.is_empty()) { return none }
   if sidings.any(it => it.slack < 0 or it.slack > it.length - it.cars.size) { return none }
   Yard { roster: sidings.flat_map(it => it.cars), sidings, train: [], engine: :lead }
 }
@@ -136,6 +138,17 @@ pub spec fn shunts(move: Move, was: Yard, now: Yard) -> Bool {
     }
 }
 
+// The same cars are on the same tracks, however far along its siding each one stands.
+pub spec fn is_arranged_like(one: Yard, other: Yard) -> Bool {
+  one.roster == other.roster
+    and one.train == other.train
+    and one.engine == other.engine
+    and one.sidings.size == other.sidings.size
+    and every i, siding in one.sidings {
+      siding.cars == other.sidings[i].cars and siding.length == other.sidings[i].length
+    }
+}
+
 pub fn Yard.allows(self, move: Move) -> Bool {
   claim result == keeps_the_rules(self, move)
 
@@ -196,6 +209,18 @@ pub proof fn makes_every_move(start: Yard, moves: [Move], at: Int) {
     and keeps_the_rules(was, moves[at])
     and shunts(moves[at], was, now)
     and now.train != was.train
+}
+
+// A replay leaves out the looks, and still ends with the same cars on the same tracks.
+pub proof fn stays_in_step(start: Yard, moves: [Move], trip: Move, was: Yard, now: Yard) {
+  require played(start, moves) is some(counted) and is_arranged_like(was, counted)
+  require was.engine is :lead and keeps_the_rules(was, trip)
+  require shunts(trip, was, now) and now.roster == was.roster
+  require now.engine
+    == if now.sidings.all(it => it.cars.is_empty()) { Place.away } else { Place.lead }
+  claim played(start, if trip.count == was.train.size { moves } else { moves + [trip] })
+      is some(counted)
+    and is_arranged_like(now, counted)
 }
 
 pub proof fn leaves_with_every_car(yard: Yard) {

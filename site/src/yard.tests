@@ -9,10 +9,10 @@ test "a yard is read with its cars at the mouths of their sidings" {
   expect yard.roster == ["FIRE", "WORK"]
 }
 
-test "a yard can't begin with an overfull siding, or without points" {
+test "a yard can't begin with an overfull siding, or without points or cars" {
   crowded = Siding { length: 1, cars: ["FIRE", "WORK"], slack: 0 }
   expect Yard.of([crowded, Siding { length: 2, cars: [], slack: 2 }]) is none
-  expect parse("fire work") is none
+  expect parse("fire work") is none and parse("_ | _") is none
 }
 
 test "the engine pulls a compound, but not the same words the other way round" {
