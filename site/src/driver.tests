@@ -26,6 +26,11 @@ pub fn shunt(tab: BrowserTab, letter: Str, cars: Str) {
   pull(tab, cars)
 }
 
+pub fn choose(tab: BrowserTab, name: Str) {
+  tab.click("Yards")
+  tab.click(css(".ticket strong", text: name))
+}
+
 pub fn says(tab: BrowserTab) -> Text { tab.texts(css(".cab p")).join("") }
 
 pub fn moves_and_par(tab: BrowserTab) -> List<Text> { tab.texts(css(".score dd")) }

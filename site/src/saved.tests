@@ -1,5 +1,7 @@
 import test_tabs { css, open_blank_tab, open_tab }
-import ./driver { clear_first_yard, moves_and_par, shows_sidings, shunt, tallies, yard_name, visit }
+import ./driver {
+  choose, clear_first_yard, moves_and_par, shows_sidings, shunt, tallies, yard_name, visit,
+}
 import ./helpers { yard_of }
 
 with test_tabs
@@ -12,6 +14,33 @@ test "a game carries on at the next visit, and can still be undone" {
   later.click("Undo")
   later.reload()
   expect tallies(later) == ["2/2", "2/2", "0/1"]
+}
+
+test "a key that has nothing to undo, in a yard that a link opened, doesn't erase the saved game" {
+  tab = visit("/?yard=2")
+  shunt(tab, "B", "TEA")
+  tab.visit("/?yard=3")
+  tab.press("z")
+  tab.visit("/?yard=2")
+  expect moves_and_par(tab) == ["1", "4"]
+}
+
+test "choosing the saved game's yard from the list carries on with it, as its link does" {
+  tab = visit("/?yard=2")
+  shunt(tab, "B", "TEA")
+  tab.visit("/?yard=3")
+  choose(tab, "2. Teatime Halt")
+  expect moves_and_par(tab) == ["1", "4"]
+}
+
+test "Undo in a tab that was left open takes back one move, and not all that another tab made" {
+  older = visit("/")
+  shunt(older, "B", "FIRE")
+  newer = visit("/")
+  shunt(newer, "C", "FIRE + HOUSE")
+  newer.close()
+  older.click("Undo")
+  expect moves_and_par(visit("/")) == ["1", "3"]
 }
 
 test "a link opens the same yard for anyone, without the moves of another yard" {

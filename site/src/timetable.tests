@@ -1,12 +1,7 @@
-import test_tabs { BrowserTab, css, open_blank_tab, open_tab, wait }
-import ./driver { clear_first_yard, enter, moves_and_par, shunt, tallies, visit, yard_name }
+import test_tabs { css, open_blank_tab, open_tab, wait }
+import ./driver { choose, clear_first_yard, enter, moves_and_par, shunt, tallies, visit, yard_name }
 
 with test_tabs
-
-fn choose(tab: BrowserTab, name: Str) {
-  tab.click("Yards")
-  tab.click(css(".ticket strong", text: name))
-}
 
 test "a ticket has its yard's size, its par and the best stars so far" {
   tab = visit("/")
