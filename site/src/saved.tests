@@ -1,8 +1,14 @@
-import test_tabs { css, open_blank_tab, open_tab }
+import json
+import random
+import test_tabs { BrowserTab, css, open_blank_tab, open_tab, wait }
 import ./driver {
   choose, clear_first_yard, moves_and_par, shows_sidings, shunt, tallies, yard_name, visit,
 }
-import ./helpers { yard_of }
+import ./game { Bookmark }
+import ./helpers { trip, yard_of }
+import ./levels
+import ./narration
+import ./yard { Move, Yard }
 
 with test_tabs
 
@@ -41,6 +47,62 @@ test "Undo in a tab that was left open takes back one move, and not all that ano
   newer.close()
   older.click("Undo")
   expect moves_and_par(visit("/")) == ["1", "3"]
+}
+
+type Errand = move | undo | hint | look | reload | away_and_back
+
+fn last_yard_after(moves: [Move]) -> Yard {
+  levels.numbered(12).puzzle.start.after(moves) else panic("refused")
+}
+
+// `wanted` is the game as the player thinks of it, whichever tab they're in.
+fn run_errand(errand: Errand, tab: BrowserTab, edit wanted: Bookmark, edit rng: random.Rng) {
+  now = last_yard_after(wanted.moves)
+  match errand {
+    :move => {
+      trips = List.filled_by(4 * 8, i => trip(i / 8, i % 8))
+      move = rng.choice(trips.filter(it => now.after([it]) is not none)) else panic("it's jammed")
+      wanted.moves.push(move)
+      shunt(
+        tab,
+        narration.letter(move.siding),
+        narration.train_name(now.row(move.siding)[..move.count]),
+      )
+    }
+    :undo => {
+      _ = wanted.moves.pop()
+      tab.press("z")
+    }
+    :hint => {
+      wanted.was_hinted = true
+      tab.press("h")
+    }
+    :look => shunt(tab, narration.letter(rng.below(4)), narration.train_name(now.train))
+    :reload => tab.reload()
+    :away_and_back => {
+      tab.visit("/?yard=3")
+      for key in ["z", "shift+r", "b left", "a z"][rng.below(4)].split(' ') { tab.press(key) }
+
+      if rng.chance(0.5) { tab.visit("/?yard=12") } else { choose(tab, "12. Land's End") }
+    }
+  }
+}
+
+test "however a player wanders between two tabs and other yards, their game is just what they made" {
+  set_time_limit(120s)
+  tabs = [visit("/?yard=12"), visit("/?yard=12")]
+  for tab in tabs { tab.set_frame_rate(4) }
+
+  var wanted = Bookmark { code: "12" }, rng = random.new(each(0..3))
+  run_errand(:move, tabs[0], edit wanted, edit rng)
+  for _ in 0..20 {
+    // A move comes up more often than the rest, so that there's something to lose.
+    errand = if rng.chance(0.3) { Errand.move } else { Errand.all[rng.below(Errand.all.size)] }
+    run_errand(errand, tabs[rng.below(2)], edit wanted, edit rng)
+    wait(1s)
+    expect tabs[0].stored(:local, "bookmark") == json.encode(wanted)
+    for tab in tabs { expect shows_sidings(tab, last_yard_after(wanted.moves)) }
+  }
 }
 
 test "a link opens the same yard for anyone, without the moves of another yard" {
