@@ -1,7 +1,7 @@
 // The game that's being played, and everything that the player can do to it.
 import router
 import widgets/toasts
-import ./game { Game }
+import ./game { Bookmark, Game }
 import ./jobs { Job }
 import ./logbook
 import ./motion
@@ -55,7 +55,8 @@ pub fn open(chosen: Job) {
       return
     }
 
-    restart()
+    show_at_once()
+    saved.set_bookmark(@game.bookmark())
   }
 
   router.replace("?yard={@job.code()}")
@@ -63,7 +64,9 @@ pub fn open(chosen: Job) {
 
 pub fn open_next() { open(@job.next(Random.below(jobs.seed_count))) }
 
-fn save() {
+// A step that changed nothing isn't saved, since it would replace a game in some other yard.
+fn save_if_changed(earlier: Bookmark) {
+  if @game.bookmark() == earlier { return }
   saved.set_bookmark(@game.bookmark())
   if @game.is_cleared() { saved.record(@game) }
 }
@@ -126,11 +129,11 @@ fn suggested_cut() -> Int {
 pub fn pull_out(count: Int) {
   if not @game.is_pushed_in { return }
   @objection = narration.objection(@game, count)
-  before = @game.yard()
+  (before, earlier) = (@game.yard(), @game.bookmark())
   if not @game.pull_out(count) { return }
   if count != before.train.size { @hint = none }
   run_from(before)
-  save()
+  save_if_changed(earlier)
 }
 
 fn run_from(before: Yard) {
@@ -139,22 +142,25 @@ fn run_from(before: Yard) {
 
 pub fn ask_for_hint() {
   if @game.is_cleared() { return }
+  earlier = @game.bookmark()
   @hint = @game.take_hint()
   @objection = none
   @cut = suggested_cut()
-  save()
+  save_if_changed(earlier)
 }
 
 pub fn undo() {
+  earlier = @game.bookmark()
   @game.undo()
   show_at_once()
-  save()
+  save_if_changed(earlier)
 }
 
 pub fn restart() {
+  earlier = @game.bookmark()
   @game = @game.restarted()
   show_at_once()
-  save()
+  save_if_changed(earlier)
 }
 
 // Drops whatever was being said or shown about the yard as it was.
