@@ -47,7 +47,7 @@ fn load(code: Str) -> Bool {
   true
 }
 
-// Choosing the yard that's being played keeps its moves, and only puts it in the address.
+// An unfinished game in the chosen yard carries on, whether it's this tab's or the saved one.
 pub fn open(chosen: Job) {
   if chosen != @job or @game.is_cleared() {
     if not load(chosen.code()) {
@@ -55,6 +55,7 @@ pub fn open(chosen: Job) {
       return
     }
 
+    if @game.resumed(saved.bookmark) is some(resumed) and not resumed.is_cleared() { @game = resumed }
     show_at_once()
     saved.set_bookmark(@game.bookmark())
   }

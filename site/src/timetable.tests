@@ -29,6 +29,14 @@ test "choosing the yard that's being played doesn't lose its moves" {
   expect moves_and_par(tab) == ["1", "3"] and tab.count(css("dialog")) == 0
 }
 
+test "choosing a yard whose saved game is finished starts it afresh" {
+  tab = visit("/")
+  clear_first_yard(tab)
+  tab.visit("/?yard=3")
+  choose(tab, "1. First Coupling")
+  expect moves_and_par(tab) == ["0", "3"] and tab.count(css("dialog")) == 0
+}
+
 test "the specials are yards that a reload brings back" {
   (name, cars) = each(("Today's yard", 8), ("New small yard", 5))
   tab = visit("/")
