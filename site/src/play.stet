@@ -40,6 +40,21 @@ task resume {
   if @game.resumed(bookmark) is some(resumed) { @game = resumed }
 }
 
+// The saved game as this tab last knew it.
+var known_bookmark = Bookmark {}
+
+// A tab keeps up with the moves that another makes in its yard, or it would save older ones over
+// them. But it doesn't give up moves of its own that are no longer the saved ones.
+task follow_other_tabs {
+  restart on saved.bookmark
+
+  own = @game.bookmark()
+  earlier = replace(edit @known_bookmark, saved.bookmark)
+  if own == saved.bookmark or (own != earlier and not own.moves.is_empty()) { return }
+  @game = @game.resumed(saved.bookmark) else return
+  show_at_once()
+}
+
 // Returns false, and changes nothing, unless the code names a yard that can be cleared.
 fn load(code: Str) -> Bool {
   named = Job.parse(code) else return false

@@ -49,6 +49,22 @@ test "Undo in a tab that was left open takes back one move, and not all that ano
   expect moves_and_par(visit("/")) == ["1", "3"]
 }
 
+test "a tab whose game is no longer the saved one keeps it, when another starts that yard afresh" {
+  (one, other) = (visit("/?yard=2"), visit("/?yard=1"))
+  shunt(one, "B", "TEA")
+  shunt(other, "B", "FIRE")
+  choose(other, "2. Teatime Halt")
+  expect moves_and_par(one) == ["1", "4"] and moves_and_par(other) == ["0", "4"]
+}
+
+test "a tab that slept through another's moves catches up when it wakes" {
+  tab = visit("/")
+  tab.hide()
+  tab.store(:local, "bookmark", json.encode(Bookmark { moves: [trip(1, 1)] }), is_heard: false)
+  tab.show()
+  expect moves_and_par(tab) == ["1", "3"]
+}
+
 type Errand = move | undo | hint | look | reload | away_and_back
 
 fn last_yard_after(moves: [Move]) -> Yard {
