@@ -1,5 +1,5 @@
 import test_tabs { css, open_tab }
-import ./driver { clear_first_yard, moves_and_par, play_moves, shunt, yard_name, visit }
+import ./driver { clear_first_yard, enter, moves_and_par, play_moves, shunt, yard_name, visit }
 import ./helpers { trip }
 import ./jobs { Job }
 
@@ -14,6 +14,14 @@ test "the waybill lists the train and its compounds, and leads to the next yard"
   tab.click(css("dialog .primary"))
   expect yard_name(tab) == "Teatime Halt" and moves_and_par(tab) == ["0", "4"]
   expect tab.address() == "/?yard=2"
+}
+
+test "with reduced motion, the Enter that clears a yard doesn't go on to press Next yard" {
+  tab = visit("/")
+  tab.set_reduced_motion(true)
+  for letter in ["B", "C", "A"] { enter(tab, letter) }
+  tab.press_in("Pull out with FIRE + HOUSE + WORK + SHOP", "enter")
+  expect yard_name(tab) == "First Coupling" and tab.is_visible("Yard cleared!")
 }
 
 test "wasted moves cost stars" {
