@@ -1,4 +1,4 @@
-import test_tabs { css, open_tab }
+import test_tabs { css, open_tab, wait }
 import ./driver { clear_first_yard, enter, moves_and_par, play_moves, shunt, yard_name, visit }
 import ./helpers { trip }
 import ./jobs { Job }
@@ -22,6 +22,26 @@ test "with reduced motion, the Enter that clears a yard doesn't go on to press N
   for letter in ["B", "C", "A"] { enter(tab, letter) }
   tab.press_in("Pull out with FIRE + HOUSE + WORK + SHOP", "enter")
   expect yard_name(tab) == "First Coupling" and tab.is_visible("Yard cleared!")
+}
+
+test "every way to make the last move ends at the waybill, even when that opens at once" {
+  set_time_limit(120s)
+  control = each("Pull out", "Pull out with FIRE + HOUSE + WORK + SHOP", "Push into siding B")
+  tab = visit("/")
+  tab.set_reduced_motion(true)
+  for way in ["click", "double click", "enter", "space", "left"] {
+    for letter in ["b", "c", "a"] { tab.press(letter) }
+
+    match way {
+      "click" => tab.click(control)
+      "double click" => tab.double_click(control)
+      key => tab.press_in(control, key)
+    }
+
+    wait(1s)
+    expect yard_name(tab) == "First Coupling" and tab.is_visible("Yard cleared!")
+    tab.click("Play it again")
+  }
 }
 
 test "wasted moves cost stars" {
