@@ -8,14 +8,14 @@ import ./scene { Scene }
 import ./tracks
 import ./yard { Move, Siding }
 
-// SVG has no button of its own.
+// SVG has no button of its own. A key that presses this one mustn't go on to whatever gets the focus.
 view Hotspot(label: Str, on.press, children: view(), ...g) {
   <g
     role="button"
     tabindex="0"
     aria-label={label}
     on.click={on.press()}
-    on.keydown.enter={on.press()}
+    on.keydown.enter.prevent={on.press()}
     on.keydown.space.prevent={on.press()}
     ...
   >
