@@ -49,3 +49,10 @@ test "the handle that Pull out would use is marked" {
   wait(2s)
   expect tab.count(css(".chosen")) == 1 and tab.count(css("[aria-label$=WORK] .chosen")) == 1
 }
+
+test "the keys are listed in a narrow window too" {
+  tab = visit("/")
+  tab.resize(640, 400)
+  tab.press("?")
+  expect tab.is_visible("Go to siding C")
+}
