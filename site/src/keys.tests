@@ -50,9 +50,11 @@ test "the handle that Pull out would use is marked" {
   expect tab.count(css(".chosen")) == 1 and tab.count(css("[aria-label$=WORK] .chosen")) == 1
 }
 
-test "the keys are listed in a narrow window too" {
+test "the keys are listed in a window of any size, and fit it" {
+  (width, height) = each((640, 400), (320, 640), (760, 900), (1280, 800))
   tab = visit("/")
-  tab.resize(640, 400)
+  tab.resize(width, height)
   tab.press("?")
-  expect tab.is_visible("Go to siding C")
+  expect tab.is_visible("Go to siding C") and tab.is_visible("Previous siding, or a car fewer")
+  expect not tab.overflows_horizontally(css("dialog"))
 }
