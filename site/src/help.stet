@@ -49,6 +49,6 @@ pub view Help() {
         " A move is a trip that takes or leaves cars. Looking and undoing are free, and a hint costs the third star. You can never get stuck."
       </li>
     </ul>
-    <shortcuts.Sheet class="wide-only" commands={keys.commands}/>
+    <shortcuts.Sheet class="keys" commands={keys.commands}/>
   </div>
 }
