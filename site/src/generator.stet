@@ -1,4 +1,7 @@
 // Makes up new yards. The same seed always gives the same yard, so a link can share one.
+//
+// That has to outlast an upgrade, so this only uses the random draws that Stet keeps the same from
+// one release to the next: `stream`, `below`, `float` and `shuffle`.
 import random { Rng }
 import ./puzzle { Puzzle }
 import ./words
@@ -29,7 +32,7 @@ pub fn generate(scale: Scale, seed: Int) -> Puzzle? {
   for _ in 0..max_attempts {
     train = random_train(scale.cars, edit rng) else continue
     if words.among(train).size < train.size - 1 + scale.decoys { continue }
-    start = scatter(train, scale.lengths(), edit rng) else continue
+    start = scatter(train, scale.lengths(), edit rng)
     found = Puzzle.of(start, budget: search_budget) else continue
     if scale.least_par <= found.par() <= scale.most_par { return found }
   }
@@ -39,26 +42,38 @@ pub fn generate(scale: Scale, seed: Int) -> Puzzle? {
 
 // Walks from word to word through the familiar compounds, and gives none at a dead end.
 fn random_train(size: Int, edit rng: Rng) -> List<Text>? {
-  var train: List<Text> = [(try rng.choice(words.compounds)).front]
+  var train: List<Text> = [words.compounds[rng.below(words.compounds.size)].front]
   while train.size < size {
-    last = try train.last()
+    last = train[train.size - 1]
     ways =
       words.compounds.filter(it => it.front == last and not it.is_rare and not train.has(it.back))
-    train.push((try rng.choice(ways)).back)
+    if ways.is_empty() { return none }
+    train.push(ways[rng.below(ways.size)].back)
   }
 
   train
 }
 
-fn scatter(take cars: List<Text>, take lengths: List<Length>, edit rng: Rng) -> Yard? {
+fn scatter(take cars: List<Text>, take lengths: List<Length>, edit rng: Rng) -> Yard {
   rng.shuffle(edit cars)
   rng.shuffle(edit lengths)
   var sidings = lengths.map(length => Siding { length, cars: [], slack: length })
   for car in cars {
-    edit siding = sidings[try rng.weighted(sidings.map(it => F64(it.slack)))]
+    edit siding = sidings[random_siding(sidings, edit rng)]
     siding.cars.push(car)
     siding.slack -= 1
   }
 
-  Yard.of(sidings)
+  Yard.of(sidings) else panic("a scale's sidings don't make a yard")
+}
+
+// Each empty place is as likely as any other.
+fn random_siding(sidings: [Siding], edit rng: Rng) -> Int {
+  var place = rng.float() * F64(sidings.sum(it => it.slack))
+  for index, siding in sidings {
+    if place < F64(siding.slack) { return index }
+    place -= F64(siding.slack)
+  }
+
+  panic("a scale has more cars than places")
 }
