@@ -8,7 +8,8 @@ import ./scene { Scene }
 import ./tracks
 import ./yard { Move, Siding }
 
-// SVG has no button of its own. A key that presses this one mustn't go on to whatever gets the focus.
+// SVG has no button of its own. A key that presses this one mustn't go on to whatever gets the
+// focus.
 view Hotspot(label: Str, on.press, children: view(), ...g) {
   <g
     role="button"

@@ -70,7 +70,10 @@ pub fn open(chosen: Job) {
       return
     }
 
-    if @game.resumed(saved.bookmark) is some(resumed) and not resumed.is_cleared() { @game = resumed }
+    if @game.resumed(saved.bookmark) is some(resumed) and not resumed.is_cleared() {
+      @game = resumed
+    }
+
     show_at_once()
     saved.set_bookmark(@game.bookmark())
   }
