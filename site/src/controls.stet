@@ -85,7 +85,7 @@ pub view SidingButton(plan: Plan, index: Int, siding: Siding, is_routed: Bool) {
 pub view Cuts(plan: Plan, game: Game, scene: Scene) {
   <Cut plan={plan} game={game} count={0} pose={scene.engine}/>
   for i, word in game.row() key word {
-    car = scene.cars.first_where(it => it.word == word) else continue
+    car = scene.cars.first_where(it => it.word == word) else panic("every car is in the scene")
     <Cut plan={plan} game={game} count={i + 1} pose={car.pose}/>
   }
 }

@@ -190,10 +190,11 @@ pub fn Game.undo(edit self) {
   }
 }
 
-// The first move of a shortest way to finish from here.
+// The first move of a shortest way to finish from here, or none if the train has left.
 pub fn Game.take_hint(edit self) -> Move? {
   claim identical(self, Game { ..old self, was_hinted: true })
 
   @was_hinted = true
-  (try solver.solve(@settled)).first()
+  way = solver.solve(@settled) else panic("every move can be reversed, so there's always a way")
+  way.first()
 }

@@ -43,7 +43,10 @@ pub fn Plan.mouth(self) -> F64 { @shape.throat + @shape.fan }
 
 pub fn Plan.buffer(self, siding: Int) -> F64 { @mouth() + F64(@lengths[siding]) * @shape.pitch }
 
-pub fn Plan.end(self) -> F64 { @mouth() + F64(@lengths.max() else 0) * @shape.pitch + 96.0 }
+pub fn Plan.end(self) -> F64 {
+  longest = @lengths.max() else panic("a yard has sidings")
+  @mouth() + F64(longest) * @shape.pitch + 96.0
+}
 
 pub fn Plan.half_breadth(self) -> F64 { F64(@lengths.size) * @shape.spacing / 2.0 + 16.0 }
 

@@ -7,7 +7,7 @@ pub view Stock(scene: Scene, shape: Shape, roster: [Text]) {
   for coupling in scene.couplings { <Link coupling={coupling} shape={shape}/> }
   <Engine pose={scene.engine} shape={shape}/>
   for car in scene.cars {
-    <Wagon car={car} shape={shape} paint={roster.find(car.word) else 0}/>
+    <Wagon car={car} shape={shape} paint={roster.find(car.word) else panic("a car isn't listed")}/>
   }
 }
 
