@@ -2,7 +2,7 @@
 import json { Json }
 import ./jobs { Job }
 import ./levels { Level }
-import ./points { Fork, Points }
+import ./points { Fork, Points, is_switched }
 import ./solver
 import ./words
 import ./yard { Move, Place, Yard, is_arranged_like, played, shunts, stays_in_step }
@@ -106,6 +106,9 @@ pub fn Game.yard(self) -> Yard {
 pub fn Game.switch_points(edit self, fork: Fork) {
   claim if old @is_pushed_in { identical(self, old self) }
   claim identical(self, Game { ..old self, points: @points })
+  claim if @settled.engine is :lead and not @is_pushed_in {
+    is_switched(fork, old @points, @points)
+  }
 
   if @is_on_lead() { @points.switch(fork) }
 }

@@ -16,6 +16,8 @@ pub fn Job.code(self) -> Text {
 }
 
 pub fn Job.parse(code: Str) -> Job? {
+  claim if result is some(job) { is_offered(job) }
+
   if Date.parse(code) is some(date) { return :daily(date) }
   if code.to_int() is some(number) and 1 <= number <= levels.count { return :numbered(number) }
   (name, some(digits)) = code.cut('-') else return none
@@ -24,9 +26,18 @@ pub fn Job.parse(code: Str) -> Job? {
   :random(try Scale.from_name(name), seed)
 }
 
+// The jobs that the page can choose, for itself or from an address.
+spec fn is_offered(job: Job) -> Bool {
+  match job {
+    :numbered(number) => 1 <= number <= levels.count
+    :daily(_) => true
+    :random(_, seed) => 0 <= seed < seed_count
+  }
+}
+
 // An address leads back to the job that it was made for, so no two jobs share a code or a score.
-pub proof fn code_reads_back(address: Str) {
-  claim if Job.parse(address) is some(job) { Job.parse(job.code()) == job }
+pub proof fn code_reads_back(job: Job) {
+  claim if is_offered(job) { Job.parse(job.code()) == job }
 }
 
 // Gives none unless the game has found a yard for this job, and a way to clear it.

@@ -31,7 +31,11 @@ pub fn stars_earned(game: Game) -> Stars {
 pub data Logbook { stars: Map<Text, Stars> = Map(), delivered: Set<Text> = Set() }
 Logbook is Json
 
-pub fn Logbook.best(self, code: Str) -> Stars { @stars.get(code) else 0 }
+pub fn Logbook.best(self, code: Str) -> Stars {
+  claim if @stars.has(code) { @stars.get(code) == result } else { result == 0 }
+
+  @stars.get(code) else 0
+}
 
 pub fn Logbook.record(edit self, game: Game) {
   spec own = game.job.code()
@@ -43,6 +47,9 @@ pub fn Logbook.record(edit self, game: Game) {
   // Nobody gets credit for a yard that they haven't cleared.
   claim every other: Text { other == own or @stars.get(other) == (old @stars).get(other) }
   claim if game.settled.engine is not :away { identical(self, old self) }
+
+  // A compound that has been delivered is never forgotten.
+  claim every compound in old @delivered { @delivered.has(compound) }
 
   if not game.is_cleared() { return }
   code = game.job.code()

@@ -59,6 +59,13 @@ pub fn Points.siding(self) -> Int {
   reached
 }
 
+// This fork now lies the other way, and the rest lie as they did.
+pub spec fn is_switched(fork: Fork, was: Points, now: Points) -> Bool {
+  every middle in 0..max_sidings {
+    (now.is_far[middle] != was.is_far[middle]) == (middle == fork.middle)
+  }
+}
+
 pub fn Points.switch(edit self, fork: Fork) { @is_far[fork.middle] = not @is_far[fork.middle] }
 
 // Switches just those points that are on the way to this siding.
