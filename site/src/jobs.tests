@@ -25,6 +25,28 @@ test "a link leads to the yard that it has always led to" {
   expect puzzle.start == yard_of(layout) and puzzle.par() == par
 }
 
+test "so does a link to a numbered yard, or to a day long past" {
+  (code, layout) = each(
+    ("1", "work shop _ | fire _ | house _"),
+    ("2", "cup walk | tea cake | _"),
+    ("3", "yard moon light | _ _ | boat house"),
+    ("4", "mark sun | day dream _ | land"),
+    ("5", "wind note _ _ | book mill | wood worm _"),
+    ("6", "yard _ _ | fly paper | camp back fire"),
+    ("7", "board head | card lamp | egg post | _"),
+    ("8", "time sand day | work top paper | table _ _"),
+    ("9", "boat house _ | sea | wheel horse | pin hair _"),
+    ("10", "side back water | _ _ | road rail hand | rain fall"),
+    ("11", "work book house _ | tea shop | play horse"),
+    ("12", "wind pipe | shell sea bag tail | _ | fish line"),
+    ("0001-01-01", "way fall _ | water _ | side arm | back chair wind"),
+    ("1969-12-31", "table _ | work bird time | day _ | paper fly house"),
+    ("1970-01-01", "work yard | light day _ | paper _ | house boat note"),
+    ("2026-12-25", "work house _ | yard fire | hair horse | boat light _"),
+  )
+  expect Job.parse(code)?.level()?.puzzle.start == yard_of(layout)
+}
+
 // A small change, as to the search's budget, may send only one link in a hundred somewhere else.
 test "a year of daily links, and 365 of each size, all still lead to their yards" {
   set_time_limit(120s)
