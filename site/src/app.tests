@@ -54,6 +54,21 @@ test "a car that's shoved on a look stays there, since it isn't coupled to the t
   expect place_of(tab, "FIRE") == "translate(556.0 0.0)" and moves_and_par(tab) == ["1", "3"]
 }
 
+test "the Undo of a move puts a shoved car back, and so does a reload" {
+  (mouth, buffer) = ("translate(452.0 0.0)", "translate(556.0 0.0)")
+  tab = visit("/")
+  shunt(tab, "C", "HOUSE")
+  shunt(tab, "B", "no cars")
+  expect place_of(tab, "FIRE") == buffer
+  tab.click("Undo")
+  expect moves_and_par(tab) == ["1", "3"] and says(tab).starts_with("The engine has HOUSE,")
+  expect place_of(tab, "FIRE") == mouth
+  shunt(tab, "B", "HOUSE")
+  expect place_of(tab, "FIRE") == buffer
+  tab.reload()
+  expect place_of(tab, "FIRE") == mouth and moves_and_par(tab) == ["1", "3"]
+}
+
 test "a siding won't keep more cars than its length, and handles show where it can be cut" {
   tab = visit("/")
   shunt(tab, "A", "WORK + SHOP")

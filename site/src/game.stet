@@ -44,7 +44,15 @@ pub fn Game.restarted(self) -> Game {
 }
 
 pub spec fn is_fresh(game: Game) -> Bool {
-  game.moves.is_empty() and not game.is_pushed_in and not game.was_hinted
+  game.moves.is_empty()
+    and not game.is_pushed_in
+    and not game.was_hinted
+    and stands_as_counted(game)
+}
+
+// Every car is exactly where the counted moves alone put it, whatever a look may have shoved.
+spec fn stands_as_counted(game: Game) -> Bool {
+  played(game.level.puzzle.start, game.moves) == game.settled
 }
 
 fn fresh(job: Job, level: Level) -> Game {
@@ -68,6 +76,8 @@ pub fn Game.resumed(self, bookmark: Bookmark) -> Game? {
   claim if result is some(game) {
     game.job == @job and game.bookmark() == bookmark and not game.is_pushed_in
   }
+
+  claim if result is some(game) { stands_as_counted(game) }
 
   if bookmark.code != @job.code() { return none }
   settled = try @level.puzzle.start.after(bookmark.moves)
@@ -97,6 +107,7 @@ pub fn Game.yard(self) -> Yard {
   claim result.engine == if @is_pushed_in { Place.siding(@siding()) } else { @settled.engine }
   claim result.train == @settled.train
   claim result.sidings.map(it => it.cars) == @settled.sidings.map(it => it.cars)
+  claim if not @is_pushed_in { result == @settled }
 
   var now = @settled
   if @is_pushed_in { now.push(@siding()) }
@@ -179,6 +190,7 @@ pub fn Game.undo(edit self) {
   claim @was_hinted == old @was_hinted and not @is_pushed_in
   claim if not old @is_pushed_in and (old @moves).last() is some(latest) {
     @moves + [latest] == old @moves
+      and stands_as_counted(self)
       and played(@level.puzzle.start, old @moves) is some(counted)
       and shunts(latest, @settled, counted)
   } else {
