@@ -2,7 +2,7 @@ import json
 import random
 import test_tabs { BrowserTab, css, open_blank_tab, open_tab, wait }
 import ./driver {
-  choose, clear_first_yard, moves_and_par, shows_sidings, shunt, tallies, yard_name, visit,
+  choose, clear_first_yard, moves_and_par, says, shows_sidings, shunt, tallies, yard_name, visit,
 }
 import ./game { Bookmark }
 import ./helpers { trip, yard_of }
@@ -20,6 +20,30 @@ test "a game carries on at the next visit, and can still be undone" {
   later.click("Undo")
   later.reload()
   expect tallies(later) == ["2/2", "2/2", "0/1"]
+}
+
+test "a yard keeps its game, and its Undo, while another is played" {
+  tab = visit("/?yard=2")
+  shunt(tab, "B", "TEA")
+  choose(tab, "3. Harbor Sidings")
+  shunt(tab, "C", "BOAT + HOUSE")
+  tab.reload()
+  choose(tab, "2. Teatime Halt")
+  expect moves_and_par(tab) == ["1", "4"] and says(tab).starts_with("The engine has TEA,")
+  tab.click("Undo")
+  expect tallies(tab) == ["2/2", "2/2", "0/1"]
+  choose(tab, "3. Harbor Sidings")
+  expect moves_and_par(tab) == ["1", "6"]
+}
+
+test "tabs in different yards each keep their own game" {
+  (one, other) = (visit("/?yard=1"), visit("/?yard=2"))
+  shunt(one, "B", "FIRE")
+  shunt(other, "B", "TEA")
+  shunt(one, "C", "FIRE + HOUSE")
+  one.reload()
+  other.reload()
+  expect moves_and_par(one) == ["2", "3"] and moves_and_par(other) == ["1", "4"]
 }
 
 test "a key that has nothing to undo, in a yard that a link opened, doesn't erase the saved game" {
