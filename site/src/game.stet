@@ -62,7 +62,7 @@ fn fresh(job: Job, level: Level) -> Game {
   Game { job, level, moves: [], settled: start, points: Points(start.sidings.size) }
 }
 
-// Only the moves of the latest game are kept, so that it's rebuilt under the rules when it's read.
+// Only a game's moves are kept, so that it's rebuilt under the rules when it's read.
 pub data Bookmark { code: Text = "1", moves: List<Move> = [], was_hinted: Bool = false }
 Bookmark is Json
 
@@ -94,6 +94,10 @@ pub proof fn carries_on(left: Game, opened: Game) {
 }
 
 pub fn Game.is_cleared(self) -> Bool { @settled.engine is :away }
+
+pub fn Game.is_unfinished(self) -> Bool {
+  (@was_hinted or not @moves.is_empty()) and not @is_cleared()
+}
 
 pub fn Game.is_on_lead(self) -> Bool { @settled.engine is :lead and not @is_pushed_in }
 

@@ -27,31 +27,26 @@ pub var cut = 0
 pub live message = @objection else commentary()
 pub live stars = logbook.stars_earned(@game)
 
-// A yard that the address names comes before the one that was being played.
+// A yard that the address names comes before the one that was last chosen or played.
 task resume {
-  bookmark = copy saved.bookmark
-  code = router.query("yard") else bookmark.code
-  if not load(code) {
+  saved.adopt_old_game()
+  if not load(router.query("yard") else saved.latest_code) {
     toasts.show("There's no such yard, so here is another.", kind: :warning)
-    _ = load(bookmark.code)
+    _ = load(saved.latest_code)
     router.replace("?yard={@job.code()}")
   }
 
-  if @game.resumed(bookmark) is some(resumed) { @game = resumed }
+  // A reload still shows the waybill, but a link to a yard that was cleared and left doesn't.
+  carry_on(even_if_cleared: @job.code() == saved.tab_code or @job.code() == saved.latest_code)
 }
 
-// The saved game as this tab last knew it.
-var known_bookmark = Bookmark {}
-
-// A tab keeps up with the moves that another makes in its yard, or it would save older ones over
-// them. But it doesn't give up moves of its own that are no longer the saved ones.
+// A tab keeps up with what another does in its yard, or it would save older moves over that.
 task follow_other_tabs {
-  restart on saved.bookmark
+  restart on saved.outside_changes
 
-  own = @game.bookmark()
-  earlier = replace(edit @known_bookmark, saved.bookmark)
-  if own == saved.bookmark or (own != earlier and not own.moves.is_empty()) { return }
-  @game = @game.resumed(saved.bookmark) else return
+  latest = saved.bookmark(@job)
+  if latest == @game.bookmark() { return }
+  @game = @game.resumed(latest) else return
   show_at_once()
 }
 
@@ -62,7 +57,19 @@ fn load(code: Str) -> Bool {
   true
 }
 
-// An unfinished game in the chosen yard carries on, whether it's this tab's or the saved one.
+// Takes up the saved game of the yard that was just loaded, or else drops it for every tab.
+fn carry_on(even_if_cleared: Bool = false) {
+  found = @game.resumed(saved.bookmark(@job))
+  if found is some(resumed) and (even_if_cleared or not resumed.is_cleared()) {
+    @game = resumed
+  } else {
+    saved.keep(@game)
+  }
+
+  saved.set_tab_yard(@job)
+}
+
+// An unfinished game in the chosen yard carries on, and a cleared yard starts afresh.
 pub fn open(chosen: Job) {
   if chosen != @job or @game.is_cleared() {
     if not load(chosen.code()) {
@@ -70,23 +77,21 @@ pub fn open(chosen: Job) {
       return
     }
 
-    if @game.resumed(saved.bookmark) is some(resumed) and not resumed.is_cleared() {
-      @game = resumed
-    }
-
+    carry_on()
     show_at_once()
-    saved.set_bookmark(@game.bookmark())
   }
 
+  saved.set_latest(@job)
   router.replace("?yard={@job.code()}")
 }
 
 pub fn open_next() { open(@job.next(Random.below(jobs.seed_count))) }
 
-// A step that changed nothing isn't saved, since it would replace a game in some other yard.
+// A step that changed nothing, such as a look, doesn't count as playing the yard.
 fn save_if_changed(earlier: Bookmark) {
   if @game.bookmark() == earlier { return }
-  saved.set_bookmark(@game.bookmark())
+  saved.keep(@game)
+  saved.set_latest(@job)
   if @game.is_cleared() { saved.record(@game) }
 }
 

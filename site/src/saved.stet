@@ -1,26 +1,92 @@
 // What the browser keeps between visits.
+import json
 import storage
+import widgets/toasts
 import ./game { Bookmark, Game }
+import ./jobs { Job }
 import ./logbook { Logbook }
 
+// Each yard's game has a key of its own, so that tabs in different yards never write the same one,
+// and a game that can't be read costs no other.
+const game_prefix = "game/"
+
 live logbook_slot = storage.slot("logbook", Logbook {})
-live bookmark_slot = storage.slot("bookmark", Bookmark {})
+live latest_slot = storage.slot("latest", "1")
 live muted_slot = storage.slot("muted", false)
+live tab_slot = storage.slot("yard", "", area: :session)
+
+// An earlier version of the page kept its one game here.
+live old_slot = storage.slot("bookmark", Bookmark {})
 
 pub live is_muted = @muted_slot.value
 pub live log = @logbook_slot.value
-pub live bookmark = @bookmark_slot.value
+
+// The code of the yard that was last chosen or played, in any tab.
+pub live latest_code = @latest_slot.value
+
+// The code of the yard that this tab was last in.
+pub live tab_code = @tab_slot.value
+
+// This goes up whenever another tab may have saved a game.
+pub var outside_changes = 0
+
+live other_tabs = storage.watch(game_prefix, on.outside_change: @outside_changes += 1)
 
 // A tab that the browser has frozen doesn't hear what the others save.
 task catch_up {
   loop {
     await Window.wait_for(["visibilitychange"])
-    @bookmark_slot.read_again()
+    @outside_changes += 1
   }
 }
 
 pub fn record(game: Game) { @logbook_slot.change(it => it.record(game)) }
 
-pub fn set_bookmark(latest: Bookmark) { @bookmark_slot.set(latest) }
+pub fn set_latest(job: Job) { @latest_slot.set(job.code()) }
+
+pub fn set_tab_yard(job: Job) { @tab_slot.set(job.code()) }
 
 pub fn toggle_sound() { @muted_slot.set(not @is_muted) }
+
+fn key_of(job: Job) -> Text { game_prefix + job.code() }
+
+// A game that the browser refused to save is held here, until another is saved in its yard.
+data Unsaved { text: Text?, in_place_of: Text? }
+
+var unsaved = Map<Text, Unsaved>()
+
+fn text_at(key: Str) -> Text? {
+  stored = Storage.get(:local, key)
+  if @unsaved.get(key) is some(held) and held.in_place_of == stored { held.text } else { stored }
+}
+
+// A yard with no game that can be read has an empty bookmark.
+pub fn bookmark(job: Job) -> Bookmark {
+  text = text_at(key_of(job)) else return Bookmark { code: job.code() }
+  json.decode_saved<Bookmark>(text) catch _ { Bookmark { code: job.code() } }
+}
+
+// Returns false if the browser refuses, which the player is told once for each yard.
+pub fn keep(game: Game) -> ignorable Bool {
+  key = key_of(game.job)
+  is_empty = game.bookmark() == Bookmark { code: game.job.code() }
+  text: Text? = if is_empty { none } else { json.encode(game.bookmark()) }
+  was_saved = @unsaved.swap_remove(key) is none
+  if Storage.set(:local, key, text) { return true }
+  @unsaved[key] = Unsaved { text, in_place_of: Storage.get(:local, key) }
+  if was_saved {
+    toasts.show("This browser couldn't save your game, so a reload would lose it.", kind: :warning)
+  }
+
+  false
+}
+
+// The earlier version's game moves to its yard's key, unless that yard has an unfinished game now.
+pub fn adopt_old_game() {
+  old_bookmark = copy @old_slot.found else return
+  fresh = Game.of(Job.parse(old_bookmark.code) else return) else return
+  set_latest(fresh.job)
+  is_taken = fresh.resumed(bookmark(fresh.job))?.is_unfinished() else false
+  if not is_taken and fresh.resumed(old_bookmark) is some(game) and not keep(game) { return }
+  _ = Storage.set(:local, "bookmark", none)
+}

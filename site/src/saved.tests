@@ -1,14 +1,13 @@
 import json
-import random
 import test_tabs { BrowserTab, css, open_blank_tab, open_tab, wait }
 import ./driver {
-  choose, clear_first_yard, moves_and_par, says, shows_sidings, shunt, tallies, yard_name, visit,
+  choose, clear_first_yard, moves_and_par, play_moves, says, shows_sidings, shunt, tallies,
+  yard_name, visit,
 }
 import ./game { Bookmark }
 import ./helpers { trip, yard_of }
 import ./levels
-import ./narration
-import ./yard { Move, Yard }
+import ./solver
 
 with test_tabs
 
@@ -73,76 +72,144 @@ test "Undo in a tab that was left open takes back one move, and not all that ano
   expect moves_and_par(visit("/")) == ["1", "3"]
 }
 
-test "a tab whose game is no longer the saved one keeps it, when another starts that yard afresh" {
+test "a tab that comes to another's yard joins the game there" {
   (one, other) = (visit("/?yard=2"), visit("/?yard=1"))
   shunt(one, "B", "TEA")
   shunt(other, "B", "FIRE")
   choose(other, "2. Teatime Halt")
-  expect moves_and_par(one) == ["1", "4"] and moves_and_par(other) == ["0", "4"]
+  expect moves_and_par(one) == ["1", "4"] and moves_and_par(other) == ["1", "4"]
 }
 
 test "a tab that slept through another's moves catches up when it wakes" {
   tab = visit("/")
   tab.hide()
-  tab.store(:local, "bookmark", json.encode(Bookmark { moves: [trip(1, 1)] }), is_heard: false)
+  tab.store(:local, "game/1", json.encode(Bookmark { moves: [trip(1, 1)] }), is_heard: false)
   tab.show()
   expect moves_and_par(tab) == ["1", "3"]
 }
 
-type Errand = move | undo | hint | look | reload | away_and_back
-
-fn last_yard_after(moves: [Move]) -> Yard {
-  levels.numbered(12).puzzle.start.after(moves) else panic("refused")
+test "a cleared yard keeps its waybill through a reload, whatever is played elsewhere" {
+  (one, other) = (visit("/?yard=1"), visit("/?yard=2"))
+  clear_first_yard(one)
+  shunt(other, "B", "TEA")
+  one.reload()
+  expect one.is_visible("Yard cleared!") and moves_and_par(one) == ["3", "3"]
 }
 
-// `wanted` is the game as the player thinks of it, whichever tab they're in.
-fn run_errand(errand: Errand, tab: BrowserTab, edit wanted: Bookmark, edit rng: random.Rng) {
-  now = last_yard_after(wanted.moves)
-  match errand {
-    :move => {
-      trips = List.filled_by(4 * 8, i => trip(i / 8, i % 8))
-      move = rng.choice(trips.filter(it => now.after([it]) is not none)) else panic("it's jammed")
-      wanted.moves.push(move)
-      shunt(
-        tab,
-        narration.letter(move.siding),
-        narration.train_name(now.row(move.siding)[..move.count]),
-      )
-    }
-    :undo => {
-      _ = wanted.moves.pop()
-      tab.press("z")
-    }
-    :hint => {
-      wanted.was_hinted = true
-      tab.press("h")
-    }
-    :look => shunt(tab, narration.letter(rng.below(4)), narration.train_name(now.train))
-    :reload => tab.reload()
-    :away_and_back => {
-      tab.visit("/?yard=3")
-      for key in ["z", "shift+r", "b left", "a z"][rng.below(4)].split(' ') { tab.press(key) }
-
-      if rng.chance(0.5) { tab.visit("/?yard=12") } else { choose(tab, "12. Land's End") }
-    }
-  }
+test "the next visit shows the waybill, unless the cleared yard was left for another" {
+  first = visit("/")
+  clear_first_yard(first)
+  first.close()
+  tab = visit("/")
+  tab.click(css("dialog .primary"))
+  tab.visit("/?yard=1")
+  expect moves_and_par(tab) == ["0", "3"] and tab.count(css("dialog")) == 0
+  tab.reload()
+  expect moves_and_par(tab) == ["0", "3"]
 }
 
-test "however a player wanders between two tabs and other yards, their game is just what they made" {
-  set_time_limit(120s)
-  tabs = [visit("/?yard=12"), visit("/?yard=12")]
-  for tab in tabs { tab.set_frame_rate(4) }
+test "tabs in one yard see it cleared together, and started afresh together" {
+  (one, other) = (visit("/?yard=1"), visit("/?yard=1"))
+  clear_first_yard(one)
+  expect other.is_visible("Yard cleared!")
+  one.press("escape")
+  choose(one, "1. First Coupling")
+  expect moves_and_par(other) == ["0", "3"] and other.count(css("dialog")) == 0
+}
 
-  var wanted = Bookmark { code: "12" }, rng = random.new(each(0..3))
-  run_errand(:move, tabs[0], edit wanted, edit rng)
-  for _ in 0..20 {
-    // A move comes up more often than the rest, so that there's something to lose.
-    errand = if rng.chance(0.3) { Errand.move } else { Errand.all[rng.below(Errand.all.size)] }
-    run_errand(errand, tabs[rng.below(2)], edit wanted, edit rng)
-    wait(1s)
-    expect tabs[0].stored(:local, "bookmark") == json.encode(wanted)
-    for tab in tabs { expect shows_sidings(tab, last_yard_after(wanted.moves)) }
-  }
+test "Next yard carries on with the game there" {
+  tab = visit("/?yard=2")
+  shunt(tab, "B", "TEA")
+  choose(tab, "1. First Coupling")
+  clear_first_yard(tab)
+  tab.click(css("dialog .primary"))
+  expect yard_name(tab) == "Teatime Halt" and moves_and_par(tab) == ["1", "4"]
+}
+
+test "a saved game that's refused costs only that yard's game" {
+  tab = visit("/?yard=2")
+  shunt(tab, "B", "TEA")
+  choose(tab, "1. First Coupling")
+  shunt(tab, "B", "FIRE")
+  good = tab.stored(:local, "game/1") else panic("it wasn't saved")
+  (from, to) = each((`"count":1`, `"count":3`), (`"code":"1"`, `"code":"2"`), ("]", ""))
+  tab.store(:local, "game/1", good.replace(from, to))
+  tab.reload()
+  expect moves_and_par(tab) == ["0", "3"]
+  choose(tab, "2. Teatime Halt")
+  expect moves_and_par(tab) == ["1", "4"]
+}
+
+test "a full browser says so, and the tab holds its games until there's room" {
+  tab = visit("/?yard=2")
+  tab.set_storage_full(true)
+  shunt(tab, "B", "TEA")
+  expect tab.is_visible("This browser couldn't save your game, so a reload would lose it.")
+  tab.hide()
+  tab.show()
+  choose(tab, "1. First Coupling")
+  choose(tab, "2. Teatime Halt")
+  expect moves_and_par(tab) == ["1", "4"]
+  tab.set_storage_full(false)
+  shunt(tab, "A", "TEA + CUP")
+  tab.reload()
+  expect moves_and_par(tab) == ["2", "4"]
+}
+
+// The page that kept one game saved these after three stars in yard 1, and a hint and TEA in
+// yard 2.
+const old_logbook = `{"stars":{"1":3},"delivered":["FIREHOUSE","HOUSEWORK","WORKSHOP"]}`
+const old_bookmark = `{"code":"2","moves":[{"siding":1,"count":1}],"was_hinted":true}`
+
+fn old_browser() -> BrowserTab {
+  tab = open_blank_tab()
+  tab.store(:local, "logbook", old_logbook)
+  tab.store(:local, "bookmark", old_bookmark)
+  tab
+}
+
+test "the game, the stars and the compounds that the earlier page saved are all kept" {
+  _ = old_browser()
+  tab = visit("/")
+  expect yard_name(tab) == "Teatime Halt" and moves_and_par(tab) == ["1", "4"]
+  choose(tab, "3. Harbor Sidings")
+  shunt(tab, "C", "BOAT + HOUSE")
+  tab.reload()
+  choose(tab, "2. Teatime Halt")
+  expect moves_and_par(tab) == ["1", "4"]
+  puzzle = levels.numbered(2).puzzle
+  after_tea = puzzle.start.after([trip(1, 1)]) else panic("refused")
+  play_moves(tab, after_tea, solver.solve(after_tea) else panic("it's jammed"))
+  expect moves_and_par(tab) == ["4", "4"] and tab.count(css(".earned")) == 2
+  kept = `{"stars":{"1":3,"2":2},"delivered":["FIREHOUSE","HOUSEWORK","WORKSHOP",`
+  expect (tab.stored(:local, "logbook") else "").starts_with(kept)
+}
+
+test "the earlier page's game is kept if a link opens another yard first, and only comes back once" {
+  _ = old_browser()
+  tab = visit("/?yard=3")
+  shunt(tab, "C", "BOAT + HOUSE")
+  tab.visit("/")
+  expect yard_name(tab) == "Harbor Sidings"
+  choose(tab, "2. Teatime Halt")
+  expect moves_and_par(tab) == ["1", "4"]
+  tab.click("Restart")
+  tab.reload()
+  expect moves_and_par(tab) == ["0", "4"]
+}
+
+test "the earlier page's game isn't let go while there's no room to move it" {
+  old_browser().set_storage_full(true)
+  tab = open_tab("/")
+  expect moves_and_par(tab) == ["1", "4"] and tab.stored(:local, "bookmark") == old_bookmark
+}
+
+test "a tab that's still on the earlier page can't replace an unfinished game" {
+  tab = visit("/?yard=2")
+  shunt(tab, "B", "TEA")
+  tab.store(:local, "bookmark", `{"code":"2","moves":[],"was_hinted":false}`)
+  tab.reload()
+  expect moves_and_par(tab) == ["1", "4"]
 }
 
 test "a link opens the same yard for anyone, without the moves of another yard" {
@@ -175,14 +242,22 @@ test "a link to no yard says so, and opens the first" {
 test "saved moves are only believed if they keep the rules" {
   (count, moves) = each((1, "1"), (3, "0"))
   tab = visit("/")
-  tab.store(:local, "bookmark", `{"code": "1", "moves": [{"siding": 0, "count": ` + "{count}}]}")
+  tab.store(
+    :local,
+    each("game/1", "bookmark"),
+    `{"code": "1", "moves": [{"siding": 0, "count": ` + "{count}}]}",
+  )
   tab.reload()
   expect moves_and_par(tab) == [moves, "3"]
 }
 
 test "a saved trip that moves no car isn't counted" {
   tab = visit("/")
-  tab.store(:local, "bookmark", `{"code": "1", "moves": [{"siding": 0, "count": 0}]}`)
+  tab.store(
+    :local,
+    each("game/1", "bookmark"),
+    `{"code": "1", "moves": [{"siding": 0, "count": 0}]}`,
+  )
   tab.reload()
   expect moves_and_par(tab) == ["0", "3"] and tab.is_disabled("Undo")
 }

@@ -23,7 +23,7 @@ test "the picture draws back to keep the longest train in view" {
   tab = visit("/?yard=12")
   solution = levels.numbered(12).puzzle.solution
   all_but_one = solution[..19] + [Move { siding: solution[19].siding, count: 7 }]
-  tab.store(:local, "bookmark", json.encode(Bookmark { code: "12", moves: all_but_one }))
+  tab.store(:local, "game/12", json.encode(Bookmark { code: "12", moves: all_but_one }))
   tab.resize(width, height)
   tab.reload()
   expect says(tab).contains("with 1 car to go")
