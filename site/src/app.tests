@@ -104,6 +104,22 @@ test "Undo takes back a move, and Restart takes back all of them" {
   expect tallies(tab) == ["2/3", "1/2", "1/2"] and tab.is_disabled("Undo")
 }
 
+test "Undo after Restart brings back the game and its hint mark" {
+  tab = visit("/")
+  tab.click("Hint")
+  shunt(tab, "B", "FIRE")
+  shunt(tab, "C", "FIRE + HOUSE")
+  tab.click("Restart")
+  expect moves_and_par(tab) == ["0", "3"]
+  tab.press("z")
+  expect moves_and_par(tab) == ["2", "3"] and says(tab).starts_with("The engine has FIRE + HOUSE,")
+  tab.reload()
+  expect moves_and_par(tab) == ["2", "3"] and says(tab).starts_with("The engine has FIRE + HOUSE,")
+  shunt(tab, "A", "FIRE + HOUSE + WORK + SHOP")
+  wait(4s)
+  expect tab.is_visible("Yard cleared!") and tab.count(css(".earned")) == 2
+}
+
 test "presses that come while the engine is moving all count, and the picture catches up" {
   tab = visit("/")
   tab.double_click("Push into siding B")
