@@ -203,10 +203,23 @@ pub fn Game.undo(edit self) {
 
   if @is_pushed_in {
     @is_pushed_in = false
-  } else if @moves.pop() is some(undone) {
+  } else if @moves.pop() is some(latest) {
     @settled = @level.puzzle.start.after(@moves) else panic("the earlier moves were legal")
-    @points.lead_to(undone.siding)
+    @points.lead_to(latest.siding)
   }
+}
+
+// Restart never loses an unfinished game, since Undo brings it back.
+pub proof fn restart_can_be_undone(left: Game) {
+  require left.settled.engine is not :away and (left.was_hinted or left.moves.size > 0)
+  claim undone(left.restarted()).moves == left.moves
+  claim undone(left.restarted()).was_hinted == left.was_hinted
+}
+
+spec fn undone(game: Game) -> Game {
+  var later = game
+  later.undo()
+  later
 }
 
 // The first move of a shortest way to finish from here, or none if the train has left.
