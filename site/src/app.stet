@@ -62,10 +62,7 @@ view Cab() {
       <button disabled={play.game.is_cleared()} on.click={play.ask_for_hint()}>
         <Icon name={icons.lightbulb}/>"Hint"
       </button>
-      <button
-        disabled={not play.game.can_undo() and not play.game.was_hinted}
-        on.click={play.restart()}
-      >
+      <button disabled={not play.game.can_restart()} on.click={play.restart()}>
         <Icon name={icons.rotate_ccw}/>"Restart"
       </button>
       <button disabled={not play.game.can_undo()} on.click={play.undo()}>

@@ -1,5 +1,7 @@
 import test_tabs { css, open_tab, wait }
-import ./driver { enter, moves_and_par, place_of, pull, says, shunt, tallies, visit }
+import ./driver {
+  clear_first_yard, enter, moves_and_par, place_of, pull, says, shunt, tallies, visit,
+}
 
 with test_tabs
 
@@ -101,8 +103,10 @@ test "Undo takes back a move, and Restart takes back all of them" {
   tab.click("Undo")
   expect tallies(tab) == ["2/3", "0/2", "1/2"] and moves_and_par(tab) == ["1", "3"]
   tab.click("Restart")
-  expect tallies(tab) == ["2/3", "1/2", "1/2"] and tab.is_disabled("Undo")
+  expect tallies(tab) == ["2/3", "1/2", "1/2"] and tab.is_disabled("Restart")
 }
+
+const offer = "The yard has been restarted. Undo will bring your game back."
 
 test "Undo after Restart brings back the game and its hint mark" {
   tab = visit("/")
@@ -110,14 +114,53 @@ test "Undo after Restart brings back the game and its hint mark" {
   shunt(tab, "B", "FIRE")
   shunt(tab, "C", "FIRE + HOUSE")
   tab.click("Restart")
-  expect moves_and_par(tab) == ["0", "3"]
-  tab.press("z")
+  expect moves_and_par(tab) == ["0", "3"] and says(tab) == offer
+  tab.click("Undo")
   expect moves_and_par(tab) == ["2", "3"] and says(tab).starts_with("The engine has FIRE + HOUSE,")
   tab.reload()
   expect moves_and_par(tab) == ["2", "3"] and says(tab).starts_with("The engine has FIRE + HOUSE,")
   shunt(tab, "A", "FIRE + HOUSE + WORK + SHOP")
   wait(4s)
   expect tab.is_visible("Yard cleared!") and tab.count(css(".earned")) == 2
+}
+
+test "a look, an Undo of a push, or a second Restart doesn't end the offer" {
+  tab = visit("/")
+  shunt(tab, "B", "FIRE")
+  tab.click("Restart")
+  for key in each("a up up left", "c z", "shift+r", "c shift+r").split(' ') { tab.press(key) }
+
+  expect says(tab) == offer
+  tab.click("Undo")
+  expect moves_and_par(tab) == ["1", "3"] and says(tab).starts_with("The engine has FIRE,")
+}
+
+test "the next move ends the offer, and the new game has no hint mark" {
+  tab = visit("/")
+  tab.click("Hint")
+  shunt(tab, "B", "FIRE")
+  tab.click("Restart")
+  shunt(tab, "C", "HOUSE")
+  tab.click("Undo")
+  expect moves_and_par(tab) == ["0", "3"] and tab.is_disabled("Undo")
+  clear_first_yard(tab)
+  expect moves_and_par(tab) == ["3", "3"] and tab.count(css(".earned")) == 3
+}
+
+test "a hint ends the offer too, even in another tab" {
+  (one, other) = (visit("/"), visit("/"))
+  shunt(one, "B", "FIRE")
+  one.click("Restart")
+  expect says(other) == offer
+  other.click("Hint")
+  expect one.is_disabled("Undo") and other.is_disabled("Undo") and says(one) != offer
+}
+
+test "a cleared game isn't offered back after Play it again" {
+  tab = visit("/")
+  clear_first_yard(tab)
+  tab.click("Play it again")
+  expect moves_and_par(tab) == ["0", "3"] and tab.is_disabled("Undo")
 }
 
 test "presses that come while the engine is moving all count, and the picture catches up" {

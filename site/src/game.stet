@@ -7,6 +7,10 @@ import ./solver
 import ./words
 import ./yard { Move, Place, Yard, is_arranged_like, played, shunts, stays_in_step }
 
+// An unfinished game that Restart has set aside, for Undo to bring back.
+pub data Attempt { moves: List<Move>, was_hinted: Bool }
+Attempt is Json
+
 // `settled` is the yard as the latest trip left it, even if the engine has pushed in since. A look
 // isn't among the moves, though it may have shoved a siding's cars further in.
 pub type Game {
@@ -17,6 +21,7 @@ pub type Game {
   pub readonly points: Points,
   pub readonly is_pushed_in: Bool = false,
   pub readonly was_hinted: Bool = false,
+  pub readonly set_aside: Attempt? = none,
 }
   // The yard that's being played, and so its par, is the one that the job names.
   claim @job.level() == @level
@@ -26,21 +31,33 @@ pub type Game {
   claim @points.siding_count == @settled.sidings.size
   // Between moves the engine is on the lead, unless it has left, and then it can't push in.
   claim @settled.engine is :lead or (@settled.engine is :away and not @is_pushed_in)
+  // The offer to undo a Restart ends at the next move or hint, so taking it up never costs either.
+  claim if @set_aside is some(earlier) {
+    @moves.is_empty()
+      and not @was_hinted
+      and played(@level.puzzle.start, earlier.moves)?.engine == :lead
+  }
   // A game stays in its own yard, and never forgets a hint.
   claim every method { @job == old @job and (@was_hinted or not old @was_hinted) }
 
 // Gives none unless this job has a yard that can be cleared.
 pub fn Game.of(job: Job) -> Game? {
   claim (result is none) == (job.level() is none)
-  claim if result is some(game) { game.job == job and is_fresh(game) }
+  claim if result is some(game) {
+    game.job == job and is_fresh(game) and game.set_aside is none
+  }
 
   fresh(job, try job.level())
 }
 
+// A second Restart has nothing of its own to set aside, and so keeps what the first did.
 pub fn Game.restarted(self) -> Game {
   claim result.job == @job and is_fresh(result)
+  claim if @moves.is_empty() and not @was_hinted { result.set_aside == @set_aside }
+  claim if @settled.engine is :away { result.set_aside is none }
 
-  fresh(@job, @level)
+  if not @is_unfinished() { return Game { ..fresh(@job, @level), set_aside: @set_aside } }
+  Game { ..fresh(@job, @level), set_aside: Attempt { moves: @moves, was_hinted: @was_hinted } }
 }
 
 pub spec fn is_fresh(game: Game) -> Bool {
@@ -63,15 +80,21 @@ fn fresh(job: Job, level: Level) -> Game {
 }
 
 // Only a game's moves are kept, so that it's rebuilt under the rules when it's read.
-pub data Bookmark { code: Text = "1", moves: List<Move> = [], was_hinted: Bool = false }
+pub data Bookmark {
+  code: Text = "1",
+  moves: List<Move> = [],
+  was_hinted: Bool = false,
+  set_aside: Attempt? = none,
+}
+
 Bookmark is Json
 
 pub fn Game.bookmark(self) -> Bookmark {
-  Bookmark { code: @job.code(), moves: @moves, was_hinted: @was_hinted }
+  Bookmark { code: @job.code(), moves: @moves, was_hinted: @was_hinted, set_aside: @set_aside }
 }
 
 // Gives none if the bookmark is another yard's, or if one of its moves is against the rules or
-// moves no car. The page saves no such move.
+// moves no car, or if Restart couldn't have left it so. The page saves no such bookmark.
 pub fn Game.resumed(self, bookmark: Bookmark) -> Game? {
   claim if result is some(game) {
     game.job == @job and game.bookmark() == bookmark and not game.is_pushed_in
@@ -81,7 +104,18 @@ pub fn Game.resumed(self, bookmark: Bookmark) -> Game? {
 
   if bookmark.code != @job.code() { return none }
   settled = try @level.puzzle.start.after(bookmark.moves)
-  Game { ..@restarted(), moves: bookmark.moves, settled, was_hinted: bookmark.was_hinted }
+  if bookmark.set_aside is some(earlier) {
+    if not bookmark.moves.is_empty() or bookmark.was_hinted { return none }
+    if @level.puzzle.start.after(earlier.moves)?.engine != :lead { return none }
+  }
+
+  Game {
+    ..fresh(@job, @level),
+    moves: bookmark.moves,
+    settled,
+    was_hinted: bookmark.was_hinted,
+    set_aside: bookmark.set_aside,
+  }
 }
 
 // A bookmark always brings back the moves, the cars and the hint, when its yard is opened again.
@@ -91,6 +125,7 @@ pub proof fn carries_on(left: Game, opened: Game) {
     and later.moves == left.moves
     and is_arranged_like(later.settled, left.settled)
     and later.was_hinted == left.was_hinted
+    and later.set_aside == left.set_aside
 }
 
 pub fn Game.is_cleared(self) -> Bool { @settled.engine is :away }
@@ -167,9 +202,9 @@ pub fn Game.pull_out(edit self, count: Int) -> Bool {
   // The cars that are left behind stay where the push put them.
   claim every i, siding in (old @yard()).sidings { @yard().sidings[i].slack == siding.slack }
 
-  // A trip adds one move if it takes or leaves cars, and otherwise none.
+  // A trip adds one move if it takes or leaves cars. Otherwise it's a look, which costs nothing.
   claim if @settled.train == old @settled.train {
-    @moves == old @moves
+    @moves == old @moves and @set_aside == old @set_aside
   } else {
     @moves == old @moves + [trip]
   }
@@ -180,20 +215,35 @@ pub fn Game.pull_out(edit self, count: Int) -> Bool {
   next.push(move.siding)
   next.pull(move)
   proof stays_in_step(@level.puzzle.start, @moves, move, @settled, next)
-  if count != @settled.train.size { @moves.push(move) }
+  if count != @settled.train.size {
+    @moves.push(move)
+    @set_aside = none
+  }
+
   @settled = next
   @is_pushed_in = false
   true
 }
 
-pub fn Game.can_undo(self) -> Bool { @is_pushed_in or not @moves.is_empty() }
+pub fn Game.can_restart(self) -> Bool { @is_pushed_in or not @moves.is_empty() or @was_hinted }
 
-// Takes back the push if the engine is in a siding, and otherwise the latest move.
+pub fn Game.can_undo(self) -> Bool {
+  @is_pushed_in or not @moves.is_empty() or @set_aside is not none
+}
+
+// Takes back the push if the engine is in a siding, and otherwise the latest move or Restart.
 pub fn Game.undo(edit self) {
   claim never panics except ["deep recursion"]
-  claim @was_hinted == old @was_hinted and not @is_pushed_in
-  claim if not old @is_pushed_in and (old @moves).last() is some(latest) {
+  claim not @is_pushed_in
+  claim if not old @is_pushed_in and old @set_aside is some(earlier) {
+    @moves == earlier.moves
+      and @was_hinted == earlier.was_hinted
+      and @set_aside is none
+      and stands_as_counted(self)
+  } else if not old @is_pushed_in and (old @moves).last() is some(latest) {
     @moves + [latest] == old @moves
+      and @was_hinted == old @was_hinted
+      and @set_aside is none
       and stands_as_counted(self)
       and played(@level.puzzle.start, old @moves) is some(counted)
       and shunts(latest, @settled, counted)
@@ -203,6 +253,10 @@ pub fn Game.undo(edit self) {
 
   if @is_pushed_in {
     @is_pushed_in = false
+  } else if @set_aside.take() is some(earlier) {
+    @settled = @level.puzzle.start.after(earlier.moves) else panic("those moves were legal")
+    @moves = earlier.moves
+    @was_hinted = earlier.was_hinted
   } else if @moves.pop() is some(latest) {
     @settled = @level.puzzle.start.after(@moves) else panic("the earlier moves were legal")
     @points.lead_to(latest.siding)
@@ -224,9 +278,10 @@ spec fn undone(game: Game) -> Game {
 
 // The first move of a shortest way to finish from here, or none if the train has left.
 pub fn Game.take_hint(edit self) -> Move? {
-  claim identical(self, Game { ..old self, was_hinted: true })
+  claim identical(self, Game { ..old self, was_hinted: true, set_aside: none })
 
   @was_hinted = true
+  @set_aside = none
   way = solver.solve(@settled) else panic("every move can be reversed, so there's always a way")
   way.first()
 }

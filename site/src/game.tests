@@ -68,6 +68,19 @@ test "moves that break the rules can't be replayed" {
   expect replay([trip(2, 1), trip(1, 2)]) is none
 }
 
+test "a bookmark is refused if Restart couldn't have set its earlier game aside" {
+  good = Bookmark { set_aside: Attempt { moves: [trip(1, 1)], was_hinted: false } }
+  bad = each(
+    Bookmark { ..good, moves: [trip(1, 1)] },
+    Bookmark { ..good, was_hinted: true },
+    Bookmark { set_aside: Attempt { moves: [trip(1, 3)], was_hinted: false } },
+    Bookmark {
+      set_aside: Attempt { moves: first_game().level.puzzle.solution, was_hinted: false },
+    },
+  )
+  expect first_game().resumed(good) is not none and first_game().resumed(bad) is none
+}
+
 test "a bookmark is only resumed in its own yard, even if its moves would suit another" {
   moves: List<Move> = [trip(1, 1)]
   expect numbered_game(2).resumed(Bookmark { code: "2", moves })?.settled.train == ["TEA"]

@@ -10,11 +10,27 @@ import ./yard { Move, Yard }
 
 with test_tabs
 
-type Errand = move | undo | hint | look | reload | follow_link | choose_yard | open_no_yard
+type Errand =
+  | move
+  | undo
+  | hint
+  | restart
+  | look
+  | reload
+  | follow_link
+  | choose_yard
+  | open_no_yard
 
 // A game as the player thinks of it, whichever tab they're in.
 data Attempt { moves: List<Move> = [], was_hinted: Bool = false }
-data Site { code: Text, card: Text?, start: Yard, attempt: Attempt = Attempt {} }
+
+data Site {
+  code: Text,
+  card: Text?,
+  start: Yard,
+  attempt: Attempt = Attempt {},
+  offered: Attempt? = none,
+}
 
 // `latest` is the site that was last chosen or played.
 data Model { sites: List<Site>, latest: Int = 0 }
@@ -26,12 +42,19 @@ fn site(code: Str, card: Text?) -> Site {
 
 fn Site.now(self) -> Yard { @start.after(@attempt.moves) else panic("refused") }
 
+fn Site.can_undo(self) -> Bool { @offered is not none or not @attempt.moves.is_empty() }
+
+fn Site.undo(edit self) {
+  if @offered.take() is some(earlier) { @attempt = earlier } else { _ = @attempt.moves.pop() }
+}
+
 // No move here clears the yard, so there's always a game to lose.
 fn make_move(tab: BrowserTab, edit at: Site, edit rng: Rng) {
   now = at.now()
   trips = List.filled_by(4 * 8, i => trip(i / 8, i % 8))
   move = rng.choice(trips.filter(it => now.after([it])?.engine == :lead)) else panic("it's jammed")
   at.attempt.moves.push(move)
+  at.offered = none
   shunt(
     tab,
     narration.letter(move.siding),
@@ -47,11 +70,17 @@ fn run_errand(errand: Errand, tab: BrowserTab, edit here: Int, edit model: Model
     :move => make_move(tab, edit model.sites[here], edit rng)
     :undo => {
       tab.press("z")
-      _ = model.sites[here].attempt.moves.pop()
+      model.sites[here].undo()
     }
     :hint => {
       tab.press("h")
       model.sites[here].attempt.was_hinted = true
+      model.sites[here].offered = none
+    }
+    :restart => {
+      tab.press("shift+r")
+      if before != Attempt {} { model.sites[here].offered = before }
+      model.sites[here].attempt = Attempt {}
     }
     :look => {
       train = model.sites[here].now().train
@@ -81,15 +110,16 @@ fn run_errand(errand: Errand, tab: BrowserTab, edit here: Int, edit model: Model
 
 fn expect_shown(tab: BrowserTab, wanted: Site) {
   expect moves_and_par(tab)[0] == "{wanted.attempt.moves.size}"
-  expect shows_sidings(tab, wanted.now())
+  expect shows_sidings(tab, wanted.now()) and tab.is_enabled("Undo") == wanted.can_undo()
 }
 
 // Undo has to retrace each move. Restart is then left enabled only by a hint's mark.
 fn expect_history(tab: BrowserTab, take wanted: Site) {
   tab.visit("/?yard={wanted.code}")
   expect_shown(tab, wanted)
-  while wanted.attempt.moves.pop() is not none {
+  while wanted.can_undo() {
     tab.click("Undo")
+    wanted.undo()
     expect_shown(tab, wanted)
   }
 
@@ -99,7 +129,7 @@ fn expect_history(tab: BrowserTab, take wanted: Site) {
 test "however a player wanders between two tabs and four yards, each game is just what they made" {
   set_time_limit(120s)
   tabs = [visit("/"), visit("/")]
-  for tab in tabs { tab.set_frame_rate(4) }
+  for tab in tabs { tab.set_frame_rate(2) }
 
   var model = Model {
     sites: [
