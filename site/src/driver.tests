@@ -1,5 +1,7 @@
 // Steps and questions that the page tests share.
+import json
 import test_tabs { BrowserTab, css, open_tab, wait }
+import ./game { Bookmark }
 import ./narration
 import ./yard { Move, Yard }
 
@@ -29,6 +31,19 @@ pub fn shunt(tab: BrowserTab, letter: Str, cars: Str) {
 pub fn choose(tab: BrowserTab, name: Str) {
   tab.click("Yards")
   tab.click(css(".ticket strong", text: name))
+}
+
+// The cards in Yards that show an unfinished game, each as its name and that line.
+pub fn unfinished_cards(tab: BrowserTab) -> List<Text> {
+  names = tab.texts(css(".ticket:has(.unfinished) strong"))
+  lines = tab.texts(css(".unfinished"))
+  List.filled_by(lines.size, i => "{names[i]}: {lines[i]}")
+}
+
+// Puts a game in the browser as another tab would have, though the page may not hear of it.
+pub fn store_game(tab: BrowserTab, bookmark: Bookmark, is_heard: Bool = true) {
+  entry = `{"bookmark":` + json.encode(bookmark) + `,"is_unfinished":true,"turn":1}`
+  tab.store(:local, "game/{bookmark.code}", entry, is_heard: is_heard)
 }
 
 pub fn says(tab: BrowserTab) -> Text { tab.texts(css(".cab p")).join("") }

@@ -40,12 +40,20 @@ pub proof fn code_reads_back(job: Job) {
   claim if is_offered(job) { Job.parse(job.code()) == job }
 }
 
+pub fn Job.name(self) -> Text {
+  match self {
+    :numbered(number) => levels.numbered(number).name
+    :daily(date) => "Daily yard, {date}"
+    :random(scale, seed) => "{scale.title} yard no. {seed}"
+  }
+}
+
 // Gives none unless the game has found a yard for this job, and a way to clear it.
 pub fn Job.level(self) -> Level? {
   match self {
     :numbered(number) => levels.numbered(number)
-    :daily(date) => made_up("Daily yard, {date}", :large, seed_count + date.day_number())
-    :random(scale, seed) => made_up("{scale.title} yard no. {seed}", scale, seed)
+    :daily(date) => made_up(@name(), :large, seed_count + date.day_number())
+    :random(scale, seed) => made_up(@name(), scale, seed)
   }
 }
 

@@ -1,5 +1,5 @@
 // What the browser keeps between visits.
-import json
+import json { Json }
 import storage
 import widgets/toasts
 import ./game { Bookmark, Game }
@@ -10,8 +10,14 @@ import ./logbook { Logbook }
 // and a game that can't be read costs no other.
 const game_prefix = "game/"
 
+// Making a yard can take a tenth of a second, so an entry says enough to be listed without that.
+// The game that was played most recently has the highest `turn`.
+data Entry { bookmark: Bookmark, is_unfinished: Bool, turn: Int }
+Entry is Json
+
 live logbook_slot = storage.slot("logbook", Logbook {})
 live latest_slot = storage.slot("latest", "1")
+live turn_slot = storage.slot("turn", 0)
 live muted_slot = storage.slot("muted", false)
 live tab_slot = storage.slot("yard", "", area: :session)
 
@@ -60,17 +66,40 @@ fn text_at(key: Str) -> Text? {
   if @unsaved.get(key) is some(held) and held.in_place_of == stored { held.text } else { stored }
 }
 
-// A yard with no game that can be read has an empty bookmark.
+// Gives none if this yard has no game that can be read.
+fn entry_for(job: Job) -> Entry? {
+  text = try text_at(key_of(job))
+  json.decode_saved<Entry>(text) catch _ { none }
+}
+
 pub fn bookmark(job: Job) -> Bookmark {
-  text = text_at(key_of(job)) else return Bookmark { code: job.code() }
-  json.decode_saved<Bookmark>(text) catch _ { Bookmark { code: job.code() } }
+  entry_for(job)?.bookmark else Bookmark { code: job.code() }
+}
+
+// Each yard that has an unfinished game, with its number of moves, and the latest played first.
+pub fn unfinished() -> Map<Job, Int> {
+  var found = List<(Job, Entry)>()
+  for key in Storage.keys(:local) + @unsaved.keys() {
+    job = Job.parse(key.strip_prefix(game_prefix) else continue) else continue
+    if entry_for(job) is some(entry) and entry.is_unfinished { found.push((job, entry)) }
+  }
+
+  found.sort_by(((_, entry)) => entry.turn)
+  Map.of(found.reversed(), ((job, entry)) => (job, entry.bookmark.moves.size))
 }
 
 // Returns false if the browser refuses, which the player is told once for each yard.
 pub fn keep(game: Game) -> ignorable Bool {
   key = key_of(game.job)
-  is_empty = game.bookmark() == Bookmark { code: game.job.code() }
-  text: Text? = if is_empty { none } else { json.encode(game.bookmark()) }
+  @turn_slot.change(it => it += 1)
+  entry = Entry {
+    bookmark: game.bookmark(),
+    is_unfinished: game.is_unfinished(),
+    turn: @turn_slot.value,
+  }
+
+  is_empty = entry.bookmark == Bookmark { code: game.job.code() }
+  text: Text? = if is_empty { none } else { json.encode(entry) }
   was_saved = @unsaved.swap_remove(key) is none
   if Storage.set(:local, key, text) { return true }
   @unsaved[key] = Unsaved { text, in_place_of: Storage.get(:local, key) }

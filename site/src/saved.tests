@@ -1,13 +1,14 @@
 import json
 import test_tabs { BrowserTab, css, open_blank_tab, open_tab, wait }
 import ./driver {
-  choose, clear_first_yard, moves_and_par, play_moves, says, shows_sidings, shunt, tallies,
-  yard_name, visit,
+  choose, clear_first_yard, moves_and_par, play_moves, says, shows_sidings, shunt, store_game,
+  tallies, unfinished_cards, yard_name, visit,
 }
 import ./game { Bookmark }
 import ./helpers { trip, yard_of }
 import ./levels
 import ./solver
+import ./yard { Move }
 
 with test_tabs
 
@@ -27,6 +28,11 @@ test "a yard keeps its game, and its Undo, while another is played" {
   choose(tab, "3. Harbor Sidings")
   shunt(tab, "C", "BOAT + HOUSE")
   tab.reload()
+  tab.click("Yards")
+  expect unfinished_cards(tab)
+    == ["2. Teatime Halt: Unfinished · 1 move", "3. Harbor Sidings: Unfinished · 1 move"]
+  expect tab.texts(css("dialog h3")) == ["Specials"]
+  tab.press("escape")
   choose(tab, "2. Teatime Halt")
   expect moves_and_par(tab) == ["1", "4"] and says(tab).starts_with("The engine has TEA,")
   tab.click("Undo")
@@ -83,7 +89,7 @@ test "a tab that comes to another's yard joins the game there" {
 test "a tab that slept through another's moves catches up when it wakes" {
   tab = visit("/")
   tab.hide()
-  tab.store(:local, "game/1", json.encode(Bookmark { moves: [trip(1, 1)] }), is_heard: false)
+  store_game(tab, Bookmark { moves: [trip(1, 1)] }, is_heard: false)
   tab.show()
   expect moves_and_par(tab) == ["1", "3"]
 }
@@ -136,6 +142,9 @@ test "a saved game that's refused costs only that yard's game" {
   tab.store(:local, "game/1", good.replace(from, to))
   tab.reload()
   expect moves_and_par(tab) == ["0", "3"]
+  tab.click("Yards")
+  expect unfinished_cards(tab) == ["2. Teatime Halt: Unfinished · 1 move"]
+  tab.press("escape")
   choose(tab, "2. Teatime Halt")
   expect moves_and_par(tab) == ["1", "4"]
 }
@@ -239,25 +248,26 @@ test "a link to no yard says so, and opens the first" {
   expect yard_name(tab) == "First Coupling"
 }
 
+// Saves a game in yard 1, as this page does or as the earlier one did.
+fn plant(tab: BrowserTab, moves: List<Move>, is_old: Bool) {
+  if is_old {
+    tab.store(:local, "bookmark", `{"code": "1", "moves": ` + json.encode(moves) + "}")
+  } else {
+    store_game(tab, Bookmark { moves })
+  }
+}
+
 test "saved moves are only believed if they keep the rules" {
   (count, moves) = each((1, "1"), (3, "0"))
   tab = visit("/")
-  tab.store(
-    :local,
-    each("game/1", "bookmark"),
-    `{"code": "1", "moves": [{"siding": 0, "count": ` + "{count}}]}",
-  )
+  plant(tab, [trip(0, count)], each(false, true))
   tab.reload()
   expect moves_and_par(tab) == [moves, "3"]
 }
 
 test "a saved trip that moves no car isn't counted" {
   tab = visit("/")
-  tab.store(
-    :local,
-    each("game/1", "bookmark"),
-    `{"code": "1", "moves": [{"siding": 0, "count": 0}]}`,
-  )
+  plant(tab, [trip(0, 0)], each(false, true))
   tab.reload()
   expect moves_and_par(tab) == ["0", "3"] and tab.is_disabled("Undo")
 }

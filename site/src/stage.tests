@@ -1,9 +1,8 @@
-import json
 import test_tabs { css, open_tab }
 import ./game { Bookmark }
 import ./levels
 import ./yard { Move }
-import ./driver { enter, place_of, pull, says, tallies, visit }
+import ./driver { enter, place_of, pull, says, store_game, tallies, visit }
 
 with test_tabs
 
@@ -23,7 +22,7 @@ test "the picture draws back to keep the longest train in view" {
   tab = visit("/?yard=12")
   solution = levels.numbered(12).puzzle.solution
   all_but_one = solution[..19] + [Move { siding: solution[19].siding, count: 7 }]
-  tab.store(:local, "game/12", json.encode(Bookmark { code: "12", moves: all_but_one }))
+  store_game(tab, Bookmark { code: "12", moves: all_but_one })
   tab.resize(width, height)
   tab.reload()
   expect says(tab).contains("with 1 car to go")

@@ -1,5 +1,6 @@
 // The choice of yards.
 import locale
+import time { Date }
 import ./generator { Scale }
 import ./jobs { Job }
 import ./levels
@@ -10,6 +11,14 @@ import ./waybill { StarRow }
 
 pub view Timetable(on.choose: Job) {
   var today = locale.local_date(Clock.now())
+  var unfinished = saved.unfinished()
+  live without_cards = @unfinished.keys().filter(job => not has_card(job, @today))
+
+  task follow_other_tabs {
+    restart on saved.outside_changes
+
+    @unfinished = saved.unfinished()
+  }
 
   <div class="jobs">
     for number in 1..=levels.count {
@@ -18,6 +27,7 @@ pub view Timetable(on.choose: Job) {
         job={:numbered(number)}
         name="{number}. {level.name}"
         detail={summary(level.puzzle)}
+        moves={@unfinished.get(:numbered(number))}
         on.choose={on.choose(value)}
       />
     }
@@ -29,6 +39,7 @@ pub view Timetable(on.choose: Job) {
         job={:daily(date)}
         name="Today's yard"
         detail={summary(daily.puzzle)}
+        moves={@unfinished.get(:daily(date))}
         on.choose={on.choose(value)}
       />
     }
@@ -42,18 +53,45 @@ pub view Timetable(on.choose: Job) {
       </button>
     }
   </div>
+  if not @without_cards.is_empty() {
+    <h3>"Unfinished"</h3>
+    <div class="jobs">
+      for job in @without_cards key job.code() {
+        <Ticket
+          job={job}
+          name={job.name()}
+          moves={@unfinished.get(job)}
+          on.choose={on.choose(value)}
+        />
+      }
+    </div>
+  }
+}
+
+fn has_card(job: Job, today: Date?) -> Bool {
+  match job {
+    :numbered(_) => true
+    :daily(date) => date == today
+    :random(_, _) => false
+  }
 }
 
 fn summary(puzzle: Puzzle) -> Text { "{puzzle.start.roster.size} cars · par {puzzle.par()}" }
 
-view Ticket(job: Job, name: Str, detail: Str, on.choose: Job) {
+// `moves` is none unless the yard has an unfinished game.
+view Ticket(job: Job, name: Str, detail: Str? = none, moves: Int?, on.choose: Job) {
   <button
     class="plain ticket"
     aria-current={if job == play.job { "true" }}
     on.click={on.choose(job)}
   >
     <strong>{name}</strong>
-    <small>{detail}</small>
+    if moves is some(count) {
+      <span class="unfinished">
+        "Unfinished · " <span>{count.with_noun("move", "moves")}</span>
+      </span>
+    }
+    if detail is some(words) { <small>{words}</small> }
     <StarRow stars={saved.log.best(job.code())}/>
   </button>
 }

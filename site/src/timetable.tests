@@ -1,5 +1,9 @@
 import test_tabs { css, open_blank_tab, open_tab, wait }
-import ./driver { choose, clear_first_yard, enter, moves_and_par, shunt, tallies, visit, yard_name }
+import ./driver {
+  choose, clear_first_yard, enter, moves_and_par, shunt, store_game, tallies, unfinished_cards,
+  visit, yard_name,
+}
+import ./game { Bookmark }
 
 with test_tabs
 
@@ -35,6 +39,79 @@ test "choosing a yard whose saved game is finished starts it afresh" {
   tab.visit("/?yard=3")
   choose(tab, "1. First Coupling")
   expect moves_and_par(tab) == ["0", "3"] and tab.count(css("dialog")) == 0
+}
+
+test "a hinted game that's left and then cleared earns two stars, and is no longer unfinished" {
+  tab = visit("/")
+  tab.click("Hint")
+  shunt(tab, "B", "FIRE")
+  choose(tab, "2. Teatime Halt")
+  choose(tab, "1. First Coupling")
+  shunt(tab, "C", "FIRE + HOUSE")
+  shunt(tab, "A", "FIRE + HOUSE + WORK + SHOP")
+  wait(4s)
+  expect moves_and_par(tab) == ["3", "3"] and tab.count(css(".earned")) == 2
+  tab.press("escape")
+  tab.click("Yards")
+  expect unfinished_cards(tab).is_empty()
+  tab.click(css(".ticket strong", text: "1. First Coupling"))
+  expect moves_and_par(tab) == ["0", "3"]
+}
+
+test "unfinished yards with no card of their own get one, the latest played first" {
+  daily = "Daily yard, 2026-12-25: Unfinished · 1 move"
+  tab = visit("/?yard=small-7")
+  shunt(tab, "A", "TAIL")
+  tab.visit("/?yard=2026-12-25")
+  shunt(tab, "A", "WORK + HOUSE")
+  tab.visit("/?yard=medium-42")
+  shunt(tab, "C", "no cars")
+  tab.click("Yards")
+  expect tab.texts(css("dialog h3")) == ["Specials", "Unfinished"]
+  expect unfinished_cards(tab) == [daily, "Small yard no. 7: Unfinished · 1 move"]
+  tab.click(css(".ticket strong", text: "Small yard no. 7"))
+  expect tab.address() == "/?yard=small-7" and moves_and_par(tab) == ["1", "10"]
+  tab.click("Restart")
+  tab.click("Yards")
+  expect unfinished_cards(tab) == [daily]
+}
+
+test "the cards follow another tab's play, and neither a choice nor a look reorders them" {
+  (watcher, player) = (visit("/"), visit("/?yard=small-7"))
+  player.click("Hint")
+  watcher.click("Yards")
+  player.visit("/?yard=medium-42")
+  player.click("Hint")
+  choose(player, "Small yard no. 7")
+  shunt(player, "A", "no cars")
+  medium = "Medium yard no. 42: Unfinished · 0 moves"
+  expect unfinished_cards(watcher) == [medium, "Small yard no. 7: Unfinished · 0 moves"]
+  shunt(player, "A", "TAIL")
+  expect unfinished_cards(watcher) == ["Small yard no. 7: Unfinished · 1 move", medium]
+}
+
+test "today's unfinished game is on today's card, and tomorrow it gets one of its own" {
+  tab = visit("/")
+  choose(tab, "Today's yard")
+  tab.click("Hint")
+  tab.click("Yards")
+  expect unfinished_cards(tab) == ["Today's yard: Unfinished · 0 moves"]
+  tab.press("escape")
+  wait(24h)
+  tab.click("Yards")
+  expect unfinished_cards(tab) == ["Daily yard, 2027-03-01: Unfinished · 0 moves"]
+}
+
+test "hundreds of unfinished games are all kept and listed" {
+  set_time_limit(120s)
+  tab = visit("/")
+  for seed in 0..300 {
+    store_game(tab, Bookmark { code: "large-{seed}", was_hinted: true })
+  }
+
+  shunt(tab, "B", "FIRE")
+  tab.click("Yards")
+  expect tab.count(css(".unfinished")) == 301
 }
 
 test "the specials are yards that a reload brings back" {

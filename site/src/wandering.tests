@@ -1,8 +1,8 @@
 // A player wanders between two tabs and several yards, and each yard's game is held to a plain
 // model. Only what the page shows is looked at, so this doesn't depend on how games are saved.
 import random { Rng }
-import test_tabs { BrowserTab, wait }
-import ./driver { choose, moves_and_par, shows_sidings, shunt, visit }
+import test_tabs { BrowserTab, css, wait }
+import ./driver { moves_and_par, shows_sidings, shunt, unfinished_cards, visit }
 import ./helpers { trip }
 import ./jobs { Job }
 import ./narration
@@ -26,7 +26,7 @@ data Attempt { moves: List<Move> = [], was_hinted: Bool = false }
 
 data Site {
   code: Text,
-  card: Text?,
+  card: Text,
   start: Yard,
   attempt: Attempt = Attempt {},
   offered: Attempt? = none,
@@ -35,12 +35,17 @@ data Site {
 // `latest` is the site that was last chosen or played.
 data Model { sites: List<Site>, latest: Int = 0 }
 
-fn site(code: Str, card: Text?) -> Site {
+fn site(code: Str, card: Text) -> Site {
   start = Job.parse(code)?.level()?.puzzle.start else panic("there's no such yard")
   Site { code, card, start }
 }
 
 fn Site.now(self) -> Yard { @start.after(@attempt.moves) else panic("refused") }
+
+fn Site.unfinished_card(self) -> Text? {
+  if @attempt == Attempt {} { return none }
+  "{@card}: Unfinished · {@attempt.moves.size.with_noun("move", "moves")}"
+}
 
 fn Site.can_undo(self) -> Bool { @offered is not none or not @attempt.moves.is_empty() }
 
@@ -95,7 +100,16 @@ fn run_errand(errand: Errand, tab: BrowserTab, edit here: Int, edit model: Model
       here = to
     }
     :choose_yard => {
-      choose(tab, model.sites[to].card else return)
+      tab.click("Yards")
+      expect unfinished_cards(tab) == model.sites.filter_map(it => it.unfinished_card())
+
+      // A made-to-order yard only has a card while it's unfinished.
+      if model.sites[to].code == "small-7" and model.sites[to].attempt == Attempt {} {
+        tab.press("escape")
+        return
+      }
+
+      tab.click(css(".ticket strong", text: model.sites[to].card))
       here = to
       model.latest = to
     }
@@ -136,7 +150,7 @@ test "however a player wanders between two tabs and four yards, each game is jus
       site("1", "1. First Coupling"),
       site("12", "12. Land's End"),
       site("2027-03-01", "Today's yard"),
-      site("small-7", none),
+      site("small-7", "Small yard no. 7"),
     ],
   }
 
