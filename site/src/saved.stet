@@ -16,10 +16,12 @@ data Entry { bookmark: Bookmark, is_unfinished: Bool, turn: Int }
 Entry is Json
 
 live logbook_slot = storage.slot("logbook", Logbook {})
-live latest_slot = storage.slot("latest", "1")
-live turn_slot = storage.slot("turn", 0)
 live muted_slot = storage.slot("muted", false)
-live tab_slot = storage.slot("yard", "", area: :session)
+
+// These show no notice if a save fails, since it would cover the one about the game.
+live latest_slot = storage.slot("latest", "1", shows_notice: false)
+live turn_slot = storage.slot("turn", 0, shows_notice: false)
+live tab_slot = storage.slot("yard", "", area: :session, shows_notice: false)
 
 // An earlier version of the page kept its one game here.
 live old_slot = storage.slot("bookmark", Bookmark {})

@@ -154,6 +154,7 @@ test "a full browser says so, and the tab holds its games until there's room" {
   tab.set_storage_full(true)
   shunt(tab, "B", "TEA")
   expect tab.is_visible("This browser couldn't save your game, so a reload would lose it.")
+  expect not tab.has_text(css("body"), "couldn't be saved on this device")
   tab.hide()
   tab.show()
   choose(tab, "1. First Coupling")
