@@ -9,7 +9,10 @@ pub fn situation(game: Game) -> Text {
   train = game.settled.train
   if game.is_cleared() { return "Every car is coupled, and the train is away!" }
   if game.is_pushed_in { return "{meeting(game)} {choices(game)}" }
-  if game.set_aside is not none { return "The yard has been restarted. Undo will bring your game back." }
+  if game.set_aside is not none {
+    return "The yard has been restarted. Undo will bring your game back."
+  }
+
   if train.is_empty() {
     return "The engine has no cars. Choose a siding to push into."
   }
