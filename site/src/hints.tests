@@ -4,7 +4,6 @@ import ./game { Game }
 import ./helpers { trip }
 import ./jobs { Job }
 import ./plain_search { distances, finishes, sketch }
-import ./solver
 import ./yard { Move, Yard }
 
 // Each move that can be made, with the position that it leads to.
@@ -57,10 +56,7 @@ test "par is the fewest moves, and the hints take a shortest way out of even the
   var game = Game.of(job) else panic("there's no such yard")
   ways_out = finishes(game.settled)
   expect ways_out.values().min() == game.level.puzzle.par()
-
-  // A hint can't run out of budget, since that has room for every position.
   moves_left = distances(game.settled, ways_out.keys())
-  expect moves_left.size <= solver.full_budget
 
   // A Map keeps its order, so the last position is as far from a finish as any.
   worst = moves_left.keys().last() else panic("there are no positions")

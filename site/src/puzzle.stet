@@ -7,7 +7,7 @@ pub type Puzzle { pub readonly start: Yard, pub readonly solution: List<Move> }
   claim @start.is_cleared_by(@solution)
   claim @start.engine is :lead
 
-pub fn Puzzle.of(take start: Yard, budget: Int = solver.full_budget) -> Puzzle? {
+pub fn Puzzle.of(take start: Yard, budget: Int? = none) -> Puzzle? {
   solution = try solver.solve(start, budget: budget)
   Puzzle.checked(start, solution)
 }

@@ -98,3 +98,11 @@ test "it gives up when its budget is spent" {
   start = yard_of("shop work fire | _ _ | _")
   expect solve(start) is not none and solve(start, budget: 5) is none
 }
+
+// A search in another language found this among the hardest, at 650,000 positions.
+test "with no budget, it goes on for as long as nine cars take" {
+  set_time_limit(120s)
+  start = yard_of("pipe fish bag paper | cake work _ | way _ | walk fly")
+  found = solve(start) else panic("no way was found")
+  expect found.size == 29 and start.is_cleared_by(found)
+}
