@@ -7,6 +7,12 @@ import ./yard { max_sidings }
 // Each car is a digit from 1 to 9, and a track is the number that its cars spell.
 pub data Position { train: i32, sidings: [i32; max_sidings] = [0; max_sidings] }
 
+pub fn Position.changed(self, train: i32, siding: Int, track: i32) -> Position {
+  var next = Position { ..self, train }
+  next.sidings[siding] = track
+  next
+}
+
 // A siding has at most four digits, so two of them fit in one number.
 const siding_span: i32 = 10_000
 

@@ -20,14 +20,50 @@ data Rules { car_count: Int, lengths: List<Int>, couplings: List<Bool> }
 pub fn solve(yard: Yard, budget: Int? = none) -> List<Move>? {
   if yard.roster.size > max_cars { return none }
   rules = rules_of(yard)
-  var forward = Search([position_of(yard)])
-  var backward = Search(rules.finished_trains().map(train => Position { train }))
+  moves_along(try rules.find_path(position_of(yard), budget, (edit it) => rules.spread(edit it)))
+}
+
+// Whether all the cars couple in some order, wherever they stand.
+pub fn has_an_order(yard: Yard) -> Bool {
+  require yard.roster.size <= max_cars
+
+  not rules_of(yard).finished_trains().is_empty()
+}
+
+// If this is true, nothing clears the yard. If it's false, only `solve` can tell.
+//
+// A cramped yard may trap a car at a buffer, and `solve` only learns that by trying millions of
+// ways to shuffle the rest. So this searches an easier yard, which keeps track of just the train
+// and the cars nearest the buffers. The others are loose, and any of them can be taken at any time.
+// Each real move can be made there too, a car at a time, so it has a way if the real yard has one.
+pub fn is_too_cramped(yard: Yard) -> Bool {
+  require yard.roster.size <= max_cars
+
+  rules = rules_of(yard)
+  spare = rules.lengths.sum() - rules.car_count
+
+  // Any depths would be sound. These are the places that the other sidings have no room to empty.
+  depths = rules.lengths.map(length => (length - spare).clamp(0, 2))
+  var start = position_of(yard)
+  for siding, depth in depths { start.sidings[siding] %= powers_of_ten[depth] }
+
+  rules.find_path(start, none, (edit it) => rules.spread_loosely(edit it, depths)) is none
+}
+
+// The positions on a shortest way from `start` to a finished train.
+fn Rules.find_path(
+  self,
+  start: Position,
+  budget: Int?,
+  spread: fn(edit Search),
+) -> List<Position>? {
+  var forward = Search([start])
+  var backward = Search(@finished_trains().map(train => Position { train }))
   loop {
     if budget is some(most) and forward.size() + backward.size() > most { return none }
-    if forward.path_through(backward) is some(path) { return moves_along(path) }
+    if forward.path_through(backward) is some(path) { return path }
     if forward.width() == 0 or backward.width() == 0 { return none }
-    edit narrower = if forward.width() <= backward.width() { forward } else { backward }
-    rules.spread(edit narrower)
+    if forward.width() <= backward.width() { spread(edit forward) } else { spread(edit backward) }
   }
 }
 
@@ -114,6 +150,51 @@ fn Rules.spread(self, edit search: Search) {
     }
   }
 }
+
+// The same for the easier yard, where a step takes or leaves one car. Each siding has only those of
+// its cars that are within its depth of the buffer.
+fn Rules.spread_loosely(self, edit search: Search, depths: [Int]) {
+  (first, end) = search.take_frontier()
+  for source in first..end {
+    from = search.position(source)
+    (shorter, last) = (from.train / 10, from.train % 10)
+    var free_places = size_of(from.train) - @car_count
+    for siding, depth in depths {
+      free_places += size_of(from.sidings[siding]) + @loose_places(from, siding, depth)
+    }
+
+    if last > 0 and free_places > 0 { search.visit(Position { ..from, train: shorter }, source) }
+    for car in 1..=i32(@car_count) {
+      if @can_add(last, car)
+          and not holds(from.train, car)
+          and not from.sidings.any(it => holds(it, car)) {
+        search.visit(Position { ..from, train: 10 * from.train + car }, source)
+      }
+    }
+
+    for siding, depth in depths {
+      (track, size) = (from.sidings[siding], size_of(from.sidings[siding]))
+      if last > 0 and size < depth {
+        search.visit(from.changed(shorter, siding, join(last, track)), source)
+      }
+
+      // These cars can only be reached once all the loose ones fit in the other sidings.
+      if size == 0 or free_places < @loose_places(from, siding, depth) { continue }
+      (car, rest) = (track / powers_of_ten[size - 1], track % powers_of_ten[size - 1])
+      if @can_add(last, car) {
+        search.visit(from.changed(10 * from.train + car, siding, rest), source)
+      }
+    }
+  }
+}
+
+// A siding has no loose cars until the places nearest its buffer are full.
+fn Rules.loose_places(self, position: Position, siding: Int, depth: Int) -> Int {
+  if size_of(position.sidings[siding]) == depth { @lengths[siding] - depth } else { 0 }
+}
+
+// `last` is 0 if the engine has no cars.
+fn Rules.can_add(self, last: i32, car: i32) -> Bool { last == 0 or @couplings[10 * last + car] }
 
 fn moves_along(path: [Position]) -> List<Move> {
   var moves = List<Move>()

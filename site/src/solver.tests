@@ -1,6 +1,7 @@
 import random
 import ./helpers { trip, yard_of }
 import ./plain_search
+import ./words
 
 // A slow search that knows nothing but the real rules.
 fn fewest_moves(start: Yard) -> Int? {
@@ -105,4 +106,56 @@ test "with no budget, it goes on for as long as nine cars take" {
   start = yard_of("pipe fish bag paper | cake work _ | way _ | walk fly")
   found = solve(start) else panic("no way was found")
   expect found.size == 29 and start.is_cleared_by(found)
+}
+
+// The cars of a random train, in random sidings with at most two places to spare.
+fn cramped_yard(cars: Int, seed: Int) -> Yard {
+  var rng = random.stream(seed, cars), places = List<Text>()
+  while places.size < cars {
+    ways = words.compounds.filter(it => it.front == places.last() and not places.has(it.back))
+    if rng.choice(ways) is some(way) {
+      places.push(way.back)
+    } else {
+      places = [words.compounds[rng.below(words.compounds.size)].front]
+    }
+  }
+
+  for _ in 0..rng.below(3) { places.push("_") }
+
+  rng.shuffle(edit places)
+  var tracks = List.filled(rng.between(max(2, places.size.ceil_div(4)), min(4, cars)), List<Text>())
+  for at, place in places {
+    var track = if at < tracks.size { at } else { rng.below(tracks.size) }
+    while tracks[track].size == 4 { track = (track + 1) % tracks.size }
+    tracks[track].push(place)
+  }
+
+  yard_of(tracks.map(it => it.join(" ")).join("|"))
+}
+
+test "a yard is only called too cramped if the whole search finds no way either" {
+  set_time_limit(120s)
+  (cars, yards) = each((3, 300), (4, 300), (5, 300), (6, 300), (7, 150), (8, 30))
+  var cramped = 0, cleared = 0
+  for seed in 0..yards {
+    start = cramped_yard(cars, seed)
+    (is_cramped, has_a_way) = (is_too_cramped(start), solve(start) is not none)
+    expect not (is_cramped and has_a_way)
+    cramped += Int(is_cramped)
+    cleared += Int(has_a_way)
+  }
+
+  expect cramped > yards / 20 and cleared > yards / 20
+}
+
+// The whole search takes over a million positions to give up on each of these.
+test "a car that's trapped at a buffer is found without shuffling all the others" {
+  layout = each(
+    "room coat house light | fish top box band | tail _ | _",
+    "wood house _ _ | yard box band | boat worm | hole arm",
+    "wood band box head | light _ _ | egg fall | back land",
+    "cake bag house _ | walk work | fish boat | pipe way",
+    "side work light ship | yard wheel _ _ | table top house",
+  )
+  expect has_an_order(yard_of(layout)) and is_too_cramped(yard_of(layout))
 }
