@@ -11,6 +11,10 @@ pub const compounds: List<Compound> = source.lines().flat_map(parse_line)
 
 const pairs: Set<(Text, Text)> = Set.of(compounds.map(it => (it.front, it.back)))
 
+// Each word that's in some compound, in the order of the alphabet.
+pub const all: List<Text> =
+  Set.of(compounds.flat_map(it => [it.front, it.back])).map(it => it).sorted()
+
 fn parse_line(line: Str) -> List<Compound> {
   capitals = line.upper_ascii()
   (front, some(backs)) = capitals.cut(':') else panic("a line of compounds.txt has no colon")

@@ -5,7 +5,7 @@ import json { Json }
 import ./words { coupled_count, is_coupled }
 
 pub const max_sidings = 4
-const max_length = 4
+pub const max_length = 4
 
 pub type Length = Int where 1 <= it <= max_length
 

@@ -1,0 +1,92 @@
+// The layout of a yard that a player builds, and the code that carries it in a link.
+import ./words
+import ./yard { Length, Siding, max_length, max_sidings }
+
+pub const min_sidings = 2
+pub const max_cars = 9
+
+// A siding as it's built. Its cars are listed from the mouth, which is where they start.
+pub data Track { length: Int, cars: List<Text> = [] }
+
+// A draft is a Layout too, so this may have too few cars to play.
+pub type Layout { pub readonly tracks: List<Track> }
+  claim keeps_the_limits(@tracks)
+
+pub spec fn keeps_the_limits(tracks: [Track]) -> Bool {
+  cars = tracks.flat_map(it => it.cars)
+  2 <= tracks.size <= 4
+    and cars.size <= 9
+    and cars.all(car => is_word(car) and cars.count_of(car) == 1)
+    and tracks.all(it => 1 <= it.length <= 4 and it.cars.size <= it.length)
+}
+
+// The list is all in capitals. Testing that here tells the prover that no car has a dot or a dash.
+fn is_word(car: Str) -> Bool { car.bytes.all(it => it is 'A'..='Z') and words.all.has(car) }
+
+// Why some tracks don't make a layout.
+pub type Fault =
+  | too_few_sidings
+  | too_many_sidings
+  | too_many_cars
+  | unlisted(car: Text)
+  | repeated(car: Text)
+  | too_short
+  | too_long
+  | overfull(siding: Int)
+
+pub fn Layout.of(tracks: [Track]) -> Layout fails Fault {
+  claim succeeds == keeps_the_limits(tracks)
+  claim if succeeds { result.tracks == tracks }
+
+  if tracks.size < min_sidings { fail Fault.too_few_sidings }
+  if tracks.size > max_sidings { fail Fault.too_many_sidings }
+  cars = tracks.flat_map(it => it.cars)
+  if cars.size > max_cars { fail Fault.too_many_cars }
+  for car in cars {
+    if not is_word(car) { fail Fault.unlisted(car) }
+    if cars.count(it => it == car) > 1 { fail Fault.repeated(car) }
+  }
+
+  for siding, track in tracks {
+    if track.length < 1 { fail Fault.too_short }
+    if track.length > max_length { fail Fault.too_long }
+    if track.cars.size > track.length { fail Fault.overfull(siding) }
+  }
+
+  Layout { tracks }
+}
+
+pub fn Layout.cars(self) -> List<Text> { @tracks.flat_map(it => it.cars) }
+
+// The sidings as a game begins with them.
+pub fn Layout.sidings(self) -> List<Siding> {
+  @tracks.map(it => Siding { length: it.length, cars: it.cars, slack: it.length - it.cars.size })
+}
+
+// A code such as "own-3.room.ball.snow-2" has each siding's length, and then its cars.
+pub fn Layout.code(self) -> Text { "own-" + @tracks.map(track_code).join("-") }
+
+fn track_code(track: Track) -> Text {
+  (["{track.length}"] + track.cars.map(car => car.lower_ascii())).join(".")
+}
+
+// Whether this is meant as a built yard's code, even if there's something wrong with the rest.
+pub fn is_own_code(code: Str) -> Bool { code.cut('-').0.lower_ascii() == "own" }
+
+// Capitals are accepted too.
+pub fn Layout.parse(code: Str) -> Layout? {
+  if not is_own_code(code) { return none }
+  var tracks = List<Track>()
+  for part in (try code.cut('-').1).split('-') { tracks.push(try parse_track(part)) }
+
+  Layout.of(tracks) catch _ { none }
+}
+
+fn parse_track(code: Str) -> Track? {
+  parts = code.split('.').list()
+  if parts[0].size != 1 { return none }
+  Track { length: try parts[0].to_int(), cars: parts[1..].map(it => it.upper_ascii()) }
+}
+
+// A link opens exactly what was built.
+pub proof fn reads_back(layout: Layout) { claim Layout.parse(layout.code()) == layout }
