@@ -1,17 +1,24 @@
 // A job names a yard to clear. Its code goes in the page's address and in what's saved.
 import time { Date }
 import ./generator { Scale }
+import ./layout { Layout }
 import ./levels { Level }
+import ./puzzle { Puzzle }
+import ./verdict { Verdict }
 
-pub type Job = numbered(Int) | daily(Date) | random(Scale, seed: Int)
+pub type Job = numbered(Int) | daily(Date) | random(Scale, seed: Int) | own(Layout)
 
 pub const seed_count = 100_000
+
+// A built yard's own name is no part of its job, since it can change.
+pub const unnamed = "Own yard"
 
 pub fn Job.code(self) -> Text {
   match self {
     :numbered(number) => "{number}"
     :daily(date) => "{date}"
     :random(scale, seed) => "{scale.name}-{seed}"
+    :own(built) => built.code()
   }
 }
 
@@ -20,6 +27,7 @@ pub fn Job.parse(code: Str) -> Job? {
 
   if Date.parse(code) is some(date) { return :daily(date) }
   if code.to_int() is some(number) and 1 <= number <= levels.count { return :numbered(number) }
+  if layout.is_own_code(code) { return :own(try Layout.parse(code)) }
   (name, some(digits)) = code.cut('-') else return none
   seed = try digits.to_int()
   if not (0 <= seed < seed_count) { return none }
@@ -30,7 +38,7 @@ pub fn Job.parse(code: Str) -> Job? {
 spec fn is_offered(job: Job) -> Bool {
   match job {
     :numbered(number) => 1 <= number <= levels.count
-    :daily(_) => true
+    :daily(_) | :own(_) => true
     :random(_, seed) => 0 <= seed < seed_count
   }
 }
@@ -45,6 +53,7 @@ pub fn Job.name(self) -> Text {
     :numbered(number) => levels.numbered(number).name
     :daily(date) => "Daily yard, {date}"
     :random(scale, seed) => "{scale.title} yard no. {seed}"
+    :own(_) => unnamed
   }
 }
 
@@ -54,12 +63,18 @@ pub fn Job.level(self) -> Level? {
     :numbered(number) => levels.numbered(number)
     :daily(date) => made_up(@name(), :large, seed_count + date.day_number())
     :random(scale, seed) => made_up(@name(), scale, seed)
+    :own(built) => unscripted(@name(), try Verdict.of(built).puzzle())
   }
 }
 
 fn made_up(name: Str, scale: Scale, seed: Int) -> Level? {
-  advice = "Find an order in which all {scale.cars} cars couple, and then shunt them into it."
-  Level { name, advice, puzzle: try generator.generate(scale, seed) }
+  unscripted(name, try generator.generate(scale, seed))
+}
+
+fn unscripted(name: Str, puzzle: Puzzle) -> Level {
+  cars = puzzle.start.roster.size
+  advice = "Find an order in which all {cars} cars couple, and then shunt them into it."
+  Level { name, advice, puzzle }
 }
 
 // What follows this job. `seed` is used if that's a yard that has to be made up.

@@ -74,7 +74,7 @@ fn layouts(kind: Str) -> Text {
 }
 
 test "a job's code reads back as that job" {
-  code = each("1", "12", "2027-01-08", "small-0", "large-99999")
+  code = each("1", "12", "2027-01-08", "small-0", "large-99999", "own-2.ball.snow-1")
   job = Job.parse(code) else panic("it wasn't read")
   expect job.code() == code and job.level() is not none
 }

@@ -1,6 +1,7 @@
 // What the player has achieved, and how a cleared yard is scored.
 import json { Json }
 import ./game { Game }
+import ./verdict { least_par_to_tick }
 import ./words
 
 pub type Stars = Int where 0 <= it <= 3
@@ -51,8 +52,16 @@ pub fn Logbook.record(edit self, game: Game) {
   // A compound that has been delivered is never forgotten.
   claim every compound in old @delivered { @delivered.has(compound) }
 
+  // A built yard that's easier than a small one ticks nothing, and any other ticks its whole train.
+  spec is_too_easy = game.job is :own(_) and game.level.puzzle.solution.size < 7
+  claim if is_too_easy { identical(@delivered, old @delivered) }
+  claim if game.settled.engine is :away and not is_too_easy {
+    every compound in words.spelled_by(game.settled.train) { @delivered.has(compound) }
+  }
+
   if not game.is_cleared() { return }
   code = game.job.code()
   @stars[code] = max(stars_earned(game), @best(code))
+  if game.job is :own(_) and game.level.puzzle.par() < least_par_to_tick { return }
   for compound in words.spelled_by(game.settled.train) { @delivered.add(compound) }
 }

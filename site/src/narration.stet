@@ -1,9 +1,15 @@
 // The sentences with which the page says what's happening.
 import ./game { Game }
+import ./layout
 import ./words
 import ./yard { Move }
 
 pub fn letter(siding: Int) -> Text { "ABCD"[siding..siding + 1] }
+
+pub fn bad_link(code: Str) -> Text {
+  if not layout.is_own_code(code) { return "There's no such yard, so here is another." }
+  "That link can't be opened: its yard breaks the rules, or can't be cleared. Here is another."
+}
 
 pub fn situation(game: Game) -> Text {
   train = game.settled.train

@@ -30,8 +30,9 @@ pub live stars = logbook.stars_earned(@game)
 // A yard that the address names comes before the one that was last chosen or played.
 task resume {
   saved.adopt_old_game()
-  if not load(router.query("yard") else saved.latest_code) {
-    toasts.show("There's no such yard, so here is another.", kind: :warning)
+  code = router.query("yard") else saved.latest_code
+  if not load(code) {
+    toasts.show(narration.bad_link(code), kind: :warning)
     _ = load(saved.latest_code)
     router.replace("?yard={@job.code()}")
   }

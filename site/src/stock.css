@@ -6,6 +6,7 @@
 .paint-5 { --paint: #d3688b }
 .paint-6 { --paint: #8a5a36 }
 .paint-7 { --paint: #56667a }
+.paint-8 { --paint: #4d7f24 }
 
 .shadow { fill: rgb(20 25 10 / 0.28) }
 .buffers { stroke: #25282a; stroke-width: 7 }

@@ -22,7 +22,7 @@ view Link(coupling: Coupling, shape: Shape) {
 view Wagon(car: Car, shape: Shape, paint: Int) {
   live half = shape.pitch / 2.0 - 8.0
 
-  <g class="car paint-{paint % 8} {shape.name}" transform={car.pose.shift()}>
+  <g class="car paint-{paint} {shape.name}" transform={car.pose.shift()}>
     <g transform="rotate({car.pose.degrees.to_fixed(1)})">
       <rect class="shadow" x={2.0 - @half} y="-19" width={2.0 * @half + 2.0} height="50" rx="8"/>
       <path

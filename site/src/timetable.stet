@@ -72,7 +72,7 @@ fn has_card(job: Job, today: Date?) -> Bool {
   match job {
     :numbered(_) => true
     :daily(date) => date == today
-    :random(_, _) => false
+    :random(_, _) | :own(_) => false
   }
 }
 

@@ -33,12 +33,11 @@ pub view Waybill(on.close) {
 }
 
 fn verdict() -> Text {
-  (moves, par) = (play.game.moves.size, play.level.puzzle.par())
+  (moves, par) = (play.game.moves.size.with_noun("move", "moves"), play.level.puzzle.par())
   match play.stars {
-    3 => "{moves} moves. It can't be done in fewer."
-    2 if play.game.was_hinted =>
-      "{moves} moves. Clear it in {par} with no hints for the third star."
-    2 => "{moves} moves. Clear it in {par} for the third star."
-    else => "{moves} moves. Clear it in {allowance(par)} for a second star."
+    3 => "{moves}. It can't be done in fewer."
+    2 if play.game.was_hinted => "{moves}. Clear it in {par} with no hints for the third star."
+    2 => "{moves}. Clear it in {par} for the third star."
+    else => "{moves}. Clear it in {allowance(par)} for a second star."
   }
 }

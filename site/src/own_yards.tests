@@ -1,0 +1,95 @@
+// Built yards as they're played, from their links.
+import test_tabs { BrowserTab, css, wait }
+import ./driver {
+  choose, moves_and_par, says, shows_sidings, shunt, unfinished_cards, visit, yard_name,
+}
+import ./helpers { yard_of }
+
+with test_tabs
+
+const nine_cars = "own-4.box.bird.yard.wood-4.house-4.line.day.top.light"
+
+fn shunt_all(tab: BrowserTab, trips: [(Str, Str)]) {
+  for (letter, cars) in trips { shunt(tab, letter, cars) }
+
+  wait(4s)
+}
+
+fn ticked(tab: BrowserTab) -> List<Text> {
+  tab.press("escape")
+  tab.click("Word list")
+  tab.click("The whole list")
+  tab.texts(css(".delivered"))
+}
+
+test "a built yard earns stars at any par, but only ticks compounds from par 7" {
+  tab = visit("/?yard=own-3.room.ball.snow-2")
+  expect yard_name(tab) == "Own yard" and shows_sidings(tab, yard_of("room ball snow | _ _"))
+  shunt_all(tab, [
+    ("A", "ROOM"), ("B", "no cars"), ("A", "BALL"), ("B", "no cars"), ("A", "SNOW"),
+    ("B", "SNOW + BALL + ROOM"),
+  ])
+  expect moves_and_par(tab) == ["6", "6"] and tab.count(css(".earned")) == 3
+  expect ticked(tab).is_empty()
+  tab.visit("/?yard=own-3.room.ball.snow-1-1")
+  shunt_all(tab, [
+    ("A", "ROOM"), ("B", "no cars"), ("A", "BALL"), ("C", "no cars"), ("A", "SNOW"),
+    ("C", "SNOW + BALL"), ("B", "SNOW + BALL + ROOM"),
+  ])
+  expect moves_and_par(tab) == ["7", "7"] and tab.count(css(".earned")) == 3
+  expect ticked(tab) == ["ballroom ✓", "snowball ✓"]
+  stars = `{"stars":{"own-3.room.ball.snow-2":3,"own-3.room.ball.snow-1-1":3}`
+  expect (tab.stored(:local, "logbook") else "").starts_with(stars)
+}
+
+test "a link whose yard breaks the rules or can't be cleared says so, and opens the last one played" {
+  set_time_limit(120s)
+  tab = visit("/?yard=2")
+  shunt(tab, "B", "TEA")
+  for code in [
+    "own-3.room.ball.snow-1", "own-3.room.ball.fish-2", "own-2.snow.ball.room-2",
+    "own-5.snow.ball-1", "own-2.snow.ball", "own-2.snow.ball-1-1-1-1", "own-1.snow-1",
+    "own-3.house.boat.house-1", "own-2.snow.man-1", "OWN-3-3",
+  ] {
+    tab.visit("/?yard={code}")
+    expect tab.has_text(css(".toast"), "That link can't be opened")
+    expect yard_name(tab) == "Teatime Halt" and moves_and_par(tab) == ["1", "4"]
+    expect tab.address() == "/?yard=2"
+  }
+}
+
+test "the hints clear nine cars in par, for two stars" {
+  set_time_limit(120s)
+  tab = visit("/?yard={nine_cars}")
+  tab.set_frame_rate(2)
+  for _ in 0..27 {
+    tab.click("Hint")
+    letter = says(tab)["Hint: push into siding ".size..][..1]
+    tab.click("Push into siding {letter}")
+    tab.click("Pull out")
+    wait(2s)
+  }
+
+  wait(4s)
+  expect moves_and_par(tab) == ["27", "27"] and tab.count(css(".earned")) == 2
+  expect tab.texts(css(".consist li")).join(" ") == "DAY LIGHT BOX WOOD YARD BIRD HOUSE TOP LINE"
+}
+
+test "a link in capitals is the same yard, with the same game, which is listed while it's unfinished" {
+  tab = visit("/?yard=own-3.room.ball.snow-2")
+  shunt(tab, "A", "ROOM")
+  tab.visit("/?yard=OWN-3.ROOM.BALL.SNOW-2")
+  expect moves_and_par(tab) == ["1", "6"]
+  choose(tab, "1. First Coupling")
+  choose(tab, "Own yard")
+  expect tab.address() == "/?yard=own-3.room.ball.snow-2" and moves_and_par(tab) == ["1", "6"]
+  tab.click("Undo")
+  tab.click("Yards")
+  expect unfinished_cards(tab).is_empty()
+}
+
+test "a yard that's cleared at once took one move, and not one moves" {
+  tab = visit("/?yard=own-3.snow.ball.room-2")
+  shunt_all(tab, [("A", "SNOW + BALL + ROOM")])
+  expect tab.is_visible("1 move. It can't be done in fewer.")
+}
