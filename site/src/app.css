@@ -12,7 +12,7 @@ main { display: grid; grid-template: auto minmax(11rem, 1fr) auto / minmax(0, 1f
 
 hgroup { flex: 1; min-width: 0; display: grid; gap: 0 }
 h1 { font: 700 0.75rem var(--font-sans); letter-spacing: 0.16em; text-transform: uppercase; color: #e9c45f }
-h2 { font: 700 1.6rem/1.25 var(--font-heading) }
+h2 { font: 700 1.6rem/1.25 var(--font-heading); overflow-wrap: anywhere }
 
 .tools { display: flex; gap: 0.25rem }
 .tools button { color: inherit }

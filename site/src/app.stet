@@ -29,7 +29,7 @@ view Masthead() {
   <header class="masthead dark">
     <hgroup>
       <h1>"The Compound Word Yard"</h1>
-      <h2>{play.level.name}</h2>
+      <h2>{play.name}</h2>
     </hgroup>
     <dl class="score">
       <div><dt>"Moves"</dt><dd>"{play.game.moves.size}"</dd></div>

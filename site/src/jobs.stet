@@ -48,6 +48,11 @@ pub proof fn code_reads_back(job: Job) {
   claim if is_offered(job) { Job.parse(job.code()) == job }
 }
 
+// The address of this yard, relative to the page. Only a built yard has a `name` to carry.
+pub fn Job.link(self, name: Str) -> Href {
+  if name.is_blank() { "?yard={@code()}" } else { "?yard={@code()}&name={name}" }
+}
+
 pub fn Job.name(self) -> Text {
   match self {
     :numbered(number) => levels.numbered(number).name

@@ -93,3 +93,35 @@ test "a yard that's cleared at once took one move, and not one moves" {
   shunt_all(tab, [("A", "SNOW + BALL + ROOM")])
   expect tab.is_visible("1 move. It can't be done in fewer.")
 }
+
+const ball_snow = "/?yard=own-2.ball.snow-1"
+
+test "a link's name stays with its yard, however that's reached afterward" {
+  tab = visit("{ball_snow}&name=Snow%20day")
+  shunt(tab, "A", "BALL")
+  tab.visit(each("/", ball_snow, "{ball_snow}&name=%20", "/?name=Thaw", "/?yard=own-1-1&name=Thaw"))
+  expect yard_name(tab) == "Snow day"
+  choose(tab, "2. Teatime Halt")
+  choose(tab, "Snow day")
+  expect tab.address() == "{ball_snow}&name=Snow%20day" and moves_and_par(tab) == ["1", "4"]
+  shunt_all(tab, [("B", "no cars"), ("A", "SNOW"), ("B", "SNOW + BALL")])
+  expect tab.texts(css(".slip small")) == ["Snow day"]
+}
+
+test "another link renames the yard and keeps its game, and a long name is cut to 30 characters" {
+  tab = visit("{ball_snow}&name=Snow")
+  shunt(tab, "A", "BALL")
+  tab.visit("{ball_snow}&name={"%F0%9F%9A%82".repeat(29)}abc")
+  expect yard_name(tab) == "🚂".repeat(29) + "a" and moves_and_par(tab) == ["1", "4"]
+}
+
+test "a link can't rename a yard that wasn't built" {
+  expect yard_name(visit("/?yard=2&name=Thaw")) == "Teatime Halt"
+}
+
+test "a link's name shows even if the browser is full" {
+  tab = visit("/")
+  tab.set_storage_full(true)
+  tab.visit("{ball_snow}&name=Snow")
+  expect yard_name(tab) == "Snow"
+}

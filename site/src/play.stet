@@ -14,6 +14,7 @@ import ./yard { Move, Yard }
 pub var game = Game.of(:numbered(1)) else panic("there's no first yard")
 pub live job = @game.job
 pub live level = @game.level
+pub live name = saved.name_of(@job)
 
 // Why the player's latest step was refused.
 pub var objection: Text? = none
@@ -34,7 +35,9 @@ task resume {
   if not load(code) {
     toasts.show(narration.bad_link(code), kind: :warning)
     _ = load(saved.latest_code)
-    router.replace("?yard={@job.code()}")
+    show_address()
+  } else if router.query("yard") is not none and router.query("name") is some(given) {
+    saved.take_name_from_link(@job, given)
   }
 
   // A reload still shows the waybill, but a link to a yard that was cleared and left doesn't.
@@ -83,8 +86,10 @@ pub fn open(chosen: Job) {
   }
 
   saved.set_latest(@job)
-  router.replace("?yard={@job.code()}")
+  show_address()
 }
+
+fn show_address() { router.replace(@job.link(saved.own_yards.name(@job.code()) else "")) }
 
 pub fn open_next() { open(@job.next(Random.below(jobs.seed_count))) }
 

@@ -5,6 +5,7 @@ import widgets/toasts
 import ./game { Bookmark, Game }
 import ./jobs { Job }
 import ./logbook { Logbook }
+import ./shelf { Shelf }
 
 // Each yard's game has a key of its own, so that tabs in different yards never write the same one,
 // and a game that can't be read costs no other.
@@ -16,6 +17,7 @@ data Entry { bookmark: Bookmark, is_unfinished: Bool, turn: Int }
 Entry is Json
 
 live logbook_slot = storage.slot("logbook", Logbook {})
+live shelf_slot = storage.slot("shelf", Shelf {})
 live muted_slot = storage.slot("muted", false)
 
 // These show no notice if a save fails, since it would cover the one about the game.
@@ -28,6 +30,7 @@ live old_slot = storage.slot("bookmark", Bookmark {})
 
 pub live is_muted = @muted_slot.value
 pub live log = @logbook_slot.value
+pub live own_yards = @shelf_slot.value
 
 // The code of the yard that was last chosen or played, in any tab.
 pub live latest_code = @latest_slot.value
@@ -49,6 +52,13 @@ task catch_up {
 }
 
 pub fn record(game: Game) { @logbook_slot.change(it => it.record(game)) }
+
+pub fn name_of(job: Job) -> Text { @own_yards.name(job.code()) else job.name() }
+
+pub fn take_name_from_link(job: Job, name: Str) {
+  if job is not :own(_) { return }
+  @shelf_slot.change(it => it.take_name_from_link(job.code(), shelf.shortened(name)))
+}
 
 pub fn set_latest(job: Job) { @latest_slot.set(job.code()) }
 

@@ -59,7 +59,7 @@ pub view Timetable(on.choose: Job) {
       for job in @without_cards key job.code() {
         <Ticket
           job={job}
-          name={job.name()}
+          name={saved.name_of(job)}
           moves={@unfinished.get(job)}
           on.choose={on.choose(value)}
         />

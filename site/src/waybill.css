@@ -14,7 +14,7 @@
 }
 
 .slip > * { margin: 0 }
-.slip small { letter-spacing: 0.14em; text-transform: uppercase }
+.slip small { letter-spacing: 0.14em; text-transform: uppercase; overflow-wrap: anywhere }
 .slip h2 { font: 700 2.2rem/1 var(--font-heading) }
 .slip .stars { font-size: 3rem; line-height: 1 }
 .slip .earned { display: inline-block; animation: stamp 350ms backwards }

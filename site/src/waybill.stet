@@ -16,7 +16,7 @@ pub view Waybill(on.close) {
 
   <dialog.AlertDialog class="waybill" aria-label="Yard cleared" on.close={on.close()}>
     <div class="slip">
-      <small>{play.level.name}</small>
+      <small>{play.name}</small>
       <h2>"Yard cleared!"</h2>
       <StarRow stars={play.stars}/>
       <ol class="consist" aria-label="The train">
