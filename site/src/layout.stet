@@ -23,7 +23,7 @@ pub spec fn keeps_the_limits(tracks: [Track]) -> Bool {
 // The list is all in capitals. Testing that here tells the prover that no car has a dot or a dash.
 fn is_word(car: Str) -> Bool { car.bytes.all(it => it is 'A'..='Z') and words.all.has(car) }
 
-// Why some tracks don't make a layout.
+// Why some tracks don't make a layout, or why a siding can't be removed from one.
 pub type Fault =
   | too_few_sidings
   | too_many_sidings
@@ -33,6 +33,7 @@ pub type Fault =
   | too_short
   | too_long
   | overfull(siding: Int)
+  | occupied(siding: Int)
 
 pub fn Layout.of(tracks: [Track]) -> Layout fails Fault {
   claim succeeds == keeps_the_limits(tracks)
