@@ -1,5 +1,7 @@
 import icons { Icon }
 import widgets/toasts
+import ./builder { Builder }
+import ./draft
 import ./keys
 import ./motion
 import ./panels { Panels }
@@ -9,12 +11,14 @@ import ./stage { Stage }
 import ./waybill { Waybill }
 
 view Page() {
-  <main on.keydown={keys.press(event)}>
+  // A dialog keeps its keys to itself only while something in it has the focus.
+  <main on.keydown={if not draft.is_open { keys.press(event) }}>
     <Masthead/>
     <Stage/>
     <Cab/>
     if play.game.is_cleared() and not motion.is_moving { <Ending/> }
     <Panels/>
+    if draft.is_open { <Builder/> }
     <toasts.ToastList/>
   </main>
 }

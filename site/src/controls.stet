@@ -10,7 +10,7 @@ import ./yard { Move, Siding }
 
 // SVG has no button of its own. A key that presses this one mustn't go on to whatever gets the
 // focus.
-view Hotspot(label: Str, on.press, children: view(), ...g) {
+pub view Hotspot(label: Str, on.press, children: view(), ...g) {
   <g
     role="button"
     tabindex="0"
@@ -52,15 +52,23 @@ pub view Levers(plan: Plan, points: Points, is_locked: Bool) {
 }
 
 // A whole siding can be pressed, up to the sign beyond its buffer.
-pub view SidingButton(plan: Plan, index: Int, siding: Siding, is_routed: Bool) {
+pub view SidingButton(
+  plan: Plan,
+  index: Int,
+  siding: Siding,
+  label: Str,
+  is_current: Bool,
+  is_hinted: Bool = false,
+  on.press,
+) {
   live length = plan.buffer(index) - plan.mouth()
 
   <Hotspot
     class="siding"
-    aria-current={if is_routed { "true" }}
-    label="Push into siding {narration.letter(index)}"
+    aria-current={if is_current { "true" }}
+    label={label}
     aria-description="{siding.cars.size} of {siding.length} places: {siding.cars.join(", ")}"
-    on.press={play.go_to(index)}
+    on.press={on.press()}
   >
     <rect
       class="reach"
@@ -72,7 +80,7 @@ pub view SidingButton(plan: Plan, index: Int, siding: Siding, is_routed: Bool) {
       rx="28"
     />
     <g transform={plan.pose(plan.spot(index, plan.buffer(index) + 56.0)).shift()}>
-      if play.hint?.siding == index { <circle class="beacon" r="38"/> }
+      if is_hinted { <circle class="beacon" r="38"/> }
       <rect class="sign" x="-24" y="-27" width="48" height="54" rx="9"/>
       <text class="letter" y="0">{narration.letter(index)}</text>
       <text class="tally" y="19">"{siding.cars.size}/{siding.length}"</text>

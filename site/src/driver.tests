@@ -85,3 +85,24 @@ pub fn clear_first_yard(tab: BrowserTab) {
   tab.click("Pull out")
   wait(4s)
 }
+
+pub fn open_builder(tab: BrowserTab) { choose(tab, "Build a yard") }
+
+// Types each of these words, to add it to this siding of the draft.
+pub fn add_cars(tab: BrowserTab, letter: Str, cars: Str) {
+  tab.press_in("Choose siding {letter}", "enter")
+  for car in cars.split(' ') {
+    tab.type("Add a car to siding {letter}", car)
+    tab.press("enter")
+  }
+}
+
+// The draft as it's drawn, as in "2 of 3 places: BALL, SNOW | 0 of 1 places: ".
+pub fn drafted(tab: BrowserTab) -> Text {
+  letters = List.filled_by(tab.count(css(".drawing .siding")), narration.letter)
+  letters.map(it => tab.attribute("Choose siding {it}", "aria-description") else "").join(" | ")
+}
+
+pub fn verdict_of(tab: BrowserTab) -> Text { tab.texts(css(".finding strong")).join("") }
+
+pub fn guidance(tab: BrowserTab) -> Text { tab.texts(css(".guidance")).join("") }

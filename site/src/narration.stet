@@ -1,8 +1,9 @@
 // The sentences with which the page says what's happening.
 import ./game { Game }
-import ./layout
+import ./layout { Fault, Layout, max_cars, min_sidings }
+import ./verdict { Verdict, least_par_to_tick, min_cars }
 import ./words
-import ./yard { Move }
+import ./yard { Move, max_length, max_sidings }
 
 pub fn letter(siding: Int) -> Text { "ABCD"[siding..siding + 1] }
 
@@ -80,5 +81,39 @@ pub fn directions(game: Game, move: Move) -> Text {
     "Hint: pull out with {wanted}."
   } else {
     "Hint: pull out with {train_name(game.settled.train)}, and go to siding {letter(move.siding)}."
+  }
+}
+
+// Why an edit to this draft was refused.
+pub fn refusal(fault: Fault, draft: Layout) -> Text {
+  match fault {
+    :too_few_sidings => "A yard needs at least {min_sidings} sidings."
+    :too_many_sidings => "A yard can have at most {max_sidings} sidings."
+    :too_many_cars => "A yard can have at most {max_cars} cars."
+    :unlisted(car) => "{car} isn't in the word list."
+    :repeated(car) => "{car} is already in the yard, and a word can only be used once."
+    :too_short => "A siding has to be at least 1 long."
+    :too_long => "A siding can be at most {max_length} long."
+    :overfull(siding) => {
+      cars = draft.tracks[siding].cars.size.with_noun("car", "cars")
+      "Siding {letter(siding)} is full with its {cars}, so that would overfill it."
+    }
+    :occupied(siding) => "Siding {letter(siding)} has cars in it. Move or remove them first."
+  }
+}
+
+// A verdict, and a line to go under it. Neither gives away the order or the moves.
+pub fn finding(verdict: Verdict) -> (Text, Text) {
+  match verdict {
+    :too_few_cars => ("There are too few cars.", "A yard needs at least {min_cars}.")
+    :no_order => ("No order couples all of these cars.", "Try other words.")
+    :no_way =>
+      ("They'd couple, but can't be shunted into order here.", "Try giving them more room.")
+    :clearable(found) if found.par() >= least_par_to_tick =>
+      ("Par {found.par()}", "Its train will tick compounds in the Word list.")
+    :clearable(found) => (
+      "Par {found.par()}",
+      "Its train won't tick compounds, which takes par {least_par_to_tick} or more.",
+    )
   }
 }

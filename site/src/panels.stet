@@ -1,6 +1,7 @@
 // The dialogs that open from the masthead.
 import icons { Icon }
 import widgets/dialog
+import ./draft
 import ./help { Help }
 import ./play
 import ./timetable { Timetable }
@@ -33,6 +34,10 @@ pub view Panels() {
         on.choose={
           @shown = none
           play.open(value)
+        }
+        on.build={
+          @shown = none
+          draft.open()
         }
       />
     }

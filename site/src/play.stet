@@ -89,7 +89,9 @@ pub fn open(chosen: Job) {
   show_address()
 }
 
-fn show_address() { router.replace(@job.link(saved.own_yards.name(@job.code()) else "")) }
+fn show_address() {
+  router.replace(@job.link(saved.own_yards.name(@job.code()) else ""))
+}
 
 pub fn open_next() { open(@job.next(Random.below(jobs.seed_count))) }
 

@@ -3,7 +3,7 @@ import ./plan { Plan, Pose, clearance, ease }
 import ./points { Points }
 import ./route { Route }
 import ./words
-import ./yard { Yard }
+import ./yard { Siding, Yard }
 
 // One run of the engine, into a siding or out of it. A yard at rest is the same before and after.
 pub data Run { before: Yard, after: Yard, points: Points }
@@ -38,10 +38,27 @@ pub fn Scene.new(plan: Plan, run: Run, progress: F64) -> Scene {
     }
   }
 
-  // In a fixed order, an element keeps its place in the page, and its animation doesn't restart.
-  scene.cars.sort_by(car => car.word[..])
-  scene.couplings.sort_by(coupling => coupling.compound[..])
+  scene.sort()
   scene
+}
+
+// A draft as its game would begin. It may have no cars, and so can't be a Yard.
+pub fn Scene.at_start(plan: Plan, sidings: [Siding]) -> Scene {
+  pitch = plan.shape.pitch
+  var scene = Scene { engine: Route(plan, 0).pose(-clearance - 0.5 * pitch) }
+  for index, siding in sidings {
+    track = Route(plan, index)
+    scene.line_up(siding.cars, track, track.mouth() + 0.5 * pitch, pitch)
+  }
+
+  scene.sort()
+  scene
+}
+
+// In a fixed order, an element keeps its place in the page, and its animation doesn't restart.
+fn Scene.sort(edit self) {
+  @cars.sort_by(car => car.word[..])
+  @couplings.sort_by(coupling => coupling.compound[..])
 }
 
 // Adds cars that stand buffer to buffer, with the middle of the first one at `distance`.

@@ -77,3 +77,10 @@ test "nor does anything jump or collide on random trips, whether they move cars 
 
   expect_smooth(runs, Plan(game.settled, each(Shape.wide, Shape.upright)))
 }
+
+test "a draft is drawn just as its game begins" {
+  start = levels.numbered(each(1..=levels.count)).puzzle.start
+  plan = Plan(start, each(Shape.wide, Shape.upright))
+  at_rest = Run { before: start, after: start, points: Points(start.sidings.size) }
+  expect Scene.at_start(plan, start.sidings) == Scene(plan, at_rest, 0.0)
+}

@@ -2,6 +2,7 @@
 // each frame.
 import ./controls { Cuts, Levers, SidingButton }
 import ./motion
+import ./narration
 import ./plan { Plan, Shape }
 import ./play
 import ./scene { Run, Scene }
@@ -31,10 +32,7 @@ pub view Stage() {
   live scene = Scene(@plan, @run, motion.progress)
 
   <div class="stage" key={play.job.code()}>
-    <svg viewBox={@view_box} aria-hidden="true">
-      <Tracks plan={@plan}/>
-      <Scenery plan={@plan} seed={play.level.name.bytes.sum(it => Int(it))}/>
-    </svg>
+    <Ground plan={@plan} view_box={@view_box} name={play.level.name}/>
     <svg class="moving" viewBox={@view_box} role="group" aria-label="The yard">
       <Levers plan={@plan} points={@run.points} is_locked={@run.after.engine is not :lead}/>
       for index, siding in @run.after.sidings key index {
@@ -42,7 +40,10 @@ pub view Stage() {
           plan={@plan}
           index={index}
           siding={siding}
-          is_routed={index == @run.points.siding()}
+          label="Push into siding {narration.letter(index)}"
+          is_current={index == @run.points.siding()}
+          is_hinted={play.hint?.siding == index}
+          on.press={play.go_to(index)}
         />
       }
       <g class="stock">
@@ -56,4 +57,12 @@ pub view Stage() {
       }
     </svg>
   </div>
+}
+
+// A yard's name decides where its trees grow.
+pub view Ground(plan: Plan, view_box: Str, name: Str) {
+  <svg viewBox={view_box} aria-hidden="true">
+    <Tracks plan={plan}/>
+    <Scenery plan={plan} seed={name.bytes.sum(it => Int(it))}/>
+  </svg>
 }

@@ -19,3 +19,4 @@ h3 { margin: 1.25rem 0 0.6rem; font: 700 1.2rem var(--font-heading) }
 strong { width: 100%; font: 700 1.05rem/1.15 var(--font-heading); overflow-wrap: anywhere }
 .unfinished { width: 100%; font-size: 0.85rem; font-weight: 700; color: var(--primary-text) }
 .unfinished span { white-space: nowrap }
+.blank { border-style: dashed; border-color: var(--primary-text) }

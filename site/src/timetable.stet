@@ -9,7 +9,7 @@ import ./puzzle { Puzzle }
 import ./saved
 import ./waybill { StarRow }
 
-pub view Timetable(on.choose: Job) {
+pub view Timetable(on.choose: Job, on.build) {
   var today = locale.local_date(Clock.now())
   var unfinished = saved.unfinished()
   live without_cards = @unfinished.keys().filter(job => not has_card(job, @today))
@@ -52,6 +52,10 @@ pub view Timetable(on.choose: Job) {
         <small>"{scale.cars} cars, made to order"</small>
       </button>
     }
+    <button class="plain ticket blank" on.click={on.build()}>
+      <strong>"Build a yard"</strong>
+      <small>"Set a puzzle for a friend"</small>
+    </button>
   </div>
   if not @without_cards.is_empty() {
     <h3>"Unfinished"</h3>

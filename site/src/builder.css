@@ -1,0 +1,111 @@
+.builder {
+  display: grid;
+  grid-template: auto minmax(0, 1fr) auto / minmax(0, 1fr);
+  gap: 0;
+  width: 100vw;
+  max-width: none;
+  height: 100dvh;
+  max-height: none;
+  margin: 0;
+  padding: 0;
+  border: 0;
+  border-radius: 0;
+}
+
+.builder > * { margin: 0 }
+
+header {
+  display: flex;
+  align-items: center;
+  gap: 0.25rem;
+  padding: 0.75rem 1.5rem;
+  color: #fffaea;
+  background: #16332a;
+  border-bottom: 3px solid #d9ac3a;
+}
+
+header button { color: inherit }
+h2 { flex: 1; margin: 0; font: 700 1.6rem/1.25 var(--font-heading); white-space: nowrap }
+
+.bench { display: grid; grid-template: minmax(0, 1fr) / minmax(0, 1fr) 21rem; overflow-y: auto }
+
+.kit { display: flex; flex-direction: column; gap: 0.6rem; padding: 0.9rem 1rem; border-inline-start: 3px solid #16332a }
+
+/* The line keeps room for its longest message, so that the buttons don't jump as it changes. */
+.guidance { display: flex; align-items: center; min-height: 3lh; margin: 0; font: 1.05rem/1.2 var(--font-heading) }
+.objection { color: var(--alarm) }
+
+.tools { display: grid; grid-template-columns: 1fr 1fr; gap: 0.4rem }
+.tools button { min-height: 2.5rem }
+
+.picker { flex: 1; display: flex; flex-direction: column; gap: 0.4rem; min-height: 9rem }
+.picker :global(input) { width: 100% }
+
+.picker :global([role="listbox"]) {
+  flex: 1 1 0;
+  grid-template-columns: repeat(3, 1fr);
+  align-content: start;
+  max-height: none;
+  margin: 0;
+  padding: 0.25rem;
+  background: rgb(190 160 80 / 0.14);
+  overflow: auto;
+}
+
+.picker :global([role="option"]) { display: flex; align-items: baseline; gap: 0.6rem; width: auto; padding: 0.3rem; cursor: pointer }
+.picker :global([role="option"]):has(small) { grid-column: 1 / -1 }
+.picker :global([aria-selected="true"]) { background: rgb(190 160 80 / 0.4) }
+
+b {
+  flex: none;
+  width: 4.6rem;
+  padding: 0.1rem 0;
+  font: 700 0.95rem var(--font-heading);
+  text-align: center;
+  color: #26221c;
+  background: #fffaea;
+  border: 2px solid #8a5a36;
+  border-radius: 0.3rem;
+}
+
+b:has(+ .makes) { border-color: #1d6a48; box-shadow: 0 0 0 1px #1d6a48 }
+.taken { opacity: 0.45 }
+.makes { font: italic 700 1rem/1.15 var(--font-heading); color: var(--primary-text) }
+
+footer {
+  display: flex;
+  flex-wrap: nowrap;
+  align-items: center;
+  gap: 0.4rem 1.5rem;
+  padding: 0.7rem 1.5rem;
+  border-top: 3px solid #16332a;
+}
+
+.finding { flex: 1; display: grid; align-content: center; min-height: 3rem; margin: 0 }
+.finding strong { font: 700 1.25rem/1.25 var(--font-heading) }
+.clearable strong { color: var(--primary-text) }
+
+/* On an upright screen the tools go under the picture, and the words in a row above their field, where the keyboard can't cover them. */
+@media (orientation: portrait) {
+  .bench { grid-template: minmax(21rem, 1fr) auto / minmax(0, 1fr) }
+  .kit { gap: 0.35rem; padding: 0.3rem 0.75rem 0.5rem; border-inline-start: 0; border-top: 3px solid #16332a }
+  .guidance { min-height: 2lh; font-size: 0.95rem; line-height: 1.1 }
+  .tools { display: flex; gap: 0.3rem }
+  .tools button { flex: auto }
+  .picker { flex-direction: column-reverse; gap: 0.2rem; min-height: 0 }
+  .picker :global([role="listbox"]) { flex: none; grid: 100% / auto-flow max-content; height: 3.4rem; padding: 0 0.25rem; overflow-y: hidden }
+  .picker :global([role="option"]) { flex-direction: column; justify-content: center; align-items: center; gap: 0.1rem; padding: 0.25rem }
+  .picker :global([role="option"]):has(small) { grid-column: auto }
+  .picker small { font-size: 0.8rem; line-height: 1 }
+  footer { flex-direction: column; align-items: stretch }
+}
+
+@media (max-width: 36rem), (max-height: 30rem) {
+  header { padding: 0.2rem 0.25rem 0.2rem 0.75rem }
+  header button, .tools button { padding-inline: 0.4rem; font-size: 0.85rem }
+  h2 { font-size: 1.15rem }
+  .tools :global(svg) { display: none }
+  footer { padding: 0.3rem 0.75rem 0.5rem }
+  .finding { min-height: 2.3rem; line-height: 1.15 }
+  .finding strong { font-size: 1rem; line-height: 1.15 }
+}

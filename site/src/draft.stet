@@ -1,0 +1,78 @@
+// The yard that's being built, and everything that the player can do to it. Nothing here can
+// reach a game.
+import json { Json }
+import storage
+import extra/undo
+import ./changes { Change, first_draft }
+import ./layout { Layout }
+import ./narration
+import ./verdict { Verdict }
+
+data Draft { code: Text = first_draft.code() }
+Draft is Json
+
+live slot = storage.slot("draft", Draft {}, on.outside_change: forget_history())
+live code = @slot.value.code
+
+pub live layout = Layout.parse(@code) else first_draft
+
+// This is worked out before the layout is drawn, so it's never that of an earlier one.
+pub live verdict = Verdict.of(@layout)
+
+pub var is_open = false
+
+// Why the latest edit was refused.
+pub var objection: Text? = none
+
+var history = undo.History<Draft>.new()
+pub live can_undo = @history.can_undo()
+
+// The siding that new cars go to, which is the last one if the one that was pressed has gone.
+var pressed_siding = 0
+pub live siding = min(@pressed_siding, @layout.tracks.size - 1)
+
+pub fn open() {
+  @is_open = true
+  @objection = none
+}
+
+pub fn close() { @is_open = false }
+
+pub fn choose_siding(index: Int) {
+  @pressed_siding = index
+  @objection = none
+}
+
+// Returns false, and says why, if the edit is refused.
+pub fn make(change: Change) -> ignorable Bool {
+  next = changes.changed(@layout, change) catch fault {
+    @objection = narration.refusal(fault, @layout)
+    return false
+  }
+
+  replace_with(Draft { code: next.code() })
+  true
+}
+
+pub fn add_siding() {
+  if make(:add_siding) { choose_siding(@layout.tracks.size - 1) }
+}
+
+fn replace_with(next: Draft) {
+  @objection = none
+  if next == @slot.value { return }
+  @history.record(@slot.value)
+  @slot.set(next)
+}
+
+pub fn take_back() {
+  var earlier = copy @slot.value
+  if @history.undo(edit earlier) { @slot.set(earlier) }
+  @objection = none
+}
+
+// Undo would otherwise throw away what another tab has built.
+fn forget_history() {
+  @history.clear()
+  @objection = none
+}
