@@ -35,7 +35,7 @@ h2 { flex: 1; margin: 0; font: 700 1.6rem/1.25 var(--font-heading); white-space:
 .guidance { display: flex; align-items: center; min-height: 3lh; margin: 0; font: 1.05rem/1.2 var(--font-heading) }
 .objection { color: var(--alarm) }
 
-.tools { display: grid; grid-template-columns: 1fr 1fr; gap: 0.4rem }
+.tools { display: grid; grid-template: 1fr 1fr / 1fr 1fr; gap: 0.4rem }
 .tools button { min-height: 2.5rem }
 
 .picker { flex: 1; display: flex; flex-direction: column; gap: 0.4rem; min-height: 9rem }

@@ -8,7 +8,11 @@ import ./narration
 import ./offers
 
 pub view Builder() {
-  <dialog.Dialog class="builder" aria-label="Build a yard" on.close={draft.close()}>
+  <dialog.Dialog
+    class="builder"
+    aria-label="Build a yard"
+    on.close={if draft.held is none { draft.close() } else { draft.let_go() }}
+  >
     <header class="dark">
       <h2>"Build a yard"</h2>
       <button class="ghost" disabled={not draft.can_undo} on.click={draft.take_back()}>
@@ -22,9 +26,9 @@ pub view Builder() {
       <Drawing/>
       <div class="kit">
         <p role="status" class="guidance" class.objection={draft.objection is not none}>
-          {draft.objection else "Press a siding to choose it, and pick words to be its cars."}
+          {draft.objection else advice()}
         </p>
-        <SidingTools/>
+        if draft.held is some(car) { <CarTools car={car}/> } else { <SidingTools/> }
         <WordPicker/>
       </div>
     </div>
@@ -32,6 +36,19 @@ pub view Builder() {
       <Finding/>
     </footer>
   </dialog.Dialog>
+}
+
+fn advice() -> Text {
+  car = draft.held
+    else return "Press a siding to choose it, and pick words for its cars. Press a car to move or remove it."
+  "Press the place where {car} should go, or move it with the arrow keys."
+}
+
+view CarTools(car: Text) {
+  <div class="tools" role="group" aria-label="Car">
+    <button on.click={draft.remove_car(car)}><Icon name={icons.trash_2}/>"Remove {car}"</button>
+    <button on.click={draft.let_go()}><Icon name={icons.check}/>"Leave it there"</button>
+  </div>
 }
 
 // These stay enabled at a limit, so that a press can say why it's refused.

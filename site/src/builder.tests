@@ -131,3 +131,56 @@ test "no key reaches the game from the builder, even once the button in focus is
   tab.click("Close")
   expect moves_and_par(tab) == ["1", "3"] and tallies(tab) == ["2/3", "0/2", "1/2"]
 }
+
+test "a car is moved by pressing it and then its new place, and the draft is kept" {
+  tab = with_snowball()
+  tab.click("Pick up SNOW")
+  tab.click("Put SNOW in A, place 1")
+  expect verdict_of(tab) == "Par 9"
+  tab.click("Pick up ROOM")
+  tab.click("Put ROOM in A, place 3")
+  expect verdict_of(tab) == "Par 1"
+  tab.reload()
+  open_builder(tab)
+  expect drafted(tab) == "3 of 3 places: SNOW, BALL, ROOM | 0 of 2 places: "
+}
+
+test "a car that's moved to another siding starts at its mouth, unless that's full" {
+  tab = with_snowball()
+  add_cars(tab, "B", "fish")
+  tab.click("Pick up FISH")
+  tab.click("Put FISH in A, place 2")
+  expect guidance(tab) == "Siding A is full with its 3 cars, so that would overfill it."
+  tab.click("Remove FISH")
+  tab.click("Pick up BALL")
+  tab.press_in(each("Put BALL in B, place 2", "Choose siding B"), "enter")
+  expect drafted(tab) == "2 of 3 places: ROOM, SNOW | 1 of 2 places: BALL"
+}
+
+test "the keys move and remove a car, and Escape lets go of it before it closes the builder" {
+  (width, inward, across) = each((1280, "right", "down"), (390, "down", "right"))
+  tab = with_snowball()
+  tab.resize(width, 800)
+  tab.press_in("Pick up ROOM", "enter")
+  for key in [inward, inward, inward] { tab.press(key) }
+
+  expect drafted(tab) == "3 of 3 places: BALL, SNOW, ROOM | 0 of 2 places: "
+  for key in [across, across, "escape"] { tab.press(key) }
+
+  expect drafted(tab) == "2 of 3 places: BALL, SNOW | 1 of 2 places: ROOM"
+  expect tab.is_focused("Pick up ROOM")
+  for key in ["space", "delete"] { tab.press(key) }
+
+  expect drafted(tab) == "2 of 3 places: BALL, SNOW | 0 of 2 places: "
+  tab.press("escape")
+  expect tab.count(css("dialog")) == 0
+}
+
+test "a car is let go if Undo or another tab takes it away" {
+  (one, other) = (with_snowball(), in_builder())
+  add_cars(one, "B", "fish")
+  one.click("Pick up FISH")
+  other.click("Pick up FISH")
+  undo(one)
+  expect one.is_visible("Remove B") and other.is_visible("Remove A")
+}

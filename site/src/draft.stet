@@ -3,7 +3,7 @@
 import json { Json }
 import storage
 import extra/undo
-import ./changes { Change, first_draft }
+import ./changes { Berth, Change, first_draft }
 import ./layout { Layout }
 import ./narration
 import ./verdict { Verdict }
@@ -31,14 +31,36 @@ pub live can_undo = @history.can_undo()
 var pressed_siding = 0
 pub live siding = min(@pressed_siding, @layout.tracks.size - 1)
 
+// The car that has been picked up, to be moved or removed. Any other edit lets go of it.
+pub var held: Text? = none
+
 pub fn open() {
   @is_open = true
-  @objection = none
+  let_go()
 }
 
 pub fn close() { @is_open = false }
 
-pub fn choose_siding(index: Int) {
+pub fn pick_up(car: Str) {
+  @held = car
+  @objection = none
+}
+
+pub fn let_go() {
+  @held = none
+  @objection = none
+}
+
+// With a car in hand, this puts it behind the siding's other cars.
+pub fn press_siding(index: Int) {
+  if @held is some(car) {
+    move_car(car, Berth { siding: index, place: @layout.tracks[index].cars.size })
+  } else {
+    choose_siding(index)
+  }
+}
+
+fn choose_siding(index: Int) {
   @pressed_siding = index
   @objection = none
 }
@@ -58,8 +80,16 @@ pub fn add_siding() {
   if make(:add_siding) { choose_siding(@layout.tracks.size - 1) }
 }
 
+pub fn berth_of(car: Str) -> Berth {
+  changes.berth_of(@layout, car) else panic("that car isn't in the draft")
+}
+
+pub fn move_car(car: Text, to: Berth) -> ignorable Bool { make(:move_car(berth_of(car), to)) }
+
+pub fn remove_car(car: Text) { make(:remove_car(berth_of(car))) }
+
 fn replace_with(next: Draft) {
-  @objection = none
+  let_go()
   if next == @slot.value { return }
   @history.record(@slot.value)
   @slot.set(next)
@@ -68,11 +98,11 @@ fn replace_with(next: Draft) {
 pub fn take_back() {
   var earlier = copy @slot.value
   if @history.undo(edit earlier) { @slot.set(earlier) }
-  @objection = none
+  let_go()
 }
 
 // Undo would otherwise throw away what another tab has built.
 fn forget_history() {
   @history.clear()
-  @objection = none
+  let_go()
 }

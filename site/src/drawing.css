@@ -2,3 +2,12 @@
 
 svg { position: absolute; inset: 0; width: 100%; height: 100%; overflow: visible; touch-action: manipulation }
 .stock { pointer-events: none }
+
+rect { fill: transparent; transition: fill 120ms }
+.target rect { fill: rgb(255 255 255 / 0.3); stroke: #fffaea; stroke-width: 2.5; stroke-dasharray: 7 6 }
+.held rect { fill: #ffd23f; stroke: #1c2b24; stroke-width: 2.5 }
+.berth:focus-visible rect { stroke: light-dark(#1c2b24, #fff); stroke-width: 5; stroke-dasharray: none }
+
+@media (hover: hover) {
+  .berth:not(.held):hover rect { fill: rgb(255 210 63 / 0.6) }
+}

@@ -1,5 +1,6 @@
 // The picture of the draft, which is drawn with the game's own tracks, scenery and stock.
-import ./controls { SidingButton }
+import ./changes { Berth }
+import ./controls { Hotspot, SidingButton }
 import ./draft
 import ./jobs
 import ./narration
@@ -22,7 +23,7 @@ pub view Drawing() {
 
   <div class="drawing">
     <Ground plan={@plan} view_box={@view_box} name={jobs.unnamed}/>
-    <svg viewBox={@view_box} role="group" aria-label="The draft">
+    <svg viewBox={@view_box} role="group" aria-label="The draft" on.keydown={steer(event)}>
       for index, siding in @sidings key index {
         <SidingButton
           plan={@plan}
@@ -30,12 +31,73 @@ pub view Drawing() {
           siding={siding}
           label="Choose siding {narration.letter(index)}"
           is_current={index == draft.siding}
-          on.press={draft.choose_siding(index)}
+          on.press={draft.press_siding(index)}
         />
+        for place in 0..siding.length {
+          car = siding.cars.get(place)
+          if car is not none or draft.held is not none {
+            <BerthButton plan={@plan} berth={Berth { siding: index, place }} car={car}/>
+          }
+        }
       }
       <g class="stock">
         <Stock scene={Scene.at_start(@plan, @sidings)} shape={@plan.shape} roster={@cars}/>
       </g>
     </svg>
   </div>
+}
+
+// A place in a siding. Pressing it picks up its car, or puts down the one that's in hand.
+view BerthButton(plan: Plan, berth: Berth, car: Text?) {
+  live is_held = car is not none and car == draft.held
+  live spot = "{narration.letter(berth.siding)}, place {berth.place + 1}"
+  live along = plan.mouth() + (F64(berth.place) + 0.5) * plan.shape.pitch
+  live breadth = if plan.shape == :wide { 72.0 } else { 120.0 }
+
+  fn press() {
+    if draft.held is some(held) {
+      if draft.move_car(held, berth) { follow(held) }
+    } else if car is some(word) {
+      draft.pick_up(word)
+    }
+  }
+
+  <Hotspot
+    id={id_of(berth)}
+    class="berth"
+    class.held={@is_held}
+    class.target={draft.held is not none and not @is_held}
+    label={if draft.held is some(held) { "Put {held} in {@spot}" } else { "Pick up {car else ""}" }}
+    transform={plan.pose(plan.spot(berth.siding, @along)).transform()}
+    on.press={press()}
+  >
+    <rect x={-plan.shape.pitch / 2.0} y={-@breadth / 2.0} width={plan.shape.pitch} height={@breadth} rx="10"/>
+  </Hotspot>
+}
+
+fn id_of(berth: Berth) -> HtmlName { "berth-{berth.siding}-{berth.place}" }
+
+// The focus goes with a car that has moved.
+fn follow(car: Str) { Window.focus(id_of(draft.berth_of(car))) }
+
+// The arrows move the car that's in hand, whichever way the tracks run, and Delete removes it.
+fn steer(event: KeyEvent) {
+  car = copy (draft.held else return)
+  if event.key is "Delete" | "Backspace" { return draft.remove_car(car) }
+  (right, down) = match event.key {
+    "ArrowLeft" => (-1, 0)
+    "ArrowRight" => (1, 0)
+    "ArrowUp" => (0, -1)
+    "ArrowDown" => (0, 1)
+    else => return
+  }
+
+  event.prevent_default()
+  (along, across) = if stage.shape == :wide { (right, down) } else { (down, right) }
+  from = draft.berth_of(car)
+  to = Berth { siding: from.siding + across, place: from.place + along }
+  if to.place < 0 or not (0 <= to.siding < draft.layout.tracks.size) { return }
+  if not draft.move_car(car, to) { return }
+  draft.pick_up(car)
+  follow(car)
 }
