@@ -85,6 +85,10 @@ footer {
 .finding strong { font: 700 1.25rem/1.25 var(--font-heading) }
 .clearable strong { color: var(--primary-text) }
 
+.sharing { display: grid; grid-template-columns: minmax(0, 16rem) auto auto; gap: 0.4rem }
+.sharing > :is(input, button) { min-height: 2.75rem }
+.sharing label { grid-column: 1 / -1 }
+
 /* On an upright screen the tools go under the picture, and the words in a row above their field, where the keyboard can't cover them. */
 @media (orientation: portrait) {
   .bench { grid-template: minmax(21rem, 1fr) auto / minmax(0, 1fr) }
@@ -98,13 +102,14 @@ footer {
   .picker :global([role="option"]):has(small) { grid-column: auto }
   .picker small { font-size: 0.8rem; line-height: 1 }
   footer { flex-direction: column; align-items: stretch }
+  .sharing { grid-template-columns: minmax(0, 1fr) auto auto }
 }
 
 @media (max-width: 36rem), (max-height: 30rem) {
   header { padding: 0.2rem 0.25rem 0.2rem 0.75rem }
-  header button, .tools button { padding-inline: 0.4rem; font-size: 0.85rem }
+  button { padding-inline: 0.4rem; font-size: 0.85rem }
   h2 { font-size: 1.15rem }
-  .tools :global(svg) { display: none }
+  :is(.tools, .sharing) :global(svg) { display: none }
   footer { padding: 0.3rem 0.75rem 0.5rem }
   .finding { min-height: 2.3rem; line-height: 1.15 }
   .finding strong { font-size: 1rem; line-height: 1.15 }

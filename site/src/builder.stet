@@ -1,11 +1,17 @@
 // The builder, which covers the game while it's open.
+import browser
 import icons { Icon }
 import widgets/combobox
 import widgets/dialog
+import widgets/toasts
 import ./draft
 import ./drawing { Drawing }
+import ./jobs { Job }
+import ./layout { Layout }
 import ./narration
 import ./offers
+import ./play
+import ./saved
 
 pub view Builder() {
   <dialog.Dialog
@@ -15,8 +21,11 @@ pub view Builder() {
   >
     <header class="dark">
       <h2>"Build a yard"</h2>
+      <button class="ghost" on.click={copy_this_yard()}>
+        <Icon name={icons.copy_plus}/>"Copy this yard"
+      </button>
       <button class="ghost" disabled={not draft.can_undo} on.click={draft.take_back()}>
-        <Icon name={icons.undo_2}/><span>"Undo"</span>
+        <Icon name={icons.undo_2}/>"Undo"
       </button>
       <button class="ghost icon" aria-label="Close" on.click={draft.close()}>
         <Icon name={icons.x}/>
@@ -34,8 +43,13 @@ pub view Builder() {
     </div>
     <footer>
       <Finding/>
+      <Sharing/>
     </footer>
   </dialog.Dialog>
+}
+
+fn copy_this_yard() {
+  draft.replace_with(Layout.copied_from(play.level.puzzle.start), saved.given_name(play.job))
 }
 
 fn advice() -> Text {
@@ -107,4 +121,36 @@ view Finding() {
     " "
     <small>{detail}</small>
   </p>
+}
+
+view Sharing() {
+  var was_refused = false
+  var page = "{browser.window.origin}{browser.window.location.pathname}"
+  live is_clearable = draft.verdict is :clearable(_)
+  live link = "{@page}{Job.own(draft.layout).link(draft.name)}"
+
+  action copy_link() {
+    skip if running
+
+    @was_refused = not await Clipboard.write(@link)
+    if not @was_refused { toasts.show("The link has been copied.", kind: :success) }
+  }
+
+  <div class="sharing">
+    <input
+      aria-label="Name"
+      placeholder="Name (optional)"
+      autocomplete="off"
+      value={draft.name}
+      on.input={draft.rename(value)}
+    />
+    <button disabled={not @is_clearable} on.click={copy_link()}>
+      <Icon name={icons.link}/>"Copy link"
+    </button>
+    if @was_refused and @is_clearable {
+      <label>
+        "This browser wouldn't copy the link, so here it is." <input readonly value={@link}/>
+      </label>
+    }
+  </div>
 }

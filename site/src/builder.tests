@@ -1,7 +1,9 @@
-import test_tabs { BrowserTab, css, wait }
+import test_tabs { BrowserTab, css, open_tab }
 import ./driver {
-  add_cars, drafted, guidance, moves_and_par, open_builder, shunt, tallies, verdict_of, visit,
+  add_cars, drafted, guidance, moves_and_par, open_builder, shunt, tallies, verdict_of, visit, says,
+  shows_sidings, unfinished_cards, yard_name,
 }
+import ./helpers { yard_of }
 
 with test_tabs
 
@@ -22,6 +24,12 @@ fn with_snowball() -> BrowserTab {
   tab
 }
 
+// What was copied has to be a whole link, and this is the part after its host.
+fn copied_address(tab: BrowserTab) -> Text {
+  (_, some(rest)) = (tab.copied() else "").cut_text("://") else panic("that isn't a link")
+  rest[(rest.find('/') else panic("it has no path"))..]
+}
+
 test "each edit gets its verdict, unasked" {
   tab = in_builder()
   expect drafted(tab) == "0 of 3 places:  | 0 of 3 places: "
@@ -34,12 +42,14 @@ test "each edit gets its verdict, unasked" {
   tab.click("Shorten B")
   expect verdict_of(tab) == "Par 6"
   tab.click("Shorten B")
-  expect verdict_of(tab) == no_way
+  expect verdict_of(tab) == no_way and tab.is_disabled("Copy link")
   tab.click("Add a siding")
   tab.click("Shorten C")
   tab.click("Shorten C")
   expect verdict_of(tab) == "Par 7" and tab.has_text(css(".finding"), "will tick compounds")
   expect drafted(tab) == "3 of 3 places: ROOM, BALL, SNOW | 0 of 1 places:  | 0 of 1 places: "
+  tab.click("Copy link")
+  expect copied_address(tab) == "/?yard=own-3.room.ball.snow-1-1"
 }
 
 test "a refused edit says why, changes nothing, and leaves nothing to undo" {
@@ -183,4 +193,73 @@ test "a car is let go if Undo or another tab takes it away" {
   other.click("Pick up FISH")
   undo(one)
   expect one.is_visible("Remove B") and other.is_visible("Remove A")
+}
+
+test "Copy this yard takes the starting layout, and building leaves the game as it was" {
+  tab = visit("/?yard=12")
+  shunt(tab, "A", "WIND")
+  game = tab.stored(:local, "game/12")
+  open_builder(tab)
+  tab.click("Copy this yard")
+  expect drafted(tab).starts_with("2 of 2 places: WIND, PIPE |") and verdict_of(tab) == "Par 20"
+  tab.click("Choose siding C")
+  tab.click("Lengthen C")
+  expect verdict_of(tab) == "Par 15"
+  tab.click("Remove C")
+  expect verdict_of(tab) == no_way
+  tab.click("Close")
+  expect moves_and_par(tab) == ["1", "20"] and says(tab).starts_with("The engine has WIND,")
+  expect tab.stored(:local, "game/12") == game and tab.address() == "/?yard=12"
+}
+
+test "a yard of nine cars refuses a tenth" {
+  tab = visit("/?yard=own-4.box.bird.yard.wood-4.house-4.line.day.top.light")
+  open_builder(tab)
+  tab.click("Copy this yard")
+  add_cars(tab, "B", "sun")
+  expect guidance(tab) == "A yard can have at most 9 cars." and verdict_of(tab) == "Par 27"
+}
+
+test "a copied link gives a friend the same yard, and its name exactly as it was typed" {
+  name = each("<b>Tea & cake</b> #1?", "100% a+b=c&yard=2 %20", "Ünï 🚂 \"quoted\" \\ ../")
+  tab = in_builder()
+  tab.click("Shorten A")
+  add_cars(tab, "A", "ball snow")
+  tab.click("Choose siding B")
+  for _ in 0..2 { tab.click("Shorten B") }
+
+  tab.type("Name", name)
+  tab.click("Copy link")
+  friend = open_tab(copied_address(tab), browser: "friend")
+  friend.store(:local, "muted", "true")
+  expect shows_sidings(friend, yard_of("ball snow | _")) and moves_and_par(friend) == ["0", "4"]
+  expect yard_name(friend) == name
+  shunt(friend, "A", "BALL")
+  friend.click("Yards")
+  expect friend.texts(css("dialog h3")) == ["Specials", "Unfinished"]
+  expect unfinished_cards(friend) == ["{name}: Unfinished · 1 move"]
+}
+
+test "a name has up to 30 characters, and outlasts an edit and a reload" {
+  tab = in_builder()
+  tab.type("Name", "🚂".repeat(30))
+  tab.type("Name", "🚂".repeat(30) + "a")
+  expect guidance(tab) == "A name can have at most 30 characters."
+  expect tab.value("Name") == "🚂".repeat(30)
+  tab.click("Lengthen A")
+  tab.reload()
+  open_builder(tab)
+  expect tab.value("Name") == "🚂".repeat(30)
+}
+
+test "Undo takes back Copy this yard, and then all the typing of a name at once" {
+  tab = with_snowball()
+  for typed in ["S", "Sn", "Snow"] { tab.type("Name", typed) }
+
+  tab.click("Copy this yard")
+  expect tab.value("Name") == "" and verdict_of(tab) == "Par 3"
+  undo(tab)
+  expect tab.value("Name") == "Snow" and verdict_of(tab) == "Par 6"
+  undo(tab)
+  expect tab.value("Name") == "" and drafted(tab).ends_with("0 of 2 places: ")
 }

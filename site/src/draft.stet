@@ -6,15 +6,17 @@ import extra/undo
 import ./changes { Berth, Change, first_draft }
 import ./layout { Layout }
 import ./narration
+import ./shelf { max_name_size }
 import ./verdict { Verdict }
 
-data Draft { code: Text = first_draft.code() }
+data Draft { code: Text = first_draft.code(), name: Text = "" }
 Draft is Json
 
 live slot = storage.slot("draft", Draft {}, on.outside_change: forget_history())
 live code = @slot.value.code
 
 pub live layout = Layout.parse(@code) else first_draft
+pub live name = @slot.value.name
 
 // This is worked out before the layout is drawn, so it's never that of an earlier one.
 pub live verdict = Verdict.of(@layout)
@@ -26,6 +28,9 @@ pub var objection: Text? = none
 
 var history = undo.History<Draft>.new()
 pub live can_undo = @history.can_undo()
+
+// A run of typing in the name is one step for Undo.
+var is_naming = false
 
 // The siding that new cars go to, which is the last one if the one that was pressed has gone.
 var pressed_siding = 0
@@ -72,7 +77,7 @@ pub fn make(change: Change) -> ignorable Bool {
     return false
   }
 
-  replace_with(Draft { code: next.code() })
+  replace_with(next, @name)
   true
 }
 
@@ -88,21 +93,36 @@ pub fn move_car(car: Text, to: Berth) -> ignorable Bool { make(:move_car(berth_o
 
 pub fn remove_car(car: Text) { make(:remove_car(berth_of(car))) }
 
-fn replace_with(next: Draft) {
+pub fn replace_with(next: Layout, next_name: Str) {
   let_go()
-  if next == @slot.value { return }
+  if next == @layout and next_name == @name { return }
   @history.record(@slot.value)
-  @slot.set(next)
+  @is_naming = false
+  @slot.set(Draft { code: next.code(), name: next_name })
+}
+
+pub fn rename(typed: Str) {
+  let_go()
+  if typed.char_count() > max_name_size {
+    @objection = "A name can have at most {max_name_size} characters."
+    return
+  }
+
+  if not @is_naming { @history.record(@slot.value) }
+  @is_naming = true
+  @slot.set(Draft { code: @code, name: typed })
 }
 
 pub fn take_back() {
   var earlier = copy @slot.value
   if @history.undo(edit earlier) { @slot.set(earlier) }
+  @is_naming = false
   let_go()
 }
 
 // Undo would otherwise throw away what another tab has built.
 fn forget_history() {
   @history.clear()
+  @is_naming = false
   let_go()
 }

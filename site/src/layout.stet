@@ -1,6 +1,6 @@
 // The layout of a yard that a player builds, and the code that carries it in a link.
 import ./words
-import ./yard { Length, Siding, max_length, max_sidings }
+import ./yard { Siding, Yard, max_length, max_sidings }
 
 pub const min_sidings = 2
 pub const max_cars = 9
@@ -55,6 +55,12 @@ pub fn Layout.of(tracks: [Track]) -> Layout fails Fault {
   }
 
   Layout { tracks }
+}
+
+// Every yard in the game is within the builder's limits.
+pub fn Layout.copied_from(start: Yard) -> Layout {
+  tracks = start.sidings.map(it => Track { length: it.length, cars: it.cars })
+  Layout.of(tracks) catch _ { panic("a yard breaks the builder's limits") }
 }
 
 pub fn Layout.cars(self) -> List<Text> { @tracks.flat_map(it => it.cars) }

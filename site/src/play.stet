@@ -90,7 +90,7 @@ pub fn open(chosen: Job) {
 }
 
 fn show_address() {
-  router.replace(@job.link(saved.own_yards.name(@job.code()) else ""))
+  router.replace(@job.link(saved.given_name(@job)))
 }
 
 pub fn open_next() { open(@job.next(Random.below(jobs.seed_count))) }

@@ -55,6 +55,9 @@ pub fn record(game: Game) { @logbook_slot.change(it => it.record(game)) }
 
 pub fn name_of(job: Job) -> Text { @own_yards.name(job.code()) else job.name() }
 
+// This is empty unless it's a built yard that has been named.
+pub fn given_name(job: Job) -> Text { @own_yards.name(job.code()) else "" }
+
 pub fn take_name_from_link(job: Job, name: Str) {
   if job is not :own(_) { return }
   @shelf_slot.change(it => it.take_name_from_link(job.code(), shelf.shortened(name)))
