@@ -87,6 +87,7 @@ footer {
 
 .sharing { display: grid; grid-template-columns: minmax(0, 16rem) auto auto; gap: 0.4rem }
 .sharing > :is(input, button) { min-height: 2.75rem }
+.sharing .primary { min-width: 8.5rem; font-size: 1.05rem }
 .sharing label { grid-column: 1 / -1 }
 
 /* On an upright screen the tools go under the picture, and the words in a row above their field, where the keyboard can't cover them. */
@@ -111,6 +112,7 @@ footer {
   h2 { font-size: 1.15rem }
   :is(.tools, .sharing) :global(svg) { display: none }
   footer { padding: 0.3rem 0.75rem 0.5rem }
+  .sharing .primary { min-width: 4.5rem }
   .finding { min-height: 2.3rem; line-height: 1.15 }
   .finding strong { font-size: 1rem; line-height: 1.15 }
 }

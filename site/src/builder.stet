@@ -123,6 +123,13 @@ view Finding() {
   </p>
 }
 
+fn play_draft() {
+  found = draft.verdict.puzzle() else return
+  saved.keep_card(draft.layout, found.par(), draft.name)
+  draft.close()
+  play.open(:own(draft.layout))
+}
+
 view Sharing() {
   var was_refused = false
   var page = "{browser.window.origin}{browser.window.location.pathname}"
@@ -147,6 +154,7 @@ view Sharing() {
     <button disabled={not @is_clearable} on.click={copy_link()}>
       <Icon name={icons.link}/>"Copy link"
     </button>
+    <button class="primary" disabled={not @is_clearable} on.click={play_draft()}>"Play"</button>
     if @was_refused and @is_clearable {
       <label>
         "This browser wouldn't copy the link, so here it is." <input readonly value={@link}/>

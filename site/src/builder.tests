@@ -1,28 +1,13 @@
 import test_tabs { BrowserTab, css, open_tab }
 import ./driver {
-  add_cars, drafted, guidance, moves_and_par, open_builder, shunt, tallies, verdict_of, visit, says,
-  shows_sidings, unfinished_cards, yard_name,
+  add_cars, drafted, guidance, moves_and_par, open_builder, shunt, tallies, verdict_of, in_builder,
+  with_snowball, visit, says, shows_sidings, unfinished_cards, yard_name,
 }
 import ./helpers { yard_of }
 
 with test_tabs
 
 const no_way = "They'd couple, but can't be shunted into order here."
-
-fn in_builder() -> BrowserTab {
-  tab = visit("/")
-  open_builder(tab)
-  tab
-}
-
-// ROOM, BALL and SNOW are in A, which is 3 long, and B is 2 long.
-fn with_snowball() -> BrowserTab {
-  tab = in_builder()
-  add_cars(tab, "A", "room ball snow")
-  tab.click("Choose siding B")
-  tab.click("Shorten B")
-  tab
-}
 
 // What was copied has to be a whole link, and this is the part after its host.
 fn copied_address(tab: BrowserTab) -> Text {
@@ -42,7 +27,7 @@ test "each edit gets its verdict, unasked" {
   tab.click("Shorten B")
   expect verdict_of(tab) == "Par 6"
   tab.click("Shorten B")
-  expect verdict_of(tab) == no_way and tab.is_disabled("Copy link")
+  expect verdict_of(tab) == no_way and tab.is_disabled("Copy link") and tab.is_disabled("Play")
   tab.click("Add a siding")
   tab.click("Shorten C")
   tab.click("Shorten C")

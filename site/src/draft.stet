@@ -41,6 +41,7 @@ pub var held: Text? = none
 
 pub fn open() {
   @is_open = true
+  @pressed_siding = 0
   let_go()
 }
 

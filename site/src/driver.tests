@@ -106,3 +106,18 @@ pub fn drafted(tab: BrowserTab) -> Text {
 pub fn verdict_of(tab: BrowserTab) -> Text { tab.texts(css(".finding strong")).join("") }
 
 pub fn guidance(tab: BrowserTab) -> Text { tab.texts(css(".guidance")).join("") }
+
+pub fn in_builder() -> BrowserTab {
+  tab = visit("/")
+  open_builder(tab)
+  tab
+}
+
+// The builder has ROOM, BALL and SNOW in A, which is 3 long, and B is 2 long.
+pub fn with_snowball() -> BrowserTab {
+  tab = in_builder()
+  add_cars(tab, "A", "room ball snow")
+  tab.click("Choose siding B")
+  tab.click("Shorten B")
+  tab
+}

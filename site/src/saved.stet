@@ -4,8 +4,9 @@ import storage
 import widgets/toasts
 import ./game { Bookmark, Game }
 import ./jobs { Job }
+import ./layout { Layout }
 import ./logbook { Logbook }
-import ./shelf { Shelf }
+import ./shelf { Card, Shelf }
 
 // Each yard's game has a key of its own, so that tabs in different yards never write the same one,
 // and a game that can't be read costs no other.
@@ -62,6 +63,12 @@ pub fn take_name_from_link(job: Job, name: Str) {
   if job is not :own(_) { return }
   @shelf_slot.change(it => it.take_name_from_link(job.code(), shelf.shortened(name)))
 }
+
+pub fn keep_card(built: Layout, par: Int, name: Str) {
+  @shelf_slot.change(it => it.keep(Card { code: built.code(), par }, name))
+}
+
+pub fn remove_card(job: Job) { @shelf_slot.change(it => it.remove_card(job.code())) }
 
 pub fn set_latest(job: Job) { @latest_slot.set(job.code()) }
 

@@ -17,8 +17,12 @@ pub fn shortened(name: Str) -> Text {
 pub data Name { text: Text, is_own: Bool }
 Name is Json
 
-// `names` is keyed by a job's code.
-pub data Shelf { names: Map<Text, Name> = Map() }
+// A search can take a second, so a card under "Your yards" keeps the par that was found.
+pub data Card { code: Text, par: Int }
+Card is Json
+
+// The newest card is first, and `names` is keyed by a job's code.
+pub data Shelf { cards: List<Card> = [], names: Map<Text, Name> = Map() }
 Shelf is Json
 
 pub fn Shelf.name(self, code: Str) -> Text? { @names.get(code)?.text }
@@ -31,4 +35,31 @@ pub fn Shelf.take_name_from_link(edit self, code: Str, name: Str) {
 
   if name.is_blank() or @names.get(code)?.is_own == true { return }
   @names[code] = Name { text: name, is_own: false }
+}
+
+pub fn Shelf.has_card(self, code: Str) -> Bool { @cards.any(it => it.code == code) }
+
+// A blank name leaves the yard with none.
+pub fn Shelf.keep(edit self, card: Card, name: Str) {
+  // The yard has one card, at the front, and no other yard loses its card, its place or its name.
+  claim @cards == [card] + (old @cards).filter(it => it.code != card.code)
+  claim every other: Text {
+    other == card.code or @names.get(other) == (old @names).get(other)
+  }
+
+  claim name.is_blank() or @names.get(card.code) == Name { text: name, is_own: true }
+
+  @remove_card(card.code)
+  @cards.insert(0, card)
+  if name.is_blank() {
+    _ = @names.swap_remove(card.code)
+  } else {
+    @names[card.code] = Name { text: name, is_own: true }
+  }
+}
+
+pub fn Shelf.remove_card(edit self, code: Str) {
+  claim @cards == (old @cards).filter(it => it.code != code) and identical(@names, old @names)
+
+  @cards.retain(it => it.code != code)
 }

@@ -20,3 +20,8 @@ strong { width: 100%; font: 700 1.05rem/1.15 var(--font-heading); overflow-wrap:
 .unfinished { width: 100%; font-size: 0.85rem; font-weight: 700; color: var(--primary-text) }
 .unfinished span { white-space: nowrap }
 .blank { border-style: dashed; border-color: var(--primary-text) }
+
+.shelf { outline: none }
+.own { display: grid; grid-template: 1fr auto / auto auto; gap: 0.15rem }
+.own .ticket { grid-column: 1 / -1 }
+.own .small { min-height: 2.25rem; padding-inline: 0.3rem }

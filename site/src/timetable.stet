@@ -1,8 +1,11 @@
 // The choice of yards.
+import icons { Icon }
 import locale
 import time { Date }
+import ./draft
 import ./generator { Scale }
 import ./jobs { Job }
+import ./layout { Layout }
 import ./levels
 import ./play
 import ./puzzle { Puzzle }
@@ -57,6 +60,24 @@ pub view Timetable(on.choose: Job, on.build) {
       <small>"Set a puzzle for a friend"</small>
     </button>
   </div>
+  // This takes the focus when a card is removed, so that keys don't reach the game behind.
+  <div class="shelf" tabindex="-1">
+    if not saved.own_yards.cards.is_empty() {
+      <h3>"Your yards"</h3>
+      <div class="jobs">
+        for card in saved.own_yards.cards key card.code {
+          built = Layout.parse(card.code) else continue
+          <OwnTicket
+            built={built}
+            par={card.par}
+            moves={@unfinished.get(:own(built))}
+            on.choose={on.choose(value)}
+            on.build={on.build()}
+          />
+        }
+      </div>
+    }
+  </div>
   if not @without_cards.is_empty() {
     <h3>"Unfinished"</h3>
     <div class="jobs">
@@ -76,11 +97,40 @@ fn has_card(job: Job, today: Date?) -> Bool {
   match job {
     :numbered(_) => true
     :daily(date) => date == today
-    :random(_, _) | :own(_) => false
+    :random(_, _) => false
+    :own(_) => saved.own_yards.has_card(job.code())
   }
 }
 
-fn summary(puzzle: Puzzle) -> Text { "{puzzle.start.roster.size} cars · par {puzzle.par()}" }
+fn summary(puzzle: Puzzle) -> Text { size_and_par(puzzle.start.roster.size, puzzle.par()) }
+
+fn size_and_par(cars: Int, par: Int) -> Text { "{cars} cars · par {par}" }
+
+view OwnTicket(built: Layout, par: Int, moves: Int?, on.choose: Job, on.build) {
+  live job = Job.own(built)
+  live name = saved.name_of(@job)
+
+  fn edit_a_copy() {
+    draft.replace_with(built, saved.given_name(@job))
+    on.build()
+  }
+
+  <div class="own">
+    <Ticket
+      job={@job}
+      name={@name}
+      detail={size_and_par(built.cars().size, par)}
+      moves={moves}
+      on.choose={on.choose(value)}
+    />
+    <button class="ghost small" aria-label="Edit {@name}" on.click={edit_a_copy()}>
+      <Icon name={icons.pencil}/>"Edit"
+    </button>
+    <button class="ghost small" aria-label="Remove {@name}" on.click={saved.remove_card(@job)}>
+      <Icon name={icons.trash_2}/>"Remove"
+    </button>
+  </div>
+}
 
 // `moves` is none unless the yard has an unfinished game.
 view Ticket(job: Job, name: Str, detail: Str? = none, moves: Int?, on.choose: Job) {

@@ -1,0 +1,132 @@
+import test_tabs { BrowserTab, css, wait }
+import ./driver {
+  choose, drafted, moves_and_par, open_builder, shunt, unfinished_cards, visit, with_snowball,
+  yard_name,
+}
+
+with test_tabs
+
+fn play_as(tab: BrowserTab, name: Str) {
+  tab.type("Name", name)
+  tab.click("Play")
+}
+
+// Opens Yards, and gives each card under "Your yards" as its name and the line below.
+fn own_cards(tab: BrowserTab) -> List<Text> {
+  if tab.count(css(".panel")) == 0 { tab.click("Yards") }
+  (names, details) = (tab.texts(css(".own strong")), tab.texts(css(".own small")))
+  List.filled_by(names.size, i => "{names[i]}: {details[i]}")
+}
+
+fn headings(tab: BrowserTab) -> List<Text> { tab.texts(css("dialog h3")) }
+
+test "Play keeps a card, Edit leaves it as it was, and Remove leaves its game" {
+  tab = with_snowball()
+  play_as(tab, "Snow day")
+  shunt(tab, "A", "ROOM")
+  expect own_cards(tab) == ["Snow day: 3 cars · par 6"]
+    and headings(tab) == ["Specials", "Your yards"]
+  expect unfinished_cards(tab) == ["Snow day: Unfinished · 1 move"]
+  tab.visit("/?yard=OWN-3.ROOM.BALL.SNOW-2")
+  expect yard_name(tab) == "Snow day" and moves_and_par(tab) == ["1", "6"]
+  tab.click("Yards")
+  tab.click("Edit Snow day")
+  expect tab.value("Name") == "Snow day"
+  tab.click("Choose siding B")
+  tab.click("Lengthen B")
+  play_as(tab, "Thaw")
+  expect yard_name(tab) == "Thaw" and moves_and_par(tab) == ["0", "6"]
+  expect own_cards(tab) == ["Thaw: 3 cars · par 6", "Snow day: 3 cars · par 6"]
+  expect unfinished_cards(tab) == ["Snow day: Unfinished · 1 move"]
+  tab.click("Remove Snow day")
+  expect own_cards(tab) == ["Thaw: 3 cars · par 6"]
+  expect headings(tab) == ["Specials", "Your yards", "Unfinished"]
+  expect unfinished_cards(tab) == ["Snow day: Unfinished · 1 move"]
+}
+
+test "a layout that's played again has one card and one game, under its latest name" {
+  (name, shown) = each(("Thaw", "Thaw"), (" ", "Own yard"))
+  tab = with_snowball()
+  play_as(tab, "Snow day")
+  shunt(tab, "A", "ROOM")
+  open_builder(tab)
+  tab.click("Lengthen A")
+  play_as(tab, "Longer")
+  open_builder(tab)
+  tab.click("Shorten A")
+  play_as(tab, name)
+  expect yard_name(tab) == shown and moves_and_par(tab) == ["1", "6"]
+  expect own_cards(tab) == ["{shown}: 3 cars · par 6", "Longer: 3 cars · par 6"]
+}
+
+test "my own name comes before a link's, even once its card has gone" {
+  tab = with_snowball()
+  play_as(tab, "Snow day")
+  if each(false, true) {
+    tab.click("Yards")
+    tab.click("Remove Snow day")
+  }
+
+  tab.visit("/?yard=own-3.room.ball.snow-2&name=Theirs")
+  expect yard_name(tab) == "Snow day"
+}
+
+test "a card has its yard's stars, and they outlast it" {
+  tab = visit("/?yard=own-2.snow.ball-1&name=Easy")
+  shunt(tab, "A", "SNOW + BALL")
+  wait(4s)
+  tab.press("escape")
+  for _ in 0..2 {
+    open_builder(tab)
+    tab.click("Copy this yard")
+    tab.click("Play")
+    expect own_cards(tab) == ["Easy: 2 cars · par 1"] and tab.count(css(".own .earned")) == 3
+    tab.click("Remove Easy")
+    expect headings(tab) == ["Specials"]
+    tab.press("escape")
+  }
+}
+
+test "Edit replaces the draft, and Undo brings that back" {
+  tab = with_snowball()
+  play_as(tab, "Snow day")
+  open_builder(tab)
+  tab.click("Add a siding")
+  tab.click("Close")
+  tab.click("Yards")
+  tab.click("Edit Snow day")
+  expect drafted(tab) == "3 of 3 places: ROOM, BALL, SNOW | 0 of 2 places: "
+  tab.click(css("dialog button", text: "Undo"))
+  expect drafted(tab).ends_with("0 of 2 places:  | 0 of 3 places: ")
+}
+
+test "two tabs each keep the other's cards, and a card opens its yard after a reload" {
+  (one, other) = (with_snowball(), visit("/?yard=2"))
+  open_builder(other)
+  play_as(one, "Snow day")
+  other.click("Copy this yard")
+  play_as(other, "Tea")
+  expect own_cards(one) == ["Tea: 4 cars · par 4", "Snow day: 3 cars · par 6"]
+  other.reload()
+  choose(other, "Snow day")
+  expect other.address() == "/?yard=own-3.room.ball.snow-2&name=Snow%20day"
+}
+
+test "keys don't reach the game once the card in focus is removed" {
+  tab = with_snowball()
+  play_as(tab, "Snow day")
+  shunt(tab, "A", "ROOM")
+  tab.click("Yards")
+  tab.press_in("Remove Snow day", "enter")
+  tab.press("z")
+  expect moves_and_par(tab) == ["1", "6"]
+}
+
+test "a card that's been tampered with can't open a yard that has no way" {
+  tab = visit("/")
+  cards = `[{"code":"own-3.room.ball.snow-1","par":3},{"code":"own-9","par":3}]`
+  tab.store(:local, "shelf", `{"cards":` + cards + "}")
+  choose(tab, "Own yard")
+  expect tab.is_visible("No way was found to clear that yard. Please try another.")
+  expect yard_name(tab) == "First Coupling"
+}
