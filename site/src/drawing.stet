@@ -1,4 +1,6 @@
 // The picture of the draft, which is drawn with the game's own tracks, scenery and stock.
+import page
+import extra/sortable/dragging { Point }
 import ./changes { Berth }
 import ./controls { Hotspot, SidingButton }
 import ./draft
@@ -20,8 +22,13 @@ pub view Drawing() {
 
   // The engine has no train yet, so the lead can be cut short.
   live view_box = @plan.view_box(0.0)
+  live drag = dragging.drag<Text>(
+    on.lift: draft.pick_up(value),
+    on.drop: drop_at(@drag.pointer),
+    on.cancel: draft.let_go(),
+  )
 
-  <div class="drawing">
+  <div class="drawing" on.touchmove={if @drag.is_lifted { event.prevent_default() }}>
     <Ground plan={@plan} view_box={@view_box} name={jobs.unnamed}/>
     <svg viewBox={@view_box} role="group" aria-label="The draft" on.keydown={steer(event)}>
       for index, siding in @sidings key index {
@@ -36,7 +43,14 @@ pub view Drawing() {
         for place in 0..siding.length {
           car = siding.cars.get(place)
           if car is not none or draft.held is not none {
-            <BerthButton plan={@plan} berth={Berth { siding: index, place }} car={car}/>
+            <BerthButton
+              plan={@plan}
+              berth={Berth { siding: index, place }}
+              car={car}
+              on.pointerdown={
+                if car is some(word) { @drag.begin(word, event.handle, on_handle: true) }
+              }
+            />
           }
         }
       }
@@ -44,11 +58,37 @@ pub view Drawing() {
         <Stock scene={Scene.at_start(@plan, @sidings)} shape={@plan.shape} roster={@cars}/>
       </g>
     </svg>
+    if @drag.is_lifted and draft.held is some(car) {
+      <b
+        class="carried"
+        aria-hidden="true"
+        style.left="{@drag.pointer.x}px"
+        style.top="{@drag.pointer.y}px"
+      >
+        {car}
+      </b>
+    }
   </div>
 }
 
+// A car that's dropped anywhere but on a place stays where it was.
+fn drop_at(pointer: Point) {
+  car = copy (draft.held else return)
+  draft.let_go()
+  for siding, track in copy draft.layout.tracks {
+    for place in 0..track.length {
+      berth = Berth { siding, place }
+      box = page.rect("#{id_of(berth)}") else continue
+      if 0.0 <= pointer.x - box.x <= box.width and 0.0 <= pointer.y - box.y <= box.height {
+        draft.move_car(car, berth)
+        return
+      }
+    }
+  }
+}
+
 // A place in a siding. Pressing it picks up its car, or puts down the one that's in hand.
-view BerthButton(plan: Plan, berth: Berth, car: Text?) {
+view BerthButton(plan: Plan, berth: Berth, car: Text?, ...Hotspot) {
   live is_held = car is not none and car == draft.held
   live spot = "{narration.letter(berth.siding)}, place {berth.place + 1}"
   live along = plan.mouth() + (F64(berth.place) + 0.5) * plan.shape.pitch
@@ -70,8 +110,15 @@ view BerthButton(plan: Plan, berth: Berth, car: Text?) {
     label={if draft.held is some(held) { "Put {held} in {@spot}" } else { "Pick up {car else ""}" }}
     transform={plan.pose(plan.spot(berth.siding, @along)).transform()}
     on.press={press()}
+    ...
   >
-    <rect x={-plan.shape.pitch / 2.0} y={-@breadth / 2.0} width={plan.shape.pitch} height={@breadth} rx="10"/>
+    <rect
+      x={-plan.shape.pitch / 2.0}
+      y={-@breadth / 2.0}
+      width={plan.shape.pitch}
+      height={@breadth}
+      rx="10"
+    />
   </Hotspot>
 }
 

@@ -1,0 +1,53 @@
+import test_tabs { BrowserTab, css, open_blank_tab, wait }
+import ./driver { drafted, open_builder, verdict_of, with_snowball }
+
+with test_tabs
+
+test "a car can be dragged to a place, and stays where it was if it's dropped elsewhere" {
+  set_time_limit(120s)
+  tab = with_snowball()
+  tab.resize(1280, 800)
+  tab.drag("Pick up SNOW", "Pick up ROOM")
+  expect drafted(tab) == "3 of 3 places: SNOW, ROOM, BALL | 0 of 2 places: "
+  tab.drag("Pick up ROOM", "Choose siding B")
+  expect drafted(tab) == "2 of 3 places: SNOW, BALL | 1 of 2 places: ROOM"
+  tab.drag("Pick up SNOW", "Name")
+  expect drafted(tab) == "2 of 3 places: SNOW, BALL | 1 of 2 places: ROOM"
+  expect tab.is_visible("Pick up SNOW")
+}
+
+// Each word is wholly within the picture, and its letters are at least 14 pixels from top to toe.
+fn expect_legible(tab: BrowserTab, picture: Str) {
+  frame = tab.bounding_box(css(picture))
+  for word in "BOX BIRD YARD WOOD HOUSE LINE DAY TOP LIGHT".split(' ') {
+    box = tab.bounding_box(css("{picture} .car text", text: word))
+    expect box.x >= frame.x and box.x + box.width <= frame.x + frame.width
+    expect box.y >= frame.y and box.y + box.height <= frame.y + frame.height and box.height >= 14.0
+  }
+}
+
+test "on a phone all nine words can be read, in play and in the builder, which works by touch" {
+  set_time_limit(120s)
+  tab = open_blank_tab()
+  tab.add_touch_screen()
+  tab.resize(390, 800)
+  tab.visit("/?yard=own-4.box.bird.yard.wood-4.house-4.line.day.top.light")
+  expect_legible(tab, ".stage")
+  open_builder(tab)
+  tab.tap("Copy this yard")
+  expect_legible(tab, ".drawing")
+  expect not tab.overflows_horizontally(css(".builder"))
+  for control in ["Add a siding", "Add a car to siding A", "Play"] {
+    box = tab.bounding_box(control)
+    expect box.x + box.width <= 390.0 and box.y + box.height <= 800.0
+  }
+
+  tab.tap("Pick up WOOD")
+  tab.tap("Put WOOD in B, place 1")
+  tab.tap("Pick up TOP")
+  tab.tap("Remove TOP")
+  wait(1s)
+  tab.tap(css("[role=option] b", text: "BACK"))
+  expect drafted(tab).split('|').map(it => it.cut(':').1 else "").join("|")
+    == " BOX, BIRD, YARD, BACK | WOOD, HOUSE | LINE, DAY, LIGHT"
+}
