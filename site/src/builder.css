@@ -16,6 +16,7 @@
 
 header {
   display: flex;
+  flex-wrap: nowrap;
   align-items: center;
   gap: 0.25rem;
   padding: 0.75rem 1.5rem;
@@ -29,7 +30,7 @@ h2 { flex: 1; margin: 0; font: 700 1.6rem/1.25 var(--font-heading); white-space:
 
 .bench { display: grid; grid-template: minmax(0, 1fr) / minmax(0, 1fr) 21rem; overflow-y: auto }
 
-.kit { display: flex; flex-direction: column; gap: 0.6rem; padding: 0.9rem 1rem; border-inline-start: 3px solid #16332a }
+.kit { display: flex; flex-direction: column; gap: 0.6rem; padding: 0.9rem 1rem; border-inline-start: 3px solid #16332a; overflow-y: auto }
 
 /* The line keeps room for its longest message, so that the buttons don't jump as it changes. */
 .guidance { display: flex; align-items: center; min-height: 3lh; margin: 0; font: 1.05rem/1.2 var(--font-heading) }
@@ -70,7 +71,7 @@ b {
 
 b:has(+ .makes) { border-color: #1d6a48; box-shadow: 0 0 0 1px #1d6a48 }
 .taken { opacity: 0.45 }
-.makes { font: italic 700 1rem/1.15 var(--font-heading); color: var(--primary-text) }
+.makes { font: italic 700 1rem/1.15 var(--font-heading); color: var(--primary-text); white-space: normal }
 
 footer {
   display: flex;
@@ -93,12 +94,12 @@ footer {
 /* On an upright screen the tools go under the picture, and the words in a row above their field, where the keyboard can't cover them. */
 @media (orientation: portrait) {
   .bench { grid-template: minmax(21rem, 1fr) auto / minmax(0, 1fr) }
-  .kit { gap: 0.35rem; padding: 0.3rem 0.75rem 0.5rem; border-inline-start: 0; border-top: 3px solid #16332a }
+  .kit { gap: 0.35rem; padding: 0.3rem 0.75rem 0.5rem; border-inline-start: 0; border-top: 3px solid #16332a; overflow: visible }
   .guidance { min-height: 2lh; font-size: 0.95rem; line-height: 1.1 }
-  .tools { display: flex; gap: 0.3rem }
+  .tools { display: flex; flex-wrap: wrap; gap: 0.3rem }
   .tools button { flex: auto }
   .picker { flex-direction: column-reverse; gap: 0.2rem; min-height: 0 }
-  .picker :global([role="listbox"]) { flex: none; grid: 100% / auto-flow max-content; height: 3.4rem; padding: 0 0.25rem; overflow-y: hidden }
+  .picker :global([role="listbox"]) { flex: none; grid: 3.3rem / auto-flow max-content; padding: 0 0.25rem; overflow-y: hidden; scrollbar-width: thin }
   .picker :global([role="option"]) { flex-direction: column; justify-content: center; align-items: center; gap: 0.1rem; padding: 0.25rem }
   .picker :global([role="option"]):has(small) { grid-column: auto }
   .picker small { font-size: 0.8rem; line-height: 1 }
@@ -115,4 +116,9 @@ footer {
   .sharing .primary { min-width: 4.5rem }
   .finding { min-height: 2.3rem; line-height: 1.15 }
   .finding strong { font-size: 1rem; line-height: 1.15 }
+}
+
+@media (max-width: 23rem) {
+  header button:not(.icon) :global(svg) { display: none }
+  .tools button { padding-inline: 0.2rem; font-size: 0.75rem }
 }
