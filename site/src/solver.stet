@@ -42,8 +42,9 @@ pub fn is_too_cramped(yard: Yard) -> Bool {
   rules = rules_of(yard)
   spare = rules.lengths.sum() - rules.car_count
 
-  // Any depths would be sound. These are the places that the other sidings have no room to empty.
-  depths = rules.lengths.map(length => (length - spare).clamp(0, 2))
+  // Any depths would be sound. These are the places that the other sidings have no room to empty,
+  // apart from each mouth, which would leave the easier yard as large as the real one.
+  depths = rules.lengths.map(length => max(0, length - max(1, spare)))
   var start = position_of(yard)
   for siding, depth in depths { start.sidings[siding] %= powers_of_ten[depth] }
 

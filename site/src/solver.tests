@@ -155,6 +155,7 @@ test "a car that's trapped at a buffer is found without shuffling all the others
     "wood house _ _ | yard box band | boat worm | hole arm",
     "wood band box head | light _ _ | egg fall | back land",
     "cake bag house _ | walk work | fish boat | pipe way",
+    "post bed bath _ | lamp head | water bird | card bell",
     "side work light ship | yard wheel _ _ | table top house",
   )
   expect has_an_order(yard_of(layout)) and is_too_cramped(yard_of(layout))
