@@ -248,3 +248,9 @@ test "Undo takes back Copy this yard, and then all the typing of a name at once"
   undo(tab)
   expect tab.value("Name") == "" and drafted(tab).ends_with("0 of 2 places: ")
 }
+
+test "How to play explains the builder" {
+  tab = visit("/")
+  tab.click("How to play")
+  expect tab.is_visible("Build a yard of your own") and tab.has_text(css("dialog"), "at least 7.")
+}

@@ -4,6 +4,7 @@ import ./keys
 import ./plan { Pose }
 import ./scene { Car, Coupling, Scene }
 import ./stock { Stock }
+import ./verdict
 
 const example_cars: List<Text> = ["FIRE", "WORK", "SHOP", "HOUSE"]
 
@@ -51,4 +52,19 @@ pub view Help() {
     </ul>
     <shortcuts.Sheet class="keys" commands={keys.commands}/>
   </div>
+  <h3>"Build a yard of your own"</h3>
+  <ul>
+    <li>
+      <b>"Open Build a yard, in Yards."</b>
+      " A yard has 2 to 4 sidings, each 1 to 4 long, and 2 to 9 cars. Press a siding to change it, and pick words to be its cars."
+    </li>
+    <li>
+      <b>"To move a car, press it and then its new place,"</b>
+      " or drag it there. Once it's pressed, the arrow keys move it too, and Delete removes it."
+    </li>
+    <li>
+      <b>"The builder says whether the yard can be cleared."</b>
+      " Once it shows the par, Play keeps it under Your yards, and Copy link lets you send it to a friend. Its train ticks compounds in the Word list only if its par is at least {verdict.least_par_to_tick}."
+    </li>
+  </ul>
 }
