@@ -36,7 +36,8 @@ test "on a phone all nine words can be read, in play and in the builder, which w
   open_builder(tab)
   tab.tap("Copy this yard")
   expect_legible(tab, ".drawing")
-  expect not tab.overflows_horizontally(css(".builder")) and not tab.overflows_horizontally(css(".bench"))
+  expect not tab.overflows_horizontally(css(".builder"))
+    and not tab.overflows_horizontally(css(".bench"))
   for control in ["Add a siding", "Add a car to siding A", "Play"] {
     box = tab.bounding_box(control)
     expect box.x + box.width <= 390.0 and box.y + box.height <= 800.0

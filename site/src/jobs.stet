@@ -46,6 +46,8 @@ spec fn is_offered(job: Job) -> Bool {
 // An address leads back to the job that it was made for, so no two jobs share a code or a score.
 pub proof fn code_reads_back(job: Job) {
   claim if is_offered(job) { Job.parse(job.code()) == job }
+
+  if job is :own(built) { layout.reads_back(built) }
 }
 
 // The address of this yard, relative to the page. Only a built yard has a `name` to carry.
@@ -64,6 +66,9 @@ pub fn Job.name(self) -> Text {
 
 // Gives none unless the game has found a yard for this job, and a way to clear it.
 pub fn Job.level(self) -> Level? {
+  // A built yard opens exactly when the builder would show its par, and with that same par.
+  claim if self is :own(built) { result?.puzzle == Verdict.of(built).puzzle() }
+
   match self {
     :numbered(number) => levels.numbered(number)
     :daily(date) => made_up(@name(), :large, seed_count + date.day_number())

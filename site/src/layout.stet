@@ -73,8 +73,10 @@ pub fn Layout.sidings(self) -> List<Siding> {
 // A code such as "own-3.room.ball.snow-2" has each siding's length, and then its cars.
 pub fn Layout.code(self) -> Text { "own-" + @tracks.map(track_code).join("-") }
 
-fn track_code(track: Track) -> Text {
-  (["{track.length}"] + track.cars.map(car => car.lower_ascii())).join(".")
+fn track_code(track: Track) -> Text { pieces(track).join(".") }
+
+fn pieces(track: Track) -> List<Text> {
+  ["{track.length}"] + track.cars.map(car => car.lower_ascii())
 }
 
 // Whether this is meant as a built yard's code, even if there's something wrong with the rest.
@@ -83,9 +85,9 @@ pub fn is_own_code(code: Str) -> Bool { code.cut('-').0.lower_ascii() == "own" }
 // Capitals are accepted too.
 pub fn Layout.parse(code: Str) -> Layout? {
   if not is_own_code(code) { return none }
-  var tracks = List<Track>()
-  for part in (try code.cut('-').1).split('-') { tracks.push(try parse_track(part)) }
-
+  parts = (try code.cut('-').1).split('-').list()
+  tracks = parts.filter_map(parse_track)
+  if tracks.size < parts.size { return none }
   Layout.of(tracks) catch _ { none }
 }
 
@@ -96,4 +98,66 @@ fn parse_track(code: Str) -> Track? {
 }
 
 // A link opens exactly what was built.
-pub proof fn reads_back(layout: Layout) { claim Layout.parse(layout.code()) == layout }
+pub proof fn reads_back(layout: Layout) {
+  claim is_own_code(layout.code()) and Layout.parse(layout.code()) == layout
+
+  codes = layout.tracks.map(track_code)
+  prove every track in layout.tracks {
+    every car in track.cars { is_word(car) }
+  }
+
+  prove every track in layout.tracks {
+    parse_track(track_code(track)) == track and not track_code(track).bytes.has('-')
+  } by {
+    track_reads_back(track)
+  }
+
+  splits_back(codes, "-")
+  prove layout.code().cut('-').0 == "own"
+  prove layout.code().cut('-').1 == codes.join("-")
+  prove codes.join("-").split('-').list().filter_map(parse_track) == layout.tracks
+}
+
+proof fn track_reads_back(track: Track) {
+  require 1 <= track.length <= 4 and every car in track.cars { is_word(car) }
+  claim parse_track(track_code(track)) == track
+  claim not track_code(track).bytes.has('-')
+
+  prove every car in track.cars {
+    car.lower_ascii().upper_ascii() == car
+      and not car.lower_ascii().bytes.has('.')
+      and not car.lower_ascii().bytes.has('-')
+  } by {
+    case_reads_back(car)
+  }
+
+  prove "{track.length}".size == 1 and "{track.length}".to_int() == track.length
+
+  splits_back(pieces(track), ".")
+  join_lacks(pieces(track), ".", '-')
+  prove parse_track(track_code(track))?.cars == track.cars
+}
+
+proof fn case_reads_back(car: Text) {
+  require is_word(car)
+  claim car.lower_ascii().upper_ascii() == car
+  claim not car.lower_ascii().bytes.has('.') and not car.lower_ascii().bytes.has('-')
+}
+
+proof fn splits_back(texts: [Text], mark: Str) {
+  require texts.size > 0 and mark.size == 1 and every text in texts { not text.bytes.has(mark[0]) }
+  claim texts.join(mark).parts(mark[0]).size == texts.size
+  claim every i, text in texts { texts.join(mark).parts(mark[0])[i] == text.bytes }
+
+  if texts.size > 1 {
+    splits_back(texts[..texts.size - 1], mark)
+    parts_join(texts[..texts.size - 1].join(mark), mark[0], texts[texts.size - 1])
+  }
+}
+
+proof fn join_lacks(texts: [Text], mark: Str, byte: u8) {
+  require not mark.bytes.has(byte) and every text in texts { not text.bytes.has(byte) }
+  claim not texts.join(mark).bytes.has(byte)
+
+  if texts.size > 1 { join_lacks(texts[..texts.size - 1], mark, byte) }
+}

@@ -89,9 +89,7 @@ pub fn open(chosen: Job) {
   show_address()
 }
 
-fn show_address() {
-  router.replace(@job.link(saved.given_name(@job)))
-}
+fn show_address() { router.replace(@job.link(saved.given_name(@job))) }
 
 pub fn open_next() { open(@job.next(Random.below(jobs.seed_count))) }
 

@@ -60,6 +60,7 @@ pub view Timetable(on.choose: Job, on.build) {
       <small>"Set a puzzle for a friend"</small>
     </button>
   </div>
+
   // This takes the focus when a card is removed, so that keys don't reach the game behind.
   <div class="shelf" tabindex="-1">
     if not saved.own_yards.cards.is_empty() {
