@@ -149,10 +149,7 @@ proof fn splits_back(texts: [Text], mark: Str) {
   claim texts.join(mark).parts(mark[0]).size == texts.size
   claim every i, text in texts { texts.join(mark).parts(mark[0])[i] == text.bytes }
 
-  if texts.size > 1 {
-    splits_back(texts[..texts.size - 1], mark)
-    parts_join(texts[..texts.size - 1].join(mark), mark[0], texts[texts.size - 1])
-  }
+  if texts.size > 1 { splits_back(texts[..texts.size - 1], mark) }
 }
 
 proof fn join_lacks(texts: [Text], mark: Str, byte: u8) {
