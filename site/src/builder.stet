@@ -54,7 +54,7 @@ fn copy_this_yard() {
 
 fn advice() -> Text {
   car = draft.held
-    else return "Press a siding to choose it, and pick words for its cars. Press a car to move or remove it."
+    else return "Press a sign to choose its siding, and pick words for it. Press a car to move or remove it."
   "Press the place where {car} should go, or move it with the arrow keys."
 }
 

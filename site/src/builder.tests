@@ -177,7 +177,7 @@ test "a car is let go if Undo or another tab takes it away" {
   one.click("Pick up FISH")
   other.click("Pick up FISH")
   undo(one)
-  expect one.is_visible("Remove B") and other.is_visible("Remove A")
+  expect one.is_visible("Remove B") and other.is_visible("Remove B")
 }
 
 test "Copy this yard takes the starting layout, and building leaves the game as it was" {
@@ -253,4 +253,12 @@ test "How to play explains the builder" {
   tab = visit("/")
   tab.click("How to play")
   expect tab.is_visible("Build a yard of your own") and tab.has_text(css("dialog"), "at least 7.")
+}
+
+test "pressing things at random in the builder never breaks the page" {
+  set_time_limit(120s)
+  tab = visit(each("/?yard=2", "/?yard=own-4.box.bird.yard.wood-4.house-4.line.day.top.light"))
+  open_builder(tab)
+  tab.click("Copy this yard")
+  tab.run_random_steps(40)
 }

@@ -47,9 +47,10 @@ pub fn open() {
 
 pub fn close() { @is_open = false }
 
+// A full siding is nearly all cars, so pressing one of those chooses it too.
 pub fn pick_up(car: Str) {
   @held = car
-  @objection = none
+  choose_siding(berth_of(car).siding)
 }
 
 pub fn let_go() {

@@ -50,5 +50,5 @@ test "on a phone all nine words can be read, in play and in the builder, which w
   wait(1s)
   tab.tap(css("[role=option] b", text: "BACK"))
   expect drafted(tab).split('|').map(it => it.cut(':').1 else "").join("|")
-    == " BOX, BIRD, YARD, BACK | WOOD, HOUSE | LINE, DAY, LIGHT"
+    == " BOX, BIRD, YARD | WOOD, HOUSE | LINE, DAY, LIGHT, BACK"
 }

@@ -56,7 +56,7 @@ pub view Help() {
   <ul>
     <li>
       <b>"Open Build a yard, in Yards."</b>
-      " A yard has 2 to 4 sidings, each 1 to 4 long, and 2 to 9 cars. Press a siding to change it, and pick words to be its cars."
+      " A yard has 2 to 4 sidings, each 1 to 4 long, and 2 to 9 cars. Press a siding's sign to choose it, and pick words to be its cars."
     </li>
     <li>
       <b>"To move a car, press it and then its new place,"</b>
