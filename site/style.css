@@ -14,3 +14,6 @@
 }
 
 dialog { background: var(--paper) }
+
+/* In its usual corner, a toast would cover the builder's Play button. */
+:root:has(.builder) .toasts { --toasts-inset: 4.5rem auto auto 1rem }

@@ -52,3 +52,13 @@ test "on a phone all nine words can be read, in play and in the builder, which w
   expect drafted(tab).split('|').map(it => it.cut(':').1 else "").join("|")
     == " BOX, BIRD, YARD | WOOD, HOUSE | LINE, DAY, LIGHT, BACK"
 }
+
+test "the toast for a copied link leaves Play uncovered" {
+  set_time_limit(120s)
+  tab = with_snowball()
+  tab.resize(each(390, 1280), 800)
+  tab.click("Copy link")
+  wait(1s)
+  (toast, play) = (tab.bounding_box(css(".toast")), tab.bounding_box("Play"))
+  expect toast.y + toast.height < play.y and toast.x + toast.width <= play.x + play.width
+}
