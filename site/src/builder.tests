@@ -102,7 +102,7 @@ test "tabs share the draft, and Undo in one never throws away what the other bui
 
 test "a draft that's damaged gives way to the first one" {
   tab = with_snowball()
-  tab.store(:local, "draft", each("]", `{"code":"own-9-9"}`))
+  tab.store(:local, "draft", each("]", `{"code":"own-9-9","name":""}`))
   tab.reload()
   open_builder(tab)
   expect drafted(tab) == "0 of 3 places:  | 0 of 3 places: "

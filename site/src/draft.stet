@@ -9,10 +9,15 @@ import ./narration
 import ./shelf { max_name_size }
 import ./verdict { Verdict }
 
-data Draft { code: Text = first_draft.code(), name: Text = "" }
+data Draft { code: Text, name: Text }
 Draft is Json
 
-live slot = storage.slot("draft", Draft {}, on.outside_change: forget_history())
+live slot = storage.slot(
+  "draft",
+  Draft { code: first_draft.code(), name: "" },
+  on.outside_change: forget_history(),
+)
+
 live code = @slot.value.code
 
 pub live layout = Layout.parse(@code) else first_draft

@@ -118,6 +118,7 @@ pub proof fn reads_back(layout: Layout) {
   prove codes.join("-").split('-').list().filter_map(parse_track) == layout.tracks
 }
 
+// No word has a dot or a dash in it, so splitting a code at those undoes the joining.
 proof fn track_reads_back(track: Track) {
   require 1 <= track.length <= 4 and every car in track.cars { is_word(car) }
   claim parse_track(track_code(track)) == track
