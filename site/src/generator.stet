@@ -1,9 +1,12 @@
 // Makes up new yards. The same seed always gives the same yard, so a link can share one.
 //
 // That has to outlast an upgrade, so this only uses the random draws that Stet keeps the same from
-// one release to the next: `stream`, `below`, `float` and `shuffle`.
+// one release to the next: `stream`, `below`, `float` and `shuffle`. For the same reason, it
+// chooses a yard by the first word list, and only uses today's to find that yard's par.
 import random { Rng }
+import ./first_list
 import ./puzzle { Puzzle }
+import ./solver
 import ./words
 import ./yard { Length, Siding, Yard }
 
@@ -31,10 +34,15 @@ pub fn generate(scale: Scale, seed: Int) -> Puzzle? {
   var rng = random.stream(seed, Int(scale))
   for _ in 0..max_attempts {
     train = random_train(scale.cars, edit rng) else continue
-    if words.among(train).size < train.size - 1 + scale.decoys { continue }
+    compounds = first_list.among(train)
+    if compounds.size < train.size - 1 + scale.decoys { continue }
     start = scatter(train, scale.lengths(), edit rng)
-    found = Puzzle.of(start, budget: search_budget) else continue
-    if scale.least_par <= found.par() <= scale.most_par { return found }
+    way = solver.solve(start, budget: search_budget, couples: first_list.couples) else continue
+    if not (scale.least_par <= way.size <= scale.most_par) { continue }
+
+    // A compound that came later may open a shorter way.
+    if words.among(train).size > compounds.size { return Puzzle.of(start) }
+    return Puzzle.checked(start, way)
   }
 
   none
@@ -42,11 +50,12 @@ pub fn generate(scale: Scale, seed: Int) -> Puzzle? {
 
 // Walks from word to word through the familiar compounds, and gives none at a dead end.
 fn random_train(size: Int, edit rng: Rng) -> List<Text>? {
-  var train: List<Text> = [words.compounds[rng.below(words.compounds.size)].front]
+  var train: List<Text> = [first_list.compounds[rng.below(first_list.compounds.size)].front]
   while train.size < size {
     last = train[train.size - 1]
-    ways =
-      words.compounds.filter(it => it.front == last and not it.is_rare and not train.has(it.back))
+    ways = first_list.compounds.filter(
+      it => it.front == last and not it.is_rare and not train.has(it.back)
+    )
     if ways.is_empty() { return none }
     train.push(ways[rng.below(ways.size)].back)
   }

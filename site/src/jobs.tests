@@ -3,7 +3,7 @@ import sha256
 import ./helpers { yard_of }
 
 // People have shared these links, and saved moves and stars under them. If this fails, then a
-// change to the generator, the word list, the search or Stet's random numbers has sent them to
+// change to the generator, the first list, the search or Stet's random numbers has sent them to
 // other yards. A separate search, written in another language, gave the pars.
 test "a link leads to the yard that it has always led to" {
   (code, par, layout) = each(

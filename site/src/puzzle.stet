@@ -7,8 +7,8 @@ pub type Puzzle { pub readonly start: Yard, pub readonly solution: List<Move> }
   claim @start.is_cleared_by(@solution)
   claim @start.engine is :lead
 
-pub fn Puzzle.of(take start: Yard, budget: Int? = none) -> Puzzle? {
-  solution = try solver.solve(start, budget: budget)
+pub fn Puzzle.of(take start: Yard) -> Puzzle? {
+  solution = try solver.solve(start)
   Puzzle.checked(start, solution)
 }
 

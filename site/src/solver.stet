@@ -17,9 +17,13 @@ data Rules { car_count: Int, lengths: List<Int>, couplings: List<Bool> }
 
 // Gives none if there's no way. With a `budget`, it also gives up after about that many positions.
 // No two cars may carry the same word.
-pub fn solve(yard: Yard, budget: Int? = none) -> List<Move>? {
+pub fn solve(
+  yard: Yard,
+  budget: Int? = none,
+  couples: fn(Str, Str) -> Bool = words.couples,
+) -> List<Move>? {
   if yard.roster.size > max_cars { return none }
-  rules = rules_of(yard)
+  rules = rules_of(yard, couples)
   moves_along(try rules.find_path(position_of(yard), budget, (edit it) => rules.spread(edit it)))
 }
 
@@ -27,7 +31,7 @@ pub fn solve(yard: Yard, budget: Int? = none) -> List<Move>? {
 pub fn has_an_order(yard: Yard) -> Bool {
   require yard.roster.size <= max_cars
 
-  not rules_of(yard).finished_trains().is_empty()
+  not rules_of(yard, words.couples).finished_trains().is_empty()
 }
 
 // If this is true, nothing clears the yard. If it's false, only `solve` can tell.
@@ -39,7 +43,7 @@ pub fn has_an_order(yard: Yard) -> Bool {
 pub fn is_too_cramped(yard: Yard) -> Bool {
   require yard.roster.size <= max_cars
 
-  rules = rules_of(yard)
+  rules = rules_of(yard, words.couples)
   spare = rules.lengths.sum() - rules.car_count
 
   // Any depths would be sound. These are the places that the other sidings have no room to empty,
@@ -68,11 +72,11 @@ fn Rules.find_path(
   }
 }
 
-fn rules_of(yard: Yard) -> Rules {
+fn rules_of(yard: Yard, couples: fn(Str, Str) -> Bool) -> Rules {
   var couplings = List.filled(100, false)
   for i, front in yard.roster {
     for j, back in yard.roster {
-      couplings[join(i32(i + 1), i32(j + 1))] = words.couples(front, back)
+      couplings[join(i32(i + 1), i32(j + 1))] = couples(front, back)
     }
   }
 

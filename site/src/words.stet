@@ -15,7 +15,7 @@ const pairs: Set<(Text, Text)> = Set.of(compounds.map(it => (it.front, it.back))
 pub const all: List<Text> =
   Set.of(compounds.flat_map(it => [it.front, it.back])).map(it => it).sorted()
 
-fn parse_line(line: Str) -> List<Compound> {
+pub fn parse_line(line: Str) -> List<Compound> {
   capitals = line.upper_ascii()
   (front, some(backs)) = capitals.cut(':') else panic("a line of compounds.txt has no colon")
   var found = List<Compound>(), is_rare = false

@@ -1,0 +1,13 @@
+import codec
+import sha256
+
+// A new compound belongs in compounds.txt alone.
+test "the first list is just as it was" {
+  expect compounds.size == 424
+  expect codec.hex(sha256.sha256(source))[..16] == "2b511d1def54368e"
+}
+
+// Otherwise a link or a saved game could rely on a move that's now refused.
+test "every compound of the first list still couples" {
+  for compound in compounds { expect words.couples(compound.front, compound.back) }
+}
