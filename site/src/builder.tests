@@ -93,6 +93,34 @@ test "typing narrows the words, and those that couple come first with their comp
   expect tab.is_visible("No word in the list begins like that.")
 }
 
+test "the later compounds couple in their own order, and in no other" {
+  (cars, wanted) = each(
+    ("back road", "Par 1"),
+    ("head work", "Par 1"),
+    ("stone fish", "Par 1"),
+    ("stone fly", "Par 1"),
+    ("stone wall", "Par 1"),
+    ("stone work", "Par 1"),
+    ("town home", "Par 1"),
+    ("wheel horse", "Par 1"),
+    ("wood shop", "Par 1"),
+    ("home town", "Par 1"),
+    ("shop wood", "Par 4"),
+    ("stone house", "No order couples all of these cars."),
+  )
+  tab = in_builder()
+  add_cars(tab, "A", cars)
+  expect verdict_of(tab) == wanted
+}
+
+test "a later compound is shown beside its word on offer" {
+  tab = in_builder()
+  add_cars(tab, "A", "wall")
+  tab.type("Add a car to siding A", "st")
+  expect tab.texts(css("[role=option] b")) == ["STONE", "STAR", "STEP", "STORM"]
+  expect tab.texts(css(".makes")) == ["stonewall"]
+}
+
 test "tabs share the draft, and Undo in one never throws away what the other built" {
   (one, other) = (with_snowball(), in_builder())
   add_cars(other, "B", "fish")

@@ -1,6 +1,6 @@
 air: bag drop field head line lock mail ship time way | bed boat play side
 arm: band chair | hole lock
-back: board door drop fire hand light side water yard | field line room
+back: board door drop fire hand light road side water yard | field line room
 bag: pipe | worm
 ball: room
 band: | box
@@ -37,7 +37,7 @@ foot: ball fall hill note step work | bath board light way
 gate: house post way
 hair: ball band line pin
 hand: bag ball book rail | bell wheel work
-head: band board lamp land light line lock room stone way wind | pin ship wall water
+head: band board lamp land light line lock room stone way wind work | pin ship wall water
 hill: side top
 home: land room town work | place
 horse: back fly hair play shoe | box tail
@@ -72,6 +72,7 @@ side: arm board line step walk | band light wall
 sky: light line | box walk way
 snow: ball board drop fall shoe storm | bird cat field line
 star: board fish light ship | gate
+stone: fish fly wall work
 storm: | water
 sun: bed day fish lamp light room | bath bird dog stone
 table: top | land side
@@ -79,14 +80,14 @@ tail: coat gate light pipe wind | back board
 tea: bag cake cup house pot room time | shop
 time: line table | card
 top: coat side | line
-town: house ship
+town: home house ship
 walk: way
 wall: paper | board eye
 water: bed fall hole line mark side way wheel | bird mill
 way: side | mark
-wheel: chair house
+wheel: chair horse house
 wind: bag fall mill pipe storm
-wood: land wind work worm | yard
+wood: land shop wind work worm | yard
 work: book day horse house place room shop top | bag boat box table time
 worm: hole wood
 yard: work | arm bird

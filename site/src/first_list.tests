@@ -11,3 +11,14 @@ test "the first list is just as it was" {
 test "every compound of the first list still couples" {
   for compound in compounds { expect words.couples(compound.front, compound.back) }
 }
+
+test "nine compounds have come since, and no words" {
+  later = words.compounds.filter(it => not couples(it.front, it.back))
+  expect later.map(it => "{it.front}+{it.back}") == [
+    "BACK+ROAD", "HEAD+WORK", "STONE+FISH", "STONE+FLY", "STONE+WALL", "STONE+WORK", "TOWN+HOME",
+    "WHEEL+HORSE", "WOOD+SHOP",
+  ]
+  expect words.compounds.size == 433 and words.all.size == 102
+  expect later.filter(it => words.couples(it.back, it.front)).map(it => it.spelling())
+    == ["TOWNHOME"]
+}

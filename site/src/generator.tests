@@ -1,7 +1,11 @@
+import ./plain_search
+
 test "any seed gives a yard of the right size, which its solution clears" (seed: Int) {
   found = generate(:small, seed) else panic("no yard was found")
   expect Set.of(found.start.roster).size == 5
-  expect 7 <= found.par() <= 10
+  first_way = solver.solve(found.start, couples: first_list.couples) else panic("it had no way")
+  expect 7 <= first_way.size <= 10
+  expect found.par() == plain_search.finishes(found.start).values().min()
   expect found.start.is_cleared_by(found.solution)
 }
 

@@ -50,7 +50,8 @@ fn expect_shortest_hints(take game: Game, moves_left: Map<Text, Int>) {
 
 test "par is the fewest moves, and the hints take a shortest way out of even the worst muddle" {
   set_time_limit(120s)
-  codes = "1 2 3 4 5 6 7 8 9 10 11 12 small-7 medium-42 large-0 2027-01-08".split(' ').list()
+  made_up = "small-7 small-127 medium-42 large-0 2027-01-08 2027-01-12"
+  codes = "1 2 3 4 5 6 7 8 9 10 11 12 {made_up}".split(' ').map(it => Text(it))
   code = codes[each(0..codes.size)]
   job = Job.parse(code) else panic("that isn't a code")
   var game = Game.of(job) else panic("there's no such yard")

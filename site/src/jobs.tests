@@ -47,6 +47,18 @@ test "so does a link to a numbered yard, or to a day long past" {
   expect Job.parse(code)?.level()?.puzzle.start == yard_of(layout)
 }
 
+// These had pars of 10, 11, 18 and 17 under the first list. A separate search gave the new ones.
+test "a later compound can lower a link's par, but moves none of its cars" {
+  (code, par, layout) = each(
+    ("small-127", 4, "fly _ | house play | wheel horse _"),
+    ("medium-38393", 3, "fly paper | house work _ | back road _"),
+    ("large-191", 16, "lamp house | yard boat | shop work light | head _ _"),
+    ("2027-01-12", 13, "boat house | yard _ | horse light _ | head work lamp"),
+  )
+  puzzle = Job.parse(code)?.level()?.puzzle else panic("no yard")
+  expect puzzle.start == yard_of(layout) and puzzle.par() == par
+}
+
 // A small change, as to the search's budget, may send only one link in a hundred somewhere else.
 test "a year of daily links, and 365 of each size, all still lead to their yards" {
   set_time_limit(120s)

@@ -1,7 +1,8 @@
 // Built yards as they're played, from their links.
 import test_tabs { BrowserTab, css, wait }
 import ./driver {
-  choose, moves_and_par, says, shows_sidings, shunt, unfinished_cards, visit, yard_name,
+  choose, enter, moves_and_par, pull, says, shows_sidings, shunt, unfinished_cards, visit,
+  yard_name,
 }
 import ./helpers { yard_of }
 
@@ -92,6 +93,44 @@ test "a yard that's cleared at once took one move, and not one moves" {
   tab = visit("/?yard=own-3.snow.ball.room-2")
   shunt_all(tab, [("A", "SNOW + BALL + ROOM")])
   expect tab.is_visible("1 move. It can't be done in fewer.")
+}
+
+test "STONE + WALL clears a yard of two cars, which is too easy to tick it" {
+  tab = visit("/?yard=own-2.stone.wall-1")
+  shunt_all(tab, [("A", "STONE + WALL")])
+  expect moves_and_par(tab) == ["1", "1"] and tab.count(css(".earned")) == 3
+  expect tab.texts(css(".freight")) == ["stonewall"] and ticked(tab).is_empty()
+}
+
+test "WALL + STONE is refused, since it's the other way round" {
+  tab = visit("/?yard=own-2.wall.stone-1")
+  shunt(tab, "A", "WALL + STONE")
+  expect says(tab) == "WALL + STONE won't couple: STONEWALL is the other way round."
+  expect moves_and_par(tab) == ["0", "4"]
+}
+
+test "later compounds are listed, announced and ticked like any others" {
+  tab = visit("/?yard=own-3.road.stone.paper-2.wall.sand-2.back")
+  tab.click("Word list")
+  expect tab.texts(css(".compounds li"))
+    == ["backroad", "paperback", "sandpaper", "sandstone", "stonewall", "wallpaper"]
+  tab.click("Close")
+  shunt(tab, "C", "BACK")
+  enter(tab, "A")
+  expect says(tab).starts_with("BACKROAD! They couple.")
+  pull(tab, "BACK + ROAD")
+  shunt_all(tab, [
+    ("C", "no cars"),
+    ("A", "STONE"),
+    ("B", "STONE + WALL"),
+    ("A", "no cars"),
+    ("B", "SAND"),
+    ("A", "SAND + STONE + WALL + PAPER"),
+    ("C", "SAND + STONE + WALL + PAPER + BACK + ROAD"),
+  ])
+  expect moves_and_par(tab) == ["9", "9"] and tab.count(css(".earned")) == 3
+  expect ticked(tab) == ["backroad ✓", "paperback ✓", "sandstone ✓", "stonewall ✓", "wallpaper ✓"]
+  expect tab.is_visible("Your trains have delivered 5 of these 433 compounds.")
 }
 
 const ball_snow = "/?yard=own-2.ball.snow-1"

@@ -1,5 +1,8 @@
 import test_tabs { css, open_tab, wait }
-import ./driver { clear_first_yard, enter, moves_and_par, play_moves, shunt, yard_name, visit }
+import ./driver {
+  clear_first_yard, enter, moves_and_par, play_moves, shunt, store_game, yard_name, visit,
+}
+import ./game { Bookmark }
 import ./helpers { trip }
 import ./jobs { Job }
 
@@ -106,4 +109,23 @@ test "two tabs that play side by side each keep the other's stars" {
   clear_first_yard(one)
   play_moves(other, second.start, second.solution)
   expect (one.stored(:local, "logbook") else "").starts_with(`{"stars":{"1":3,"2":2}`)
+}
+
+// Under the first list, these 13 moves were par.
+test "a par that has fallen costs no star, no tick and no game" {
+  moves = [
+    (3, 1), (2, 2), (3, 0), (1, 1), (2, 0), (0, 1), (1, 0), (3, 2), (0, 0), (2, 2), (3, 3), (0, 6),
+  ].map(((siding, count)) => trip(siding, count))
+  tab = visit("/")
+  tab.store(:local, "logbook", `{"stars":{"9":3},"delivered":["SNOWBALL"]}`)
+  store_game(tab, Bookmark { code: "9", moves })
+  tab.visit("/?yard=9")
+  shunt(tab, "B", "SEA + HORSE + HAIR + PIN + WHEEL + HOUSE + BOAT")
+  wait(4s)
+  expect moves_and_par(tab) == ["13", "12"] and tab.count(css(".slip .earned")) == 2
+  tab.press("escape")
+  tab.click("Yards")
+  expect tab.texts(css(".ticket[aria-current] small")) == ["7 cars · par 12"]
+  expect tab.count(css(".ticket[aria-current] .earned")) == 3
+  expect (tab.stored(:local, "logbook") else "").contains(`"SNOWBALL"`)
 }
