@@ -65,7 +65,11 @@ pub fn take_name_from_link(job: Job, name: Str) {
 }
 
 pub fn keep_card(built: Layout, par: Int, name: Str) {
-  @shelf_slot.change(it => it.keep(Card { code: built.code(), par }, name))
+  @shelf_slot.change(it => it.keep(Card.of(built, par), name))
+}
+
+pub fn refresh_pars() {
+  if @own_yards.cards.any(it => it.is_stale()) { @shelf_slot.change(it => it.refresh_pars()) }
 }
 
 pub fn remove_card(job: Job) { @shelf_slot.change(it => it.remove_card(job.code())) }

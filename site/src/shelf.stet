@@ -1,5 +1,9 @@
 // What the player keeps about built yards, apart from their games and their stars.
 import json { Json }
+import ./first_list
+import ./layout { Layout }
+import ./verdict { Verdict }
+import ./words
 
 pub const max_name_size = 30
 
@@ -18,8 +22,34 @@ pub data Name { text: Text, is_own: Bool }
 Name is Json
 
 // A search can take a second, so a card under "Your yards" keeps the par that was found.
-pub data Card { code: Text, par: Int }
+// `compound_count` is how many compounds its cars made then. Cards from the first list have none.
+pub data Card { code: Text, par: Int, compound_count: Int? = none }
 Card is Json
+
+pub fn Card.of(built: Layout, par: Int) -> Card {
+  Card { code: built.code(), par, compound_count: words.among(built.cars()).size }
+}
+
+// The list only grows, so a par stands until its cars make more compounds than they did.
+pub fn Card.is_stale(self) -> Bool {
+  cars = Layout.parse(@code)?.cars() else return false
+  words.among(cars).size != (@compound_count else first_list.among(cars).size)
+}
+
+fn Card.refreshed(self) -> Card {
+  claim result.code == @code
+  claim if not @is_stale() { result == self }
+  claim if @is_stale()
+      and Layout.parse(@code) is some(built)
+      and Verdict.of(built) is :clearable(found) {
+    result.par == found.solution.size
+  }
+
+  if not @is_stale() { return self }
+  built = Layout.parse(@code) else return self
+  found = Verdict.of(built).puzzle() else return self
+  Card { ..Card.of(built, found.par()), code: @code }
+}
 
 // The newest card is first, and `names` is keyed by a job's code.
 pub data Shelf { cards: List<Card> = [], names: Map<Text, Name> = Map() }
@@ -56,6 +86,14 @@ pub fn Shelf.keep(edit self, card: Card, name: Str) {
   } else {
     @names[card.code] = Name { text: name, is_own: true }
   }
+}
+
+pub fn Shelf.refresh_pars(edit self) {
+  // No yard loses its card, its place or its name.
+  claim @cards.map(it => it.code) == (old @cards).map(it => it.code)
+  claim identical(@names, old @names)
+
+  @cards = @cards.map(it => it.refreshed())
 }
 
 pub fn Shelf.remove_card(edit self, code: Str) {

@@ -3,6 +3,7 @@ import ./driver {
   choose, drafted, moves_and_par, open_builder, shunt, unfinished_cards, visit, with_snowball,
   yard_name,
 }
+import ./helpers { layout_of }
 
 with test_tabs
 
@@ -129,4 +130,41 @@ test "a card that's been tampered with can't open a yard that has no way" {
   choose(tab, "Own yard")
   expect tab.is_visible("No way was found to clear that yard. Please try another.")
   expect yard_name(tab) == "First Coupling"
+}
+
+// This is how the page saved them under the first list, when WHEEL + HORSE didn't couple.
+const first_list_shelf = `{"cards":[{"code":"own-2.fly-2.house.play-3.wheel.horse","par":10},`
+  + `{"code":"own-3.room.ball.snow-2","par":6},{"code":"own-2.town.home-1","par":4}],`
+  + `"names":{"own-2.town.home-1":{"text":"Home","is_own":true}}}`
+
+const todays_cards: List<Text> = [
+  "Own yard: 5 cars · par 4",
+  "Own yard: 3 cars · par 6",
+  "Home: 2 cars · par 1",
+]
+
+test "a card from before the list grew shows today's par, even if the browser is full" {
+  tab = visit("/")
+  tab.store(:local, "shelf", first_list_shelf)
+  tab.set_storage_full(each(false, true))
+  tab.reload()
+  expect own_cards(tab) == todays_cards
+  tab.click(css(".own strong", text: "Home"))
+  expect moves_and_par(tab) == ["0", "1"]
+}
+
+test "so does a card that an older page saves while Yards is open in two tabs" {
+  (one, other) = (visit("/"), visit("/"))
+  expect own_cards(one).is_empty() and own_cards(other).is_empty()
+  one.store(:local, "shelf", first_list_shelf)
+  expect own_cards(one) == todays_cards and own_cards(other) == todays_cards
+}
+
+// A card that's searched for each time would make Yards slow for good.
+test "a card is only stale if its cars have gained a compound, and only until it's refreshed" {
+  var shelf = json.decode<Shelf>(first_list_shelf)
+  expect shelf.cards.map(it => it.is_stale()) == [true, false, true]
+  shelf.refresh_pars()
+  expect not json.decode<Shelf>(json.encode(shelf)).cards.any(it => it.is_stale())
+  expect not Card.of(layout_of("own-2.stone.wall-1"), 1).is_stale()
 }

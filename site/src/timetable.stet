@@ -23,6 +23,13 @@ pub view Timetable(on.choose: Job, on.build) {
     @unfinished = saved.unfinished()
   }
 
+  // A tab that still has an older page open may add a card at any time.
+  task keep_pars_true {
+    restart on saved.own_yards.cards
+
+    saved.refresh_pars()
+  }
+
   <div class="jobs">
     for number in 1..=levels.count {
       level = levels.numbered(number)
