@@ -83,7 +83,8 @@ fn made_up(name: Str, scale: Scale, seed: Int) -> Level? {
 
 fn unscripted(name: Str, puzzle: Puzzle) -> Level {
   cars = puzzle.start.roster.size
-  advice = "Find an order in which all {cars} cars couple, and then shunt them into it."
+  which = if cars == 2 { "both" } else { "all {cars}" }
+  advice = "Find an order in which {which} cars couple, and then shunt them into it."
   Level { name, advice, puzzle }
 }
 

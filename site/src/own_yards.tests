@@ -95,6 +95,12 @@ test "a yard that's cleared at once took one move, and not one moves" {
   expect tab.is_visible("1 move. It can't be done in fewer.")
 }
 
+test "the advice speaks of both cars if there are two, and otherwise counts them" {
+  (code, cars) = each(("own-2.stone.wall-1", "both cars"), ("own-3.room.ball.snow-2", "all 3 cars"))
+  expect says(visit("/?yard={code}"))
+    == "Find an order in which {cars} couple, and then shunt them into it."
+}
+
 test "STONE + WALL clears a yard of two cars, which is too easy to tick it" {
   tab = visit("/?yard=own-2.stone.wall-1")
   shunt_all(tab, [("A", "STONE + WALL")])
