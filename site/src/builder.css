@@ -45,6 +45,7 @@ h2 { flex: 1; margin: 0; font: 700 1.6rem/1.25 var(--font-heading); white-space:
 .picker :global([role="listbox"]) {
   flex: 1 1 0;
   grid-template-columns: repeat(3, 1fr);
+  grid-auto-rows: max-content;
   align-content: start;
   max-height: none;
   margin: 0;
@@ -54,7 +55,7 @@ h2 { flex: 1; margin: 0; font: 700 1.6rem/1.25 var(--font-heading); white-space:
 }
 
 .picker :global([role="option"]) { display: flex; align-items: baseline; gap: 0.6rem; width: auto; padding: 0.3rem; cursor: pointer }
-.picker :global([role="option"]):has(small) { grid-column: 1 / -1 }
+.picker :global([role="option"]):has(small) { grid-column: 1 / -1; border-bottom: 1px solid rgb(190 160 80 / 0.6); border-radius: 0 }
 .picker :global([aria-selected="true"]) { background: rgb(190 160 80 / 0.4) }
 
 b {
@@ -101,7 +102,9 @@ footer {
   .picker { flex-direction: column-reverse; gap: 0.2rem; min-height: 0 }
   .picker :global([role="listbox"]) { flex: none; grid: 3.3rem / auto-flow max-content; padding: 0 0.25rem; overflow-y: hidden; scrollbar-width: thin }
   .picker :global([role="option"]) { flex-direction: column; justify-content: center; align-items: center; gap: 0.1rem; padding: 0.25rem }
-  .picker :global([role="option"]):has(small) { grid-column: auto }
+  .picker :global([role="option"]):has(small) { grid-column: auto; padding-inline: 0.5rem; border-bottom: 0; border-inline-end: 1px solid rgb(190 160 80 / 0.6) }
+  /* A word stays in sight for as long as its compounds do, since they may be wider than the screen. */
+  b { position: sticky; inset-inline: 0 }
   .picker small { font-size: 0.8rem; line-height: 1 }
   footer { flex-direction: column; align-items: stretch }
   .sharing { grid-template-columns: minmax(0, 1fr) auto auto }

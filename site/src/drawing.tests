@@ -1,5 +1,5 @@
 import test_tabs { BrowserTab, css, open_blank_tab, wait }
-import ./driver { drafted, open_builder, verdict_of, with_snowball }
+import ./driver { drafted, open_builder, verdict_of, visit, with_snowball }
 
 with test_tabs
 
@@ -61,4 +61,35 @@ test "the toast for a copied link leaves Play uncovered" {
   wait(1s)
   (toast, play) = (tab.bounding_box(css(".toast")), tab.bounding_box("Play"))
   expect toast.y + toast.height < play.y and toast.x + toast.width <= play.x + play.width
+}
+
+// Each word and its compounds lie inside their own option, and no two options overlap.
+fn expect_offers_apart(tab: BrowserTab) {
+  options = List.filled_by(tab.count(css(".makes")) + 1, i => "[role=option]:nth-child({i + 1})")
+  boxes = options.map(it => tab.bounding_box(css(it)))
+  for i in 1..options.size {
+    (box, next) = (boxes[i - 1], boxes[i])
+    expect box.y + box.height <= next.y + 0.1 or box.x + box.width <= next.x + 0.1
+    word = tab.bounding_box(css("{options[i - 1]} b"))
+    makes = tab.bounding_box(css("{options[i - 1]} .makes"))
+    expect word.x + word.width <= makes.x or word.y + word.height <= makes.y
+    for part in [word, makes] {
+      expect part.x >= box.x and part.x + part.width <= box.x + box.width
+      expect part.y >= box.y and part.y + part.height <= box.y + box.height
+    }
+  }
+}
+
+test "no word's compounds print over another's, however many are on offer" {
+  set_time_limit(120s)
+  tab = visit("/?yard=own-4.box.bird.yard.wood-4.house-4.line.day.top.light")
+  tab.resize(1280, 800)
+  open_builder(tab)
+  tab.click("Copy this yard")
+  expect tab.texts(css("[role=option] b"))[7..9] == ["BOAT", "BOOK"]
+  expect tab.texts(css(".makes"))[7..9] == ["boatyard, houseboat, boathouse", "daybook"]
+  for (width, height) in [(1280, 800), (390, 800), (800, 390)] {
+    tab.resize(width, height)
+    expect_offers_apart(tab)
+  }
 }
