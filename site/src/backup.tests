@@ -1,0 +1,126 @@
+// Stars and ticks, as the page shows them after whatever has happened to the browser's storage.
+import json
+import random
+import test_tabs { BrowserTab, css, open_blank_tab, wait }
+import ./driver { clear_first_yard, play_moves, visit }
+import ./helpers { trip }
+import ./levels
+import ./logbook { Logbook, Stars }
+
+with test_tabs
+
+// The stars on the cards of yards 1, 2 and 3.
+fn stars(tab: BrowserTab) -> List<Int> {
+  tab.click("Yards")
+  counts = [1, 2, 3].map(it => tab.count(css(".jobs > .ticket:nth-child({it}) .earned")))
+  tab.click("Close")
+  counts
+}
+
+fn ticks(tab: BrowserTab) -> List<Text> {
+  tab.click("Word list")
+  tab.click("The whole list")
+  ticked = tab.texts(css(".delivered")).map(it => it.replace(" ✓", "").upper_ascii())
+  expect tab.is_visible("Your trains have delivered {ticked.size} of these 433 compounds.")
+  tab.click("Close")
+  ticked
+}
+
+test "stars that the page without a backup saves are kept, before this one's and after" {
+  earlier = open_blank_tab()
+  earlier.store(:local, "logbook", `{"stars":{"2":2},"delivered":["SNOWBALL"]}`)
+  tab = visit("/")
+  clear_first_yard(tab)
+  tab.store(
+    :local,
+    "logbook",
+    `{"stars":{"2":2,"3":1},"delivered":["SNOWBALL"]}`,
+    each(true, false),
+  )
+  tab.reload()
+  tab.press("escape")
+  expect stars(tab) == [3, 2, 1]
+  expect ticks(tab) == ["FIREHOUSE", "HOUSEWORK", "SNOWBALL", "WORKSHOP"]
+}
+
+type Happening = cleared | cleared_on_older_page | reloaded | killed
+
+// What a player would expect to see.
+data Earned { stars: List<Int> = [0, 0, 0], ticks: Set<Text> = Set() }
+
+const freight: List<List<Text>> = [
+  ["FIREHOUSE", "HOUSEWORK", "WORKSHOP"],
+  ["CAKEWALK", "CUPCAKE", "TEACUP"],
+  ["BOATYARD", "HOUSEBOAT", "LIGHTHOUSE", "MOONLIGHT"],
+]
+
+fn Earned.add(edit self, place: Int, count: Int) {
+  @stars[place] = max(@stars[place], count)
+  for compound in freight[place] { @ticks.add(compound) }
+}
+
+fn clear(tab: BrowserTab, place: Int, is_hinted: Bool) {
+  puzzle = levels.numbered(place + 1).puzzle
+  tab.visit("/?yard={place + 1}")
+  if is_hinted { tab.click("Hint") }
+  play_moves(tab, puzzle.start, puzzle.solution)
+  tab.click("Play it again")
+}
+
+// That page knows only this one key, and adds to whatever it finds there.
+fn clear_on_older_page(tab: BrowserTab, place: Int, count: Stars) {
+  var log = json.decode<Logbook>(tab.stored(:local, "logbook") else "\{}")
+  log.stars["{place + 1}"] = max(log.best("{place + 1}"), count)
+  for compound in freight[place] { log.delivered.add(compound) }
+
+  tab.store(:local, "logbook", json.encode(log))
+}
+
+fn texts_in(tab: BrowserTab) -> Map<Text, Text?> {
+  Map.of(tab.stored_keys(:local), key => (key, tab.stored(:local, key)))
+}
+
+// A killed browser's plain storage goes back to what it held at some earlier time. Its files don't.
+fn kill(tabs: [BrowserTab], on_disk: Map<Text, Text?>) -> List<BrowserTab> {
+  for tab in tabs { tab.close() }
+
+  blank = open_blank_tab()
+  for key in blank.stored_keys(:local) { blank.store(:local, key, on_disk.get(key) else none) }
+
+  blank.close()
+  two_tabs()
+}
+
+fn two_tabs() -> List<BrowserTab> {
+  tabs: List<BrowserTab> = [visit("/?yard=4"), visit("/?yard=4")]
+  for tab in tabs { tab.set_frame_rate(2) }
+
+  tabs
+}
+
+test "whichever page earned them, and whenever the browser is killed, all stars and ticks stay" {
+  set_time_limit(120s)
+  var tabs = two_tabs(), earned = Earned {}, rng = random.new(each(0..4))
+  var history: List<Map<Text, Text?>> = [texts_in(tabs[0])]
+  for _ in 0..10 {
+    (driven, place, count) = (rng.below(2), rng.below(3), 1 + rng.below(3))
+    match Happening.all[rng.below(Happening.all.size)] {
+      :cleared => {
+        clear(tabs[driven], place, count < 3)
+        earned.add(place, max(count, 2))
+      }
+      :cleared_on_older_page => {
+        clear_on_older_page(tabs[driven], place, Stars(count))
+        earned.add(place, count)
+      }
+      :reloaded => tabs[driven].reload()
+      :killed => tabs = kill(tabs, history[rng.below(history.size)])
+    }
+
+    wait(5s)
+    history.push(texts_in(tabs[0]))
+    for tab in tabs { expect stars(tab) == earned.stars }
+
+    expect Set.of(ticks(tabs[driven])) == earned.ticks
+  }
+}
