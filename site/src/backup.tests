@@ -1,8 +1,8 @@
 // Stars and ticks, as the page shows them after whatever has happened to the browser's storage.
 import json
 import random
-import test_tabs { BrowserTab, css, open_blank_tab, wait }
-import ./driver { clear_first_yard, play_moves, visit }
+import test_tabs { BrowserTab, css, open_blank_tab, open_tab, wait }
+import ./driver { choose, clear_first_yard, play_moves, visit }
 import ./helpers { trip }
 import ./levels
 import ./logbook { Logbook, Stars }
@@ -41,6 +41,44 @@ test "stars that the page without a backup saves are kept, before this one's and
   tab.press("escape")
   expect stars(tab) == [3, 2, 1]
   expect ticks(tab) == ["FIREHOUSE", "HOUSEWORK", "SNOWBALL", "WORKSHOP"]
+}
+
+test "a full browser says so, and the stars that it refused are saved with the next ones" {
+  tab = visit("/")
+  tab.set_storage_full(true)
+  clear_first_yard(tab)
+  expect tab.has_text(css("body"), "couldn't be saved on this device")
+  tab.press("escape")
+  expect stars(tab) == [3, 0, 0]
+  tab.set_storage_full(false)
+  choose(tab, "2. Teatime Halt")
+  play_moves(tab, levels.numbered(2).puzzle.start, levels.numbered(2).puzzle.solution)
+  tab.visit("/?yard=3")
+  expect stars(tab) == [3, 3, 0]
+}
+
+test "a backup that can't be made is no reason to warn, or to ask before leaving" {
+  earlier = open_blank_tab()
+  earlier.store(:local, "logbook", `{"stars":{"2":2},"delivered":[]}`)
+  earlier.set_storage_full(true)
+  tab = open_tab("/")
+  expect not tab.has_text(css("body"), "couldn't be saved on this device")
+  tab.reload()
+  expect stars(tab) == [0, 2, 0] and tab.browser_messages().is_empty()
+}
+
+test "the files that two tabs saved at once become one, and a later version's is left alone" {
+  tab = visit("/")
+  tab.store_file("logbook/one", `{"stars":{"2":2,"3":1},"delivered":[]}`.bytes)
+  tab.store_file("logbook/other", `{"stars":{"2":1,"3":3},"delivered":[]}`.bytes)
+  tab.store_file("logbook/later", `{"stars":{},"delivered":[],"medals":1}`.bytes)
+  expect stars(tab) == [0, 2, 3]
+  clear_first_yard(tab)
+  expect ["one", "other", "later"].map(it => tab.stored_file("logbook/{it}") is not none)
+    == [false, false, true]
+  tab.store(:local, "logbook", none)
+  tab.visit("/?yard=4")
+  expect stars(tab) == [3, 2, 3]
 }
 
 type Happening = cleared | cleared_on_older_page | reloaded | killed

@@ -38,6 +38,21 @@ pub fn Logbook.best(self, code: Str) -> Stars {
   @stars.get(code) else 0
 }
 
+pub fn Logbook.joined(self, other: Logbook) -> Logbook {
+  // Nothing that either one has is lost, and nothing is made up.
+  claim every code: Text { result.best(code) == max(@best(code), other.best(code)) }
+  claim every compound: Text {
+    result.delivered.has(compound) == (@delivered.has(compound) or other.delivered.has(compound))
+  }
+
+  var both = self
+  for code, earned in other.stars { both.stars[code] = max(earned, both.best(code)) }
+
+  for compound in other.delivered { both.delivered.add(compound) }
+
+  both
+}
+
 pub fn Logbook.record(edit self, game: Game) {
   spec own = game.job.code()
   claim @best(own) == max(stars_earned(game), (old self).best(own))

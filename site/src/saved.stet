@@ -2,6 +2,7 @@
 import json { Json }
 import storage
 import widgets/toasts
+import ./backup
 import ./game { Bookmark, Game }
 import ./jobs { Job }
 import ./layout { Layout }
@@ -30,7 +31,7 @@ live tab_slot = storage.slot("yard", "", area: :session, shows_notice: false)
 live old_slot = storage.slot("bookmark", Bookmark {})
 
 pub live is_muted = @muted_slot.value
-pub live log = @logbook_slot.value
+pub live log = @logbook_slot.value.joined(backup.known)
 pub live own_yards = @shelf_slot.value
 
 // The code of the yard that was last chosen or played, in any tab.
@@ -50,6 +51,13 @@ task catch_up {
     await Window.wait_for(["visibilitychange"])
     @outside_changes += 1
   }
+}
+
+// An older page knows only the slot, so what it saves there is backed up too.
+task back_up {
+  restart on @logbook_slot.value
+
+  backup.merge(@logbook_slot.value)
 }
 
 pub fn record(game: Game) { @logbook_slot.change(it => it.record(game)) }
