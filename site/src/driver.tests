@@ -121,3 +121,12 @@ pub fn with_snowball() -> BrowserTab {
   tab.click("Shorten B")
   tab
 }
+
+// Builds a yard from its link and plays it under this name, which gives it a card.
+pub fn keep_yard(tab: BrowserTab, code: Str, name: Str) {
+  tab.visit("/?yard={code}")
+  open_builder(tab)
+  tab.click("Copy this yard")
+  tab.type("Name", name)
+  tab.click("Play")
+}

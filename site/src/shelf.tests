@@ -1,7 +1,7 @@
 import test_tabs { BrowserTab, css, wait }
 import ./driver {
-  choose, drafted, moves_and_par, open_builder, shunt, unfinished_cards, visit, with_snowball,
-  yard_name,
+  choose, drafted, keep_yard, moves_and_par, open_builder, shunt, unfinished_cards, visit,
+  with_snowball, yard_name,
 }
 import ./helpers { layout_of }
 
@@ -111,6 +111,57 @@ test "two tabs each keep the other's cards, and a card opens its yard after a re
   other.reload()
   choose(other, "Snow day")
   expect other.address() == "/?yard=own-3.room.ball.snow-2&name=Snow%20day"
+}
+
+fn with_three_cards() -> BrowserTab {
+  tab = visit("/")
+  keep_yard(tab, "own-3.room.ball.snow-2", "Snow day")
+  keep_yard(tab, "own-2.snow-2.ball", "Pair")
+  keep_yard(tab, "own-2.fire-2.house", "Last")
+  tab.click("Yards")
+  tab
+}
+
+fn notes(tab: BrowserTab) -> List<Text> { tab.texts(css(".note b")) }
+
+test "each removed card leaves a note with its own Undo, until Yards is closed" {
+  tab = with_three_cards()
+  tab.click("Remove Pair")
+  expect own_cards(tab) == ["Last: 2 cars · par 2", "Snow day: 3 cars · par 6"]
+  tab.click("Remove Snow day")
+  expect notes(tab) == ["Pair", "Snow day"]
+  tab.click("Undo removing Pair")
+  expect notes(tab) == ["Snow day"]
+  tab.click("Close")
+  if each(false, true) { tab.reload() }
+  expect own_cards(tab) == ["Last: 2 cars · par 2", "Pair: 2 cars · par 2"]
+    and notes(tab).is_empty()
+}
+
+test "a note goes once another tab has played its yard again" {
+  tab = with_three_cards()
+  tab.click("Remove Snow day")
+  expect notes(tab) == ["Snow day"]
+  keep_yard(visit("/"), "own-3.room.ball.snow-2", "Thaw")
+  expect notes(tab).is_empty()
+  expect own_cards(tab) == ["Thaw: 3 cars · par 6", "Last: 2 cars · par 2", "Pair: 2 cars · par 2"]
+}
+
+test "Undo brings a card back with its stars and its game" {
+  tab = visit("/")
+  keep_yard(tab, "own-2.snow-2.ball", "Pair")
+  shunt(tab, "A", "SNOW")
+  shunt(tab, "B", "SNOW + BALL")
+  wait(4s)
+  tab.click("Play it again")
+  shunt(tab, "A", "SNOW")
+  tab.click("Yards")
+  tab.click("Remove Pair")
+  wait(1s)
+  tab.click("Undo removing Pair")
+  expect own_cards(tab) == ["Pair: 2 cars · par 2"] and tab.count(css(".own .earned")) == 3
+  expect unfinished_cards(tab) == ["Pair: Unfinished · 1 move"]
+  expect headings(tab) == ["Specials", "Your yards"]
 }
 
 test "keys don't reach the game once the card in focus is removed" {
