@@ -20,7 +20,7 @@ pub fn show(panel: Panel) { @shown = panel }
 pub view Panels() {
   panel = @shown else return
 
-  <dialog.Dialog class="panel" aria-label={panel.title} on.close={@shown = none}>
+  <dialog.Dialog class="panel panel-{panel.name}" aria-label={panel.title} on.close={@shown = none}>
     <header>
       <h2>{panel.title}</h2>
       <button class="ghost icon" aria-label="Close" on.click={@shown = none}>

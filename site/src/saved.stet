@@ -6,6 +6,7 @@ import ./backup
 import ./game { Bookmark, Game }
 import ./jobs { Job }
 import ./layout { Layout }
+import ./listing { Listing }
 import ./logbook { Logbook }
 import ./shelf { Card, Shelf }
 
@@ -80,7 +81,13 @@ pub fn refresh_pars() {
   if @own_yards.cards.any(it => it.is_stale()) { @shelf_slot.change(it => it.refresh_pars()) }
 }
 
-pub fn remove_card(job: Job) { @shelf_slot.change(it => it.remove_card(job.code())) }
+pub fn remove_card(job: Job, shown: Listing) -> Listing {
+  @shelf_slot.change(it => shown.remove(job.code(), edit it))
+}
+
+pub fn put_card_back(job: Job, shown: Listing) {
+  @shelf_slot.change(it => shown.undo(job.code(), edit it))
+}
 
 pub fn set_latest(job: Job) { @latest_slot.set(job.code()) }
 

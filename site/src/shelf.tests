@@ -1,4 +1,4 @@
-import test_tabs { BrowserTab, css, wait }
+import test_tabs { BrowserTab, css, open_tab, wait }
 import ./driver {
   choose, drafted, keep_yard, moves_and_par, open_builder, shunt, unfinished_cards, visit,
   with_snowball, yard_name,
@@ -83,7 +83,9 @@ test "a card has its yard's stars, and they outlast it" {
     tab.click("Play")
     expect own_cards(tab) == ["Easy: 2 cars · par 1"] and tab.count(css(".own .earned")) == 3
     tab.click("Remove Easy")
-    expect headings(tab) == ["Specials"]
+    expect own_cards(tab).is_empty()
+    tab.press("escape")
+    expect own_cards(tab).is_empty() and headings(tab) == ["Specials"]
     tab.press("escape")
   }
 }
@@ -147,6 +149,41 @@ test "a note goes once another tab has played its yard again" {
   expect own_cards(tab) == ["Thaw: 3 cars · par 6", "Last: 2 cars · par 2", "Pair: 2 cars · par 2"]
 }
 
+test "a tab that slept while another played a yard and removed it can't bring it back" {
+  tab = with_three_cards()
+  tab.click("Remove Pair")
+  other = open_tab("/", browser: "copy")
+  other.store(:local, "shelf", tab.stored(:local, "shelf"))
+  keep_yard(other, "own-2.snow-2.ball", "Pair")
+  other.click("Yards")
+  other.click("Remove Pair")
+  tab.store(:local, "shelf", other.stored(:local, "shelf"), is_heard: false)
+  tab.click("Undo removing Pair")
+  expect own_cards(tab) == ["Last: 2 cars · par 2", "Snow day: 3 cars · par 6"]
+  expect notes(tab).is_empty()
+}
+
+// An older page drops the count of plays whenever it saves the shelf.
+fn save_on_older_page(tab: BrowserTab, codes: [Str]) {
+  var shelf = json.decode<Shelf>(tab.stored(:local, "shelf") else "")
+  shelf.cards = codes.map(it => Card.of(layout_of("own-{it}"), 2))
+  shelf.plays.clear()
+  tab.store(:local, "shelf", json.encode(shelf))
+}
+
+test "Undo leaves what an older page has done, and goes once that has played the yard" {
+  (last, pair, snow_day) = ("2.fire-2.house", "2.snow-2.ball", "3.room.ball.snow-2")
+  tab = with_three_cards()
+  tab.click("Remove Pair")
+  save_on_older_page(tab, [snow_day, last])
+  tab.click("Undo removing Pair")
+  expect tab.texts(css(".own strong")) == ["Snow day", "Last", "Pair"]
+  tab.click("Remove Last")
+  save_on_older_page(tab, [last, snow_day, pair])
+  save_on_older_page(tab, [snow_day, pair])
+  expect tab.texts(css(".own strong")) == ["Snow day", "Pair"] and notes(tab).is_empty()
+}
+
 test "Undo brings a card back with its stars and its game" {
   tab = visit("/")
   keep_yard(tab, "own-2.snow-2.ball", "Pair")
@@ -170,6 +207,9 @@ test "keys don't reach the game once the card in focus is removed" {
   shunt(tab, "A", "ROOM")
   tab.click("Yards")
   tab.press_in("Remove Snow day", "enter")
+  tab.press("z")
+  expect moves_and_par(tab) == ["1", "6"]
+  tab.press_in("Undo removing Snow day", "enter")
   tab.press("z")
   expect moves_and_par(tab) == ["1", "6"]
 }

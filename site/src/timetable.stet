@@ -7,6 +7,7 @@ import ./generator { Scale }
 import ./jobs { Job }
 import ./layout { Layout }
 import ./levels
+import ./listing { Listing }
 import ./play
 import ./puzzle { Puzzle }
 import ./saved
@@ -15,7 +16,24 @@ import ./waybill { StarRow }
 pub view Timetable(on.choose: Job, on.build) {
   var today = locale.local_date(Clock.now())
   var unfinished = saved.unfinished()
-  live without_cards = @unfinished.keys().filter(job => not has_card(job, @today))
+  var listing = Listing {}.following(saved.own_yards)
+  live own_rows = @listing.rows.filter(it => it.showing != :nothing)
+
+  // A yard whose card is put back leaves a blank under "Unfinished". If the list got shorter, it
+  // could scroll, and move the cards above.
+  var put_back = Set<Job>()
+  live strays = @unfinished.keys().filter(job => not has_card(job, @today) or @put_back.has(job))
+
+  fn undo_removal(job: Job) {
+    saved.put_card_back(job, @listing)
+    @put_back.add(job)
+  }
+
+  task follow_shelf {
+    restart on saved.own_yards
+
+    @listing = @listing.following(saved.own_yards)
+  }
 
   task follow_other_tabs {
     restart on saved.outside_changes
@@ -70,15 +88,18 @@ pub view Timetable(on.choose: Job, on.build) {
 
   // This takes the focus when a card is removed, so that keys don't reach the game behind.
   <div class="shelf" tabindex="-1">
-    if not saved.own_yards.cards.is_empty() {
+    if not @own_rows.is_empty() {
       <h3>"Your yards"</h3>
       <div class="jobs">
-        for card in saved.own_yards.cards key card.code {
-          built = Layout.parse(card.code) else continue
+        for row in @own_rows key row.card.code {
+          built = Layout.parse(row.card.code) else continue
           <OwnTicket
             built={built}
-            par={card.par}
+            par={row.card.par}
             moves={@unfinished.get(:own(built))}
+            is_removed={row.showing == :note}
+            on.remove={@listing = saved.remove_card(value, @listing)}
+            on.undo={undo_removal(value)}
             on.choose={on.choose(value)}
             on.build={on.build()}
           />
@@ -86,14 +107,15 @@ pub view Timetable(on.choose: Job, on.build) {
       </div>
     }
   </div>
-  if not @without_cards.is_empty() {
-    <h3>"Unfinished"</h3>
+  if not @strays.is_empty() {
+    <h3 class.unseen={@strays.all(job => has_card(job, @today))}>"Unfinished"</h3>
     <div class="jobs">
-      for job in @without_cards key job.code() {
+      for job in @strays key job.code() {
         <Ticket
           job={job}
           name={saved.name_of(job)}
           moves={@unfinished.get(job)}
+          is_unseen={has_card(job, @today)}
           on.choose={on.choose(value)}
         />
       }
@@ -114,7 +136,17 @@ fn summary(puzzle: Puzzle) -> Text { size_and_par(puzzle.start.roster.size, puzz
 
 fn size_and_par(cars: Int, par: Int) -> Text { "{cars} cars · par {par}" }
 
-view OwnTicket(built: Layout, par: Int, moves: Int?, on.choose: Job, on.build) {
+// A removed card is still laid out under its note, so that the note takes up just the same room.
+view OwnTicket(
+  built: Layout,
+  par: Int,
+  moves: Int?,
+  is_removed: Bool,
+  on.remove: Job,
+  on.undo: Job,
+  on.choose: Job,
+  on.build,
+) {
   live job = Job.own(built)
   live name = saved.name_of(@job)
 
@@ -123,27 +155,43 @@ view OwnTicket(built: Layout, par: Int, moves: Int?, on.choose: Job, on.build) {
     on.build()
   }
 
-  <div class="own">
+  <div class="own" tabindex="-1">
     <Ticket
       job={@job}
       name={@name}
       detail={size_and_par(built.cars().size, par)}
       moves={moves}
+      is_unseen={is_removed}
       on.choose={on.choose(value)}
     />
-    <button class="ghost small" aria-label="Edit {@name}" on.click={edit_a_copy()}>
-      <Icon name={icons.pencil}/>"Edit"
-    </button>
-    <button class="ghost small" aria-label="Remove {@name}" on.click={saved.remove_card(@job)}>
-      <Icon name={icons.trash_2}/>"Remove"
-    </button>
+    if is_removed {
+      <p class="note" role="status"><b>{@name}</b> " " <span class="muted">"Removed"</span></p>
+      <button class="ghost small undo" aria-label="Undo removing {@name}" on.click={on.undo(@job)}>
+        <Icon name={icons.undo_2}/>"Undo"
+      </button>
+    } else {
+      <button class="ghost small" aria-label="Edit {@name}" on.click={edit_a_copy()}>
+        <Icon name={icons.pencil}/>"Edit"
+      </button>
+      <button class="ghost small" aria-label="Remove {@name}" on.click={on.remove(@job)}>
+        <Icon name={icons.trash_2}/>"Remove"
+      </button>
+    }
   </div>
 }
 
 // `moves` is none unless the yard has an unfinished game.
-view Ticket(job: Job, name: Str, detail: Str? = none, moves: Int?, on.choose: Job) {
+view Ticket(
+  job: Job,
+  name: Str,
+  detail: Str? = none,
+  moves: Int?,
+  is_unseen: Bool = false,
+  on.choose: Job,
+) {
   <button
     class="plain ticket"
+    class.unseen={is_unseen}
     aria-current={if job == play.job { "true" }}
     on.click={on.choose(job)}
   >
