@@ -130,3 +130,8 @@ pub fn keep_yard(tab: BrowserTab, code: Str, name: Str) {
   tab.type("Name", name)
   tab.click("Play")
 }
+
+// Whether the page says that the yard's saved game couldn't be opened.
+pub fn warns(tab: BrowserTab) -> Bool {
+  tab.is_visible("This yard's saved game couldn't be opened. A reload may help, and playing here will replace it.")
+}

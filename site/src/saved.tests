@@ -2,7 +2,7 @@ import json
 import test_tabs { BrowserTab, css, open_blank_tab, open_tab, wait }
 import ./driver {
   choose, clear_first_yard, moves_and_par, play_moves, says, shows_sidings, shunt, store_game,
-  tallies, unfinished_cards, yard_name, visit,
+  tallies, unfinished_cards, warns, yard_name, visit,
 }
 import ./game { Bookmark }
 import ./helpers { trip, yard_of }
@@ -147,6 +147,26 @@ test "a saved game that's refused costs only that yard's game" {
   tab.press("escape")
   choose(tab, "2. Teatime Halt")
   expect moves_and_par(tab) == ["1", "4"]
+}
+
+// SEABOAT isn't listed, so it stands for a later compound.
+const later_game = Bookmark { code: "9", moves: [trip(1, 1), trip(0, 3)] }
+
+test "a game that needs a later compound stays saved until a move is made in its yard" {
+  tab = visit("/?yard=2")
+  store_game(tab, later_game)
+  text = tab.stored(:local, "game/9")
+  expect not warns(tab)
+  choose(tab, "9. Pier Head")
+  expect tab.stored(:local, "game/9") == text and moves_and_par(tab)[0] == "0" and warns(tab)
+  shunt(tab, "C", "no cars")
+  tab.reload()
+  tab.visit("/?yard=9")
+  expect tab.stored(:local, "game/9") == text and moves_and_par(tab)[0] == "0" and warns(tab)
+  shunt(tab, "C", "WHEEL + HORSE")
+  expect not warns(tab)
+  tab.reload()
+  expect moves_and_par(tab)[0] == "1" and not warns(tab)
 }
 
 test "a full browser says so, and the tab holds its games until there's room" {
