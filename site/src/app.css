@@ -22,6 +22,8 @@ h2 { font: 700 1.6rem/1.25 var(--font-heading); overflow-wrap: anywhere }
 .score dt { font-size: 0.7rem; letter-spacing: 0.1em; text-transform: uppercase; color: #b9cdbf }
 .score dd { margin: 0; font: 700 1.5rem/1.1 var(--font-sans); font-variant-numeric: tabular-nums }
 
+.unopened { margin: 0; padding: 0.4rem 0.75rem; text-align: center; font-weight: 700; color: #fffaea; background: #a52a1a }
+
 .cab {
   display: flex;
   align-items: center;
@@ -48,6 +50,7 @@ h2 { font: 700 1.6rem/1.25 var(--font-heading); overflow-wrap: anywhere }
   .score dt { font-size: 0.6rem }
   .score dd { font-size: 1.2rem }
   .cab { flex-direction: column; align-items: stretch; padding: 0.4rem 0.75rem 0.6rem }
+  .unopened { font-size: 0.85rem }
   .cab p { min-height: 3lh; font-size: 1rem; line-height: 1.15 }
   .cab button { padding-inline: 0.55rem; font-size: 0.85rem }
   .cab .primary { flex: 1; min-width: 0; font-size: 1rem }
@@ -57,5 +60,6 @@ h2 { font: 700 1.6rem/1.25 var(--font-heading); overflow-wrap: anywhere }
   .masthead, .cab { column-gap: 0.75rem; padding: 0.2rem 0.75rem }
   h1 { font-size: 0.6rem }
   h2, .score dd { font-size: 1.1rem }
+  .unopened { padding-block: 0.1rem; font-size: 0.8rem }
   .cab p { font-size: 0.95rem }
 }

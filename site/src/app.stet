@@ -15,6 +15,11 @@ view Page() {
   <main on.keydown={if not draft.is_open { keys.press(event) }}>
     <Masthead/>
     <Stage/>
+    if play.has_unopened_game {
+      <p class="unopened" role="alert">
+        "This yard's saved game couldn't be opened. A reload may help, and playing here will replace it."
+      </p>
+    }
     <Cab/>
     if play.game.is_cleared() and not motion.is_moving { <Ending/> }
     <Panels/>

@@ -50,6 +50,13 @@ pub fn Game.of(job: Job) -> Game? {
   fresh(job, try job.level())
 }
 
+// The same yard from the beginning, with nothing for Undo to bring back.
+pub fn Game.afresh(self) -> Game {
+  claim result.job == @job and is_fresh(result) and result.set_aside is none
+
+  fresh(@job, @level)
+}
+
 // A second Restart has nothing of its own to set aside, and so keeps what the first did.
 pub fn Game.restarted(self) -> Game {
   claim result.job == @job and is_fresh(result)

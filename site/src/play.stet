@@ -16,6 +16,9 @@ pub live job = @game.job
 pub live level = @game.level
 pub live name = saved.name_of(@job)
 
+// Whether the yard has a saved game that this page can't replay, and so is shown from the beginning.
+pub var has_unopened_game = false
+
 // Why the player's latest step was refused.
 pub var objection: Text? = none
 
@@ -48,9 +51,11 @@ task resume {
 task follow_other_tabs {
   restart on saved.outside_changes
 
-  latest = saved.bookmark(@job)
-  if latest == @game.bookmark() { return }
-  @game = @game.resumed(latest) else return
+  found = saved.resumed(@game)
+  @has_unopened_game = found is none
+  latest = found else @game.afresh()
+  if latest.bookmark() == @game.bookmark() { return }
+  @game = latest
   show_at_once()
 }
 
@@ -61,13 +66,13 @@ fn load(code: Str) -> Bool {
   true
 }
 
-// Takes up the saved game of the yard that was just loaded, or else drops it for every tab.
+// Takes up the saved game of the yard that was just loaded. A cleared one is dropped for every tab,
+// and one that can't be replayed is left as it is.
 fn carry_on(even_if_cleared: Bool = false) {
-  found = @game.resumed(saved.bookmark(@job))
-  if found is some(resumed) and (even_if_cleared or not resumed.is_cleared()) {
-    @game = resumed
-  } else {
-    saved.keep(@game)
+  found = saved.resumed(@game)
+  @has_unopened_game = found is none
+  if found is some(resumed) {
+    if even_if_cleared or not resumed.is_cleared() { @game = resumed } else { saved.keep(@game) }
   }
 
   saved.set_tab_yard(@job)
@@ -97,6 +102,7 @@ pub fn open_next() { open(@job.next(Random.below(jobs.seed_count))) }
 fn save_if_changed(earlier: Bookmark) {
   if @game.bookmark() == earlier { return }
   saved.keep(@game)
+  @has_unopened_game = false
   saved.set_latest(@job)
   if @game.is_cleared() { saved.record(@game) }
 }

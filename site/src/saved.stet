@@ -113,9 +113,15 @@ fn entry_for(job: Job) -> Entry? {
   json.decode_saved<Entry>(text) catch _ { none }
 }
 
-pub fn bookmark(job: Job) -> Bookmark {
-  entry_for(job)?.bookmark else Bookmark { code: job.code() }
+// A yard that has no saved game has an empty bookmark. Gives none if its game can't be read.
+fn bookmark(job: Job) -> Bookmark? {
+  if text_at(key_of(job)) is none { return Bookmark { code: job.code() } }
+  entry_for(job)?.bookmark
 }
+
+// The saved game of this game's yard. Gives none if there's one that this page can't replay, which
+// a later version may have saved.
+pub fn resumed(game: Game) -> Game? { game.resumed(try bookmark(game.job)) }
 
 // Each yard that has an unfinished game, with its number of moves, and the latest played first.
 pub fn unfinished() -> Map<Job, Int> {
@@ -129,17 +135,14 @@ pub fn unfinished() -> Map<Job, Int> {
   Map.of(found.reversed(), ((job, entry)) => (job, entry.bookmark.moves.size))
 }
 
-// Returns false if the browser refuses, which the player is told once for each yard.
-pub fn keep(game: Game) -> ignorable Bool {
-  key = key_of(game.job)
-  @turn_slot.change(it => it += 1)
-  entry = Entry {
-    bookmark: game.bookmark(),
-    is_unfinished: game.is_unfinished(),
-    turn: @turn_slot.value,
-  }
+pub fn keep(game: Game) { _ = write(game.job, game.bookmark(), game.is_unfinished()) }
 
-  is_empty = entry.bookmark == Bookmark { code: game.job.code() }
+// Returns false if the browser refuses, which the player is told once for each yard.
+fn write(job: Job, latest: Bookmark, is_unfinished: Bool) -> Bool {
+  key = key_of(job)
+  @turn_slot.change(it => it += 1)
+  entry = Entry { bookmark: latest, is_unfinished, turn: @turn_slot.value }
+  is_empty = latest == Bookmark { code: job.code() }
   text: Text? = if is_empty { none } else { json.encode(entry) }
   was_saved = @unsaved.swap_remove(key) is none
   if Storage.set(:local, key, text) { return true }
@@ -152,11 +155,13 @@ pub fn keep(game: Game) -> ignorable Bool {
 }
 
 // The earlier version's game moves to its yard's key, unless that yard has an unfinished game now.
+// Any game that can't be replayed is taken to be unfinished.
 pub fn adopt_old_game() {
   old_bookmark = copy @old_slot.found else return
   fresh = Game.of(Job.parse(old_bookmark.code) else return) else return
   set_latest(fresh.job)
-  is_taken = fresh.resumed(bookmark(fresh.job))?.is_unfinished() else false
-  if not is_taken and fresh.resumed(old_bookmark) is some(game) and not keep(game) { return }
+  is_taken = resumed(fresh)?.is_unfinished() else true
+  is_unfinished = fresh.resumed(old_bookmark)?.is_unfinished() else true
+  if not is_taken and not write(fresh.job, old_bookmark, is_unfinished) { return }
   _ = Storage.set(:local, "bookmark", none)
 }

@@ -132,18 +132,21 @@ test "Next yard carries on with the game there" {
   expect yard_name(tab) == "Teatime Halt" and moves_and_par(tab) == ["1", "4"]
 }
 
-test "a saved game that's refused costs only that yard's game" {
+test "a saved game that's refused affects only its own yard" {
   tab = visit("/?yard=2")
   shunt(tab, "B", "TEA")
   choose(tab, "1. First Coupling")
   shunt(tab, "B", "FIRE")
   good = tab.stored(:local, "game/1") else panic("it wasn't saved")
-  (from, to) = each((`"count":1`, `"count":3`), (`"code":"1"`, `"code":"2"`), ("]", ""))
+  (from, to, is_listed) =
+    each((`"count":1`, `"count":3`, true), (`"code":"1"`, `"code":"2"`, true), ("]", "", false))
   tab.store(:local, "game/1", good.replace(from, to))
   tab.reload()
   expect moves_and_par(tab) == ["0", "3"]
   tab.click("Yards")
-  expect unfinished_cards(tab) == ["2. Teatime Halt: Unfinished · 1 move"]
+  (first, second) =
+    ("1. First Coupling: Unfinished · 1 move", "2. Teatime Halt: Unfinished · 1 move")
+  expect unfinished_cards(tab) == if is_listed { [first, second] } else { [second] }
   tab.press("escape")
   choose(tab, "2. Teatime Halt")
   expect moves_and_par(tab) == ["1", "4"]
