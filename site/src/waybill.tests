@@ -1,6 +1,7 @@
-import test_tabs { css, open_tab, wait }
+import test_tabs { BrowserTab, css, open_tab, wait }
 import ./driver {
-  clear_first_yard, enter, moves_and_par, play_moves, shunt, store_game, yard_name, visit,
+  clear_first_yard, drafted, enter, moves_and_par, open_builder, play_moves, shunt, store_game,
+  yard_name, visit,
 }
 import ./game { Bookmark }
 import ./helpers { trip }
@@ -45,6 +46,38 @@ test "every way to make the last move ends at the waybill, even when that opens 
     expect yard_name(tab) == "First Coupling" and tab.is_visible("Yard cleared!")
     tab.click("Play it again")
   }
+}
+
+// Clears the first yard in par, but doesn't wait for the train to leave.
+fn send_off(tab: BrowserTab) {
+  for letter in ["B", "C", "A"] { enter(tab, letter) }
+
+  tab.click("Pull out")
+}
+
+fn has_waybill(tab: BrowserTab) -> Bool { tab.count(css(".waybill")) == 1 }
+
+test "the waybill waits for the builder, and takes none of its keys" {
+  tab = visit("/")
+  send_off(tab)
+  open_builder(tab)
+  tab.type("Add a car to siding A", "snow")
+  wait(4s)
+  tab.press("enter")
+  expect yard_name(tab) == "First Coupling" and not has_waybill(tab)
+  expect drafted(tab).starts_with("1 of 3 places: SNOW |")
+  tab.click("Close")
+  expect tab.texts(css(".slip small")) == ["First Coupling"]
+    and tab.count(css(".slip .earned")) == 3
+}
+
+test "a waybill that was waiting for Yards never comes if another yard is chosen" {
+  (one, other) = (visit("/?yard=1"), visit("/?yard=1"))
+  one.click("Yards")
+  clear_first_yard(other)
+  expect not has_waybill(one) and one.count(css(".ticket[aria-current] .earned")) == 3
+  one.click(css(".ticket strong", text: "2. Teatime Halt"))
+  expect yard_name(one) == "Teatime Halt" and moves_and_par(one)[0] == "0" and not has_waybill(one)
 }
 
 test "wasted moves cost stars" {
