@@ -1,3 +1,4 @@
+import random
 import test_tabs { BrowserTab, css, open_tab, wait }
 import ./driver {
   clear_first_yard, drafted, enter, moves_and_par, open_builder, play_moves, shunt, store_game,
@@ -6,6 +7,7 @@ import ./driver {
 import ./game { Bookmark }
 import ./helpers { trip }
 import ./jobs { Job }
+import ./panels { Panel }
 
 with test_tabs
 
@@ -78,6 +80,47 @@ test "a waybill that was waiting for Yards never comes if another yard is chosen
   expect not has_waybill(one) and one.count(css(".ticket[aria-current] .earned")) == 3
   one.click(css(".ticket strong", text: "2. Teatime Halt"))
   expect yard_name(one) == "Teatime Halt" and moves_and_par(one)[0] == "0" and not has_waybill(one)
+}
+
+// What one tab should have open. `cover` is the name of a panel or the builder.
+data Desk { cover: Text? = none, is_cleared: Bool = false, is_dismissed: Bool = false }
+
+fn Desk.dialog(self) -> Text? {
+  if @cover is none and @is_cleared and not @is_dismissed { "Yard cleared" } else { @cover }
+}
+
+fn open_cover(tab: BrowserTab, edit desk: Desk, name: Str) {
+  if name == "Build a yard" { open_builder(tab) } else { tab.click(name) }
+  desk.cover = name
+}
+
+test "whenever a yard is cleared, its waybill has the screen only if nothing else does, and once" {
+  set_time_limit(120s)
+  covers = Panel.all.map(it => Text(it.title)) + ["Build a yard"]
+  seed = each(0..covers.size)
+  (tab, other) = (visit("/?yard=1"), visit("/?yard=1"))
+  for it in [tab, other] { it.set_frame_rate(2) }
+
+  var desk = Desk { is_cleared: true }, rng = random.new(seed)
+  send_off(tab)
+  open_cover(tab, edit desk, covers[seed])
+  for _ in 0..30 {
+    wait(4s)
+    expect tab.count(css("dialog")) == if desk.dialog() is none { 0 } else { 1 }
+    if desk.dialog() is some(name) { expect tab.name_of(css("dialog")) == name }
+    if desk.dialog() == "Yard cleared" { expect tab.is_focused(css(".slip .primary")) }
+    if rng.chance(0.3) {
+      if desk.is_cleared { other.click("Play it again") } else { clear_first_yard(other) }
+      desk = Desk { cover: desk.cover, is_cleared: not desk.is_cleared }
+    } else if desk.dialog() is none {
+      open_cover(tab, edit desk, covers[rng.below(covers.size)])
+    } else if desk.cover.take() is not none {
+      if rng.chance(0.5) { tab.press("escape") } else { tab.click("Close") }
+    } else {
+      tab.press("escape")
+      desk.is_dismissed = true
+    }
+  }
 }
 
 test "wasted moves cost stars" {
