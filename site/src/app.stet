@@ -28,10 +28,13 @@ view Page() {
   </main>
 }
 
+// The waybill waits for any other dialog, or it would take the keys that were meant for that.
 view Ending() {
-  var is_open = true
+  var is_dismissed = false
 
-  if @is_open { <Waybill on.close={@is_open = false}/> }
+  if not (@is_dismissed or panels.is_open or draft.is_open) {
+    <Waybill on.close={@is_dismissed = true}/>
+  }
 }
 
 view Masthead() {

@@ -3,7 +3,6 @@ import json
 import random
 import test_tabs { BrowserTab, css, open_blank_tab, open_tab, wait }
 import ./driver { choose, clear_first_yard, play_moves, visit }
-import ./helpers { trip }
 import ./levels
 import ./logbook { Logbook, Stars }
 

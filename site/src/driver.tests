@@ -133,5 +133,7 @@ pub fn keep_yard(tab: BrowserTab, code: Str, name: Str) {
 
 // Whether the page says that the yard's saved game couldn't be opened.
 pub fn warns(tab: BrowserTab) -> Bool {
-  tab.is_visible("This yard's saved game couldn't be opened. A reload may help, and playing here will replace it.")
+  tab.is_visible(
+    "This yard's saved game couldn't be opened. A reload may help, and playing here will replace it."
+  )
 }

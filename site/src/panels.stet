@@ -14,6 +14,7 @@ pub table Panel | title: Str {
 }
 
 var shown: Panel? = none
+pub live is_open = @shown is not none
 
 pub fn show(panel: Panel) { @shown = panel }
 

@@ -16,7 +16,8 @@ pub live job = @game.job
 pub live level = @game.level
 pub live name = saved.name_of(@job)
 
-// Whether the yard has a saved game that this page can't replay, and so is shown from the beginning.
+// Whether the yard has a saved game that this page can't replay, and so is shown from the
+// beginning.
 pub var has_unopened_game = false
 
 // Why the player's latest step was refused.

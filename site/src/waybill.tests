@@ -82,6 +82,20 @@ test "a waybill that was waiting for Yards never comes if another yard is chosen
   expect yard_name(one) == "Teatime Halt" and moves_and_par(one)[0] == "0" and not has_waybill(one)
 }
 
+test "the key that closes the builder doesn't go on to press Next yard, even if it's held" {
+  key = each("enter", "space")
+  tab = visit("/")
+  send_off(tab)
+  open_builder(tab)
+  wait(4s)
+  tab.focus("Close")
+  tab.key_down(key)
+  for _ in 0..3 { tab.key_repeat(key) }
+
+  tab.key_up(key)
+  expect yard_name(tab) == "First Coupling" and has_waybill(tab)
+}
+
 // What one tab should have open. `cover` is the name of a panel or the builder.
 data Desk { cover: Text? = none, is_cleared: Bool = false, is_dismissed: Bool = false }
 
