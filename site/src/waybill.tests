@@ -1,8 +1,8 @@
 import random
 import test_tabs { BrowserTab, css, open_tab, wait }
 import ./driver {
-  clear_first_yard, drafted, enter, moves_and_par, open_builder, play_moves, shunt, store_game,
-  yard_name, visit,
+  clear_first_yard, drafted, enter, moves_and_par, open_builder, play_moves, says, shunt,
+  store_game, yard_name, visit,
 }
 import ./game { Bookmark }
 import ./helpers { trip }
@@ -135,6 +135,32 @@ test "whenever a yard is cleared, its waybill has the screen only if nothing els
       desk.is_dismissed = true
     }
   }
+}
+
+fn tap_each(tab: BrowserTab, labels: [Str]) {
+  for label in labels {
+    tab.tap(label)
+    wait(1s)
+  }
+}
+
+test "a finger can close the waybill, and then reach the Word list and Undo" {
+  set_time_limit(120s)
+  tab = visit("/")
+  tab.resize(390, 800)
+  tap_each(tab, ["Push into siding B", "Push into siding C", "Push into siding A", "Pull out"])
+  wait(4s)
+  expect has_waybill(tab)
+  tap_each(tab, ["Close", "Word list", "Close"])
+  expect moves_and_par(tab)[0] == "3" and tab.count(css("dialog")) == 0
+  tap_each(tab, ["Undo", "Yards"])
+  expect moves_and_par(tab)[0] == "2" and says(tab).starts_with("The engine has FIRE + HOUSE,")
+  expect tab.count(css(".ticket[aria-current] .earned")) == 3
+  tap_each(tab, ["Close", "Push into siding A", "Pull out"])
+  wait(4s)
+  expect has_waybill(tab)
+  tab.press("enter")
+  expect yard_name(tab) == "Teatime Halt"
 }
 
 test "wasted moves cost stars" {
