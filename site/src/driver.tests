@@ -6,8 +6,8 @@ import ./narration
 import ./yard { Move, Yard }
 
 // A low frame rate keeps long games quick, and so does silence, since sound needs a real browser.
-pub fn visit(address: Str) -> BrowserTab {
-  tab = open_tab(address)
+pub fn visit(address: Str, browser: Str = "tab") -> BrowserTab {
+  tab = open_tab(address, browser: browser)
   tab.store(:local, "muted", "true")
   tab.set_frame_rate(10)
   tab

@@ -1,0 +1,30 @@
+import test_tabs { BrowserTab, css, wait }
+import ./driver { clear_first_yard, open_builder, visit }
+
+with test_tabs
+
+fn open_dialog(tab: BrowserTab, name: Str) {
+  match name {
+    "Build a yard" => open_builder(tab)
+    "Yard cleared" => clear_first_yard(tab)
+    else => tab.click(name)
+  }
+
+  wait(1s)
+  expect tab.name_of(css("dialog")) == name
+}
+
+test "every dialog has a Close that a finger can press, which does just what Escape does" {
+  set_time_limit(120s)
+  (width, height) = each((1280, 800), (390, 800), (640, 320))
+  (by_key, by_finger) = (visit("/"), visit("/", browser: "phone"))
+  for tab in [by_key, by_finger] { tab.resize(width, height) }
+
+  for name in Panel.all.map(it => Text(it.title)) + ["Build a yard", "Yard cleared"] {
+    for tab in [by_key, by_finger] { open_dialog(tab, name) }
+
+    by_key.press("escape")
+    by_finger.tap("Close")
+    expect by_finger.count(css("dialog")) == 0 and by_finger.screen() == by_key.screen()
+  }
+}
