@@ -2,6 +2,7 @@
 .earned { color: #e0a316 }
 
 .waybill { width: min(40rem, 100vw - 2rem); max-width: none; padding: 0.6rem }
+.close { position: absolute; inset: 0.9rem 0.9rem auto auto; width: 2.75rem; height: 2.75rem }
 
 .slip {
   display: grid;
@@ -14,7 +15,7 @@
 }
 
 .slip > * { margin: 0 }
-.slip small { letter-spacing: 0.14em; text-transform: uppercase; overflow-wrap: anywhere }
+.slip small { padding-inline: 2.25rem; letter-spacing: 0.14em; text-transform: uppercase; overflow-wrap: anywhere }
 .slip h2 { font: 700 2.2rem/1 var(--font-heading) }
 .slip .stars { font-size: 3rem; line-height: 1 }
 .slip .earned { display: inline-block; animation: stamp 350ms backwards }

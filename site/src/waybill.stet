@@ -1,4 +1,5 @@
 // The slip that's shown once the train has left.
+import icons { Icon }
 import widgets/dialog
 import ./jobs { Job }
 import ./logbook { Stars, allowance }
@@ -15,6 +16,9 @@ pub view Waybill(on.close) {
   live train = play.game.settled.train
 
   <dialog.AlertDialog class="waybill" aria-label="Yard cleared" on.close={on.close()}>
+    <button class="ghost icon close" aria-label="Close" on.click={on.close()}>
+      <Icon name={icons.x}/>
+    </button>
     <div class="slip">
       <small>{play.name}</small>
       <h2>"Yard cleared!"</h2>
