@@ -38,7 +38,7 @@ pub fn Logbook.best(self, code: Str) -> Stars {
   @stars.get(code) else 0
 }
 
-pub fn Logbook.joined(self, other: Logbook) -> Logbook {
+pub fn Logbook.joined(take self, other: Logbook) -> Logbook {
   // Nothing that either one has is lost, and nothing is made up.
   claim every code: Text { result.best(code) == max(@best(code), other.best(code)) }
   claim every compound: Text {
