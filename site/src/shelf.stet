@@ -51,19 +51,11 @@ fn Card.refreshed(self) -> Card {
   Card { ..Card.of(built, found.par()), code: @code }
 }
 
-// The newest card is first, and the maps are keyed by a job's code. `plays` counts the times that
-// Play has kept each yard, so that even a tab that slept through one can tell.
-pub data Shelf {
-  cards: List<Card> = [],
-  names: Map<Text, Name> = Map(),
-  plays: Map<Text, Int> = Map(),
-}
-
+// The newest card is first, and `names` is keyed by a job's code.
+pub data Shelf { cards: List<Card> = [], names: Map<Text, Name> = Map() }
 Shelf is Json
 
 pub fn Shelf.name(self, code: Str) -> Text? { @names.get(code)?.text }
-
-pub fn Shelf.play_count(self, code: Str) -> Int { @plays.get(code) else 0 }
 
 pub fn Shelf.take_name_from_link(edit self, code: Str, name: Str) {
   // The player's own name comes before a link's, and a link renames no other yard.
@@ -89,7 +81,6 @@ pub fn Shelf.keep(edit self, card: Card, name: Str) {
 
   @remove_card(card.code)
   @cards.insert(0, card)
-  @plays[card.code] = @play_count(card.code) + 1
   if name.is_blank() {
     _ = @names.swap_remove(card.code)
   } else {
@@ -119,7 +110,7 @@ pub fn Shelf.put_back(edit self, card: Card, place: Int) {
   claim @cards.count(it => it.code == card.code)
     == max(1, (old @cards).count(it => it.code == card.code))
   claim @cards.filter(it => it.code != card.code) == (old @cards).filter(it => it.code != card.code)
-  claim identical(self, Shelf { ..old self, cards: @cards })
+  claim identical(@names, old @names)
 
   if not @has_card(card.code) { @cards.insert(place, card) }
 }

@@ -153,21 +153,33 @@ test "a tab that slept while another played a yard and removed it can't bring it
   tab = with_three_cards()
   tab.click("Remove Pair")
   other = open_tab("/", browser: "copy")
-  other.store(:local, "shelf", tab.stored(:local, "shelf"))
+  for key in ["shelf", "plays"] { other.store(:local, key, tab.stored(:local, key)) }
+
   keep_yard(other, "own-2.snow-2.ball", "Pair")
   other.click("Yards")
   other.click("Remove Pair")
-  tab.store(:local, "shelf", other.stored(:local, "shelf"), is_heard: false)
+  for key in ["shelf", "plays"] {
+    tab.store(:local, key, other.stored(:local, key), is_heard: false)
+  }
+
   tab.click("Undo removing Pair")
   expect own_cards(tab) == ["Last: 2 cars · par 2", "Snow day: 3 cars · par 6"]
   expect notes(tab).is_empty()
 }
 
-// An older page drops the count of plays whenever it saves the shelf.
+// A tab that's still on an older page refuses to save a shelf that has a field it doesn't know.
+test "the shelf is saved just as the page without Undo saved it" {
+  tab = visit("/")
+  keep_yard(tab, "own-2.snow-2.ball", "Pair")
+  expect tab.stored(:local, "shelf")
+    == `{"cards":[{"code":"own-2.snow-2.ball","par":2,"compound_count":1}],`
+      + `"names":{"own-2.snow-2.ball":{"text":"Pair","is_own":true}}}`
+}
+
+// An older page doesn't count plays.
 fn save_on_older_page(tab: BrowserTab, codes: [Str]) {
   var shelf = json.decode<Shelf>(tab.stored(:local, "shelf") else "")
   shelf.cards = codes.map(it => Card.of(layout_of("own-{it}"), 2))
-  shelf.plays.clear()
   tab.store(:local, "shelf", json.encode(shelf))
 }
 
@@ -182,6 +194,17 @@ test "Undo leaves what an older page has done, and goes once that has played the
   save_on_older_page(tab, [last, snow_day, pair])
   save_on_older_page(tab, [snow_day, pair])
   expect tab.texts(css(".own strong")) == ["Snow day", "Pair"] and notes(tab).is_empty()
+}
+
+test "Undo works in a full browser, even for a card that it couldn't save" {
+  tab = with_snowball()
+  tab.set_storage_full(true)
+  play_as(tab, "Snow day")
+  tab.click("Yards")
+  tab.click("Remove Snow day")
+  expect own_cards(tab).is_empty()
+  tab.click("Undo removing Snow day")
+  expect own_cards(tab) == ["Snow day: 3 cars · par 6"]
 }
 
 test "Undo brings a card back with its stars and its game" {

@@ -16,7 +16,7 @@ import ./waybill { StarRow }
 pub view Timetable(on.choose: Job, on.build) {
   var today = locale.local_date(Clock.now())
   var unfinished = saved.unfinished()
-  var listing = Listing {}.following(saved.own_yards)
+  var listing = Listing {}.following(saved.own_yards, saved.plays)
   live own_rows = @listing.rows.filter(it => it.showing != :nothing)
 
   // A yard whose card is put back leaves a blank under "Unfinished". If the list got shorter, it
@@ -30,9 +30,9 @@ pub view Timetable(on.choose: Job, on.build) {
   }
 
   task follow_shelf {
-    restart on saved.own_yards
+    restart on saved.own_yards, saved.plays
 
-    @listing = @listing.following(saved.own_yards)
+    @listing = @listing.following(saved.own_yards, saved.plays)
   }
 
   task follow_other_tabs {
