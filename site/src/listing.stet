@@ -3,38 +3,58 @@
 import json { Json }
 import ./shelf { Card, Shelf }
 
-// How often Play has kept each yard, so that even a tab that slept through one can tell. It's no
-// part of the shelf, since an older page's tab won't save a value with a field that it doesn't
-// know.
-pub data Plays { counts: Map<Text, Int> = Map() }
-Plays is Json
+// What tabs have to share about the shelf for Undo. It's saved apart from the shelf, since an older
+// page's tab won't save a value that has a field it doesn't know.
+pub data Ledger {
+  // How often Play has kept each yard, so that even a tab that slept through one can tell.
+  plays: Map<Text, Int> = Map(),
+  // The yards' order at the latest Remove, including those that had no card, but not any played
+  // since.
+  order: List<Text> = [],
+}
 
-fn Plays.count(self, code: Str) -> Int { @counts.get(code) else 0 }
+Ledger is Json
 
-pub fn Plays.add(edit self, code: Str) { @counts[code] = @count(code) + 1 }
+fn Ledger.play_count(self, code: Str) -> Int { @plays.get(code) else 0 }
+
+pub fn Ledger.count_play(edit self, code: Str) {
+  @plays[code] = @play_count(code) + 1
+  @order.retain(it => it != code)
+}
 
 // A card that another tab removed isn't drawn, but has its place in case that tab undoes it.
-pub type Showing = card | note | nothing
+pub type Showing = card(Card) | note(Card) | nothing
 
 // `play_count` is the yard's when its card was last seen.
-pub data Row { card: Card, play_count: Int, showing: Showing }
+pub data Row { code: Text, play_count: Int, showing: Showing }
 
-pub data Listing { rows: List<Row> = [] }
+pub data Listing { rows: List<Row> }
+
+pub fn Listing.new(shelf: Shelf, ledger: Ledger) -> Listing {
+  rows =
+    ledger.order.map(code => Row { code, play_count: ledger.play_count(code), showing: :nothing })
+  Listing { rows }.following(shelf, ledger)
+}
 
 // The shelf's cards in its order, with each row that has no card still among its old neighbors.
-pub fn Listing.following(self, shelf: Shelf, plays: Plays) -> Listing {
+pub fn Listing.following(self, shelf: Shelf, ledger: Ledger) -> Listing {
   on_shelf = Set.of(shelf.cards.map(it => it.code))
 
   // Play moves a card to the front, so its old row is forgotten, and any Undo with it.
-  var earlier = @rows.filter(it => plays.count(it.card.code) <= it.play_count), rows = List<Row>()
+  var earlier = @rows.filter(it => ledger.play_count(it.code) <= it.play_count), rows = List<Row>()
 
   // New cards come at the front, so the two lists are matched from the back.
   for card in reverse shelf.cards {
-    own_row = earlier.find_last_where(it => it.card.code == card.code)
-    last_card = earlier.find_last_where(it => on_shelf.has(it.card.code))
+    own_row = earlier.find_last_where(it => it.code == card.code)
+    last_card = earlier.find_last_where(it => on_shelf.has(it.code))
     from = own_row else last_card.map(it => it + 1) else 0
     rows.append(without_cards(earlier[from..], on_shelf).reversed())
-    rows.push(Row { card, play_count: plays.count(card.code), showing: :card })
+    rows.push(Row {
+      code: card.code,
+      play_count: ledger.play_count(card.code),
+      showing: :card(card),
+    })
+
     earlier.truncate(from)
   }
 
@@ -43,15 +63,15 @@ pub fn Listing.following(self, shelf: Shelf, plays: Plays) -> Listing {
 
 fn without_cards(rows: [Row], on_shelf: Set<Text>) -> List<Row> {
   rows
-    .filter(it => not on_shelf.has(it.card.code))
-    .map(it => Row { ..it, showing: if it.showing == :note { :note } else { :nothing } })
+    .filter(it => not on_shelf.has(it.code))
+    .map(it => if it.showing is :card(_) { Row { ..it, showing: :nothing } } else { it })
 }
 
 // Takes a yard's card off the shelf, and gives the listing with a note in its place.
-pub fn Listing.remove(self, code: Str, edit shelf: Shelf, plays: Plays) -> Listing {
-  var next = @following(shelf, plays)
+pub fn Listing.remove(self, code: Str, edit shelf: Shelf, ledger: Ledger) -> Listing {
+  var next = @following(shelf, ledger)
   for edit row in next.rows {
-    if row.card.code == code and row.showing == :card { row.showing = :note }
+    if row.code == code and row.showing is :card(card) { row.showing = :note(card) }
   }
 
   shelf.remove_card(code)
@@ -59,8 +79,9 @@ pub fn Listing.remove(self, code: Str, edit shelf: Shelf, plays: Plays) -> Listi
 }
 
 // Puts a card back where its note is, unless another tab has played its yard since.
-pub fn Listing.undo(self, code: Str, edit shelf: Shelf, plays: Plays) {
-  rows = @following(shelf, plays).rows
-  at = rows.find_where(it => it.card.code == code and it.showing == :note) else return
-  shelf.put_back(rows[at].card, rows[..at].count(it => it.showing == :card))
+pub fn Listing.undo(self, code: Str, edit shelf: Shelf, ledger: Ledger) {
+  rows = @following(shelf, ledger).rows
+  at = rows.find_where(it => it.code == code) else return
+  :note(card) = rows[at].showing else return
+  shelf.put_back(card, rows[..at].count(it => it.showing is :card(_)))
 }

@@ -33,12 +33,12 @@ test "however two tabs remove and undo while a third plays, each card and note h
     Built { code, name, has_card, noted_in } = copy yards[at]
     if rng.chance(0.15) or (not has_card and noted_in is none) {
       play(player, edit yards, code, if rng.chance(0.5) { name } else { "Take {step}" })
-    } else if rng.chance(0.05) {
-      for tab in tabs {
-        for label in ["Close", "Yards"] { tab.click(label) }
-      }
+    } else if rng.chance(0.15) {
+      for label in ["Close", "Yards"] { tabs[driven].click(label) }
 
-      for edit it in yards { it.noted_in = none }
+      for edit it in yards {
+        if it.noted_in == driven { it.noted_in = none }
+      }
     } else if noted_in is some(remover) {
       tabs[remover].click("Undo removing {name}")
       yards[at] = Built { code, name }

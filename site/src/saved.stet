@@ -6,7 +6,7 @@ import ./backup
 import ./game { Bookmark, Game }
 import ./jobs { Job }
 import ./layout { Layout }
-import ./listing { Listing, Plays }
+import ./listing { Ledger, Listing }
 import ./logbook { Logbook }
 import ./shelf { Card, Shelf }
 
@@ -21,7 +21,7 @@ Entry is Json
 
 live logbook_slot = storage.slot("logbook", Logbook {})
 live shelf_slot = storage.slot("shelf", Shelf {})
-live plays_slot = storage.slot("plays", Plays {}, shows_notice: false)
+live ledger_slot = storage.slot("ledger", Ledger {}, shows_notice: false)
 live muted_slot = storage.slot("muted", false)
 
 // These show no notice if a save fails, since it would cover the one about the game.
@@ -35,7 +35,7 @@ live old_slot = storage.slot("bookmark", Bookmark {})
 pub live is_muted = @muted_slot.value
 pub live log = @logbook_slot.value.joined(backup.known)
 pub live own_yards = @shelf_slot.value
-pub live plays = @plays_slot.value
+pub live ledger = @ledger_slot.value
 
 // The code of the yard that was last chosen or played, in any tab.
 pub live latest_code = @latest_slot.value
@@ -77,25 +77,27 @@ pub fn take_name_from_link(job: Job, name: Str) {
 
 pub fn keep_card(built: Layout, par: Int, name: Str) {
   @shelf_slot.change(it => it.keep(Card.of(built, par), name))
-  @plays_slot.change(it => it.add(built.code()))
+  @ledger_slot.change(it => it.count_play(built.code()))
 }
 
 pub fn refresh_pars() {
   if @own_yards.cards.any(it => it.is_stale()) { @shelf_slot.change(it => it.refresh_pars()) }
 }
 
-fn newest_plays() -> Plays {
-  @plays_slot.read_again()
-  @plays
+fn newest_ledger() -> Ledger {
+  @ledger_slot.read_again()
+  @ledger
 }
 
 pub fn remove_card(job: Job, shown: Listing) -> Listing {
-  newest = newest_plays()
-  @shelf_slot.change(it => shown.remove(job.code(), edit it, newest))
+  newest = newest_ledger()
+  next = @shelf_slot.change(it => shown.remove(job.code(), edit it, newest))
+  @ledger_slot.change(it => it.order = next.rows.map(row => row.code))
+  next
 }
 
 pub fn put_card_back(job: Job, shown: Listing) {
-  newest = newest_plays()
+  newest = newest_ledger()
   @shelf_slot.change(it => shown.undo(job.code(), edit it, newest))
 }
 

@@ -149,16 +149,30 @@ test "a note goes once another tab has played its yard again" {
   expect own_cards(tab) == ["Thaw: 3 cars · par 6", "Last: 2 cars · par 2", "Pair: 2 cars · par 2"]
 }
 
+test "neighbors that two tabs remove come back in their order, whichever is undone first" {
+  one = with_three_cards()
+  one.click("Remove Pair")
+  other = visit("/")
+  other.click("Yards")
+  neighbor = each("Last", "Snow day")
+  other.click("Remove {neighbor}")
+  var undos = [(one, "Pair"), (other, neighbor)]
+  if each(false, true) { undos.reverse() }
+  for (tab, name) in undos { tab.click("Undo removing {name}") }
+
+  expect one.texts(css(".own strong")) == ["Last", "Pair", "Snow day"]
+}
+
 test "a tab that slept while another played a yard and removed it can't bring it back" {
   tab = with_three_cards()
   tab.click("Remove Pair")
   other = open_tab("/", browser: "copy")
-  for key in ["shelf", "plays"] { other.store(:local, key, tab.stored(:local, key)) }
+  for key in ["shelf", "ledger"] { other.store(:local, key, tab.stored(:local, key)) }
 
   keep_yard(other, "own-2.snow-2.ball", "Pair")
   other.click("Yards")
   other.click("Remove Pair")
-  for key in ["shelf", "plays"] {
+  for key in ["shelf", "ledger"] {
     tab.store(:local, key, other.stored(:local, key), is_heard: false)
   }
 

@@ -16,8 +16,8 @@ import ./waybill { StarRow }
 pub view Timetable(on.choose: Job, on.build) {
   var today = locale.local_date(Clock.now())
   var unfinished = saved.unfinished()
-  var listing = Listing {}.following(saved.own_yards, saved.plays)
-  live own_rows = @listing.rows.filter(it => it.showing != :nothing)
+  var listing = Listing(saved.own_yards, saved.ledger)
+  live own_rows = @listing.rows.filter(it => it.showing is not :nothing)
 
   // A yard whose card is put back leaves a blank under "Unfinished". If the list got shorter, it
   // could scroll, and move the cards above.
@@ -30,9 +30,9 @@ pub view Timetable(on.choose: Job, on.build) {
   }
 
   task follow_shelf {
-    restart on saved.own_yards, saved.plays
+    restart on saved.own_yards, saved.ledger
 
-    @listing = @listing.following(saved.own_yards, saved.plays)
+    @listing = @listing.following(saved.own_yards, saved.ledger)
   }
 
   task follow_other_tabs {
@@ -91,13 +91,14 @@ pub view Timetable(on.choose: Job, on.build) {
     if not @own_rows.is_empty() {
       <h3>"Your yards"</h3>
       <div class="jobs">
-        for row in @own_rows key row.card.code {
-          built = Layout.parse(row.card.code) else continue
+        for row in @own_rows key row.code {
+          :card(card) | :note(card) = row.showing else continue
+          built = Layout.parse(card.code) else continue
           <OwnTicket
             built={built}
-            par={row.card.par}
+            par={card.par}
             moves={@unfinished.get(:own(built))}
-            is_removed={row.showing == :note}
+            is_removed={row.showing is :note(_)}
             on.remove={@listing = saved.remove_card(value, @listing)}
             on.undo={undo_removal(value)}
             on.choose={on.choose(value)}
