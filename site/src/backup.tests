@@ -2,7 +2,7 @@
 import json
 import random
 import test_tabs { BrowserTab, css, open_blank_tab, open_tab, wait }
-import ./driver { choose, clear_first_yard, play_moves, visit }
+import ./driver { choose, clear_first_yard, play_moves, ticks, visit }
 import ./levels
 import ./logbook { Logbook, Stars }
 
@@ -14,15 +14,6 @@ fn stars(tab: BrowserTab) -> List<Int> {
   counts = [1, 2, 3].map(it => tab.count(css(".jobs > .ticket:nth-child({it}) .earned")))
   tab.click("Close")
   counts
-}
-
-fn ticks(tab: BrowserTab) -> List<Text> {
-  tab.click("Word list")
-  tab.click("The whole list")
-  ticked = tab.texts(css(".delivered")).map(it => it.replace(" ✓", "").upper_ascii())
-  expect tab.is_visible("Your trains have delivered {ticked.size} of these 433 compounds.")
-  tab.click("Close")
-  ticked
 }
 
 test "stars that the page without a backup saves are kept, before this one's and after" {
@@ -39,7 +30,7 @@ test "stars that the page without a backup saves are kept, before this one's and
   tab.reload()
   tab.press("escape")
   expect stars(tab) == [3, 2, 1]
-  expect ticks(tab) == ["FIREHOUSE", "HOUSEWORK", "SNOWBALL", "WORKSHOP"]
+  expect ticks(tab) == ["firehouse ✓", "housework ✓", "snowball ✓", "workshop ✓"]
 }
 
 test "a full browser says so, and the stars that it refused are saved with the next ones" {
@@ -93,7 +84,7 @@ const freight: List<List<Text>> = [
 
 fn Earned.add(edit self, place: Int, count: Int) {
   @stars[place] = max(@stars[place], count)
-  for compound in freight[place] { @ticks.add(compound) }
+  for compound in freight[place] { @ticks.add("{compound.lower_ascii()} ✓") }
 }
 
 fn clear(tab: BrowserTab, place: Int, is_hinted: Bool) {

@@ -1,9 +1,10 @@
 import test_tabs { BrowserTab, css, open_tab }
 import ./driver {
-  add_cars, drafted, guidance, moves_and_par, open_builder, shunt, tallies, verdict_of, in_builder,
-  with_snowball, visit, says, shows_sidings, unfinished_cards, yard_name,
+  add_cars, can_undo_edit, drafted, guidance, in_builder, moves_and_par, open_builder, says,
+  shows_sidings, shunt, tallies, undo_edit, unfinished_cards, verdict_of, visit, with_snowball,
+  yard_name,
 }
-import ./helpers { yard_of }
+import ./helpers { nine_cars, yard_of }
 
 with test_tabs
 
@@ -18,8 +19,7 @@ fn copied_address(tab: BrowserTab) -> Text {
 test "each edit gets its verdict, unasked" {
   tab = in_builder()
   expect drafted(tab) == "0 of 3 places:  | 0 of 3 places: "
-  expect verdict_of(tab) == "There are too few cars."
-    and tab.is_disabled(css("dialog button", text: "Undo"))
+  expect verdict_of(tab) == "There are too few cars." and not can_undo_edit(tab)
   add_cars(tab, "A", "room ball snow")
   expect verdict_of(tab) == "Par 6" and tab.has_text(css(".finding"), "won't tick compounds")
   expect tab.texts(css(".drawing .car")) == ["BALL", "ROOM", "SNOW"]
@@ -51,11 +51,9 @@ test "a refused edit says why, changes nothing, and leaves nothing to undo" {
   tab.click("Shorten A")
   expect guidance(tab) == "Siding A is full with its 3 cars, so that would overfill it."
   expect drafted(tab) == before
-  undo(tab)
+  undo_edit(tab)
   expect drafted(tab) == "3 of 3 places: ROOM, BALL, SNOW | 0 of 3 places: "
 }
-
-fn undo(tab: BrowserTab) { tab.click(css("dialog button", text: "Undo")) }
 
 test "the limits on sidings are each given as the reason" {
   tab = in_builder()
@@ -73,7 +71,7 @@ test "an edit can be undone, and the draft outlasts a reload" {
   tab = with_snowball()
   add_cars(tab, "B", "fish")
   expect verdict_of(tab) == "No order couples all of these cars."
-  undo(tab)
+  undo_edit(tab)
   expect verdict_of(tab) == "Par 6"
   tab.reload()
   open_builder(tab)
@@ -125,7 +123,7 @@ test "tabs share the draft, and Undo in one never throws away what the other bui
   (one, other) = (with_snowball(), in_builder())
   add_cars(other, "B", "fish")
   expect drafted(one) == drafted(other) and verdict_of(one) == "No order couples all of these cars."
-  expect one.is_disabled(css("dialog button", text: "Undo"))
+  expect not can_undo_edit(one)
 }
 
 test "a draft that's damaged gives way to the first one" {
@@ -148,7 +146,7 @@ test "no key reaches the game from the builder, even once the button in focus is
   shunt(tab, "B", "FIRE")
   open_builder(tab)
   tab.click("Lengthen A")
-  undo(tab)
+  undo_edit(tab)
   for key in ["z", "h", "c", "left", "shift+r"] { tab.press(key) }
 
   tab.click("Close")
@@ -204,7 +202,7 @@ test "a car is let go if Undo or another tab takes it away" {
   add_cars(one, "B", "fish")
   one.click("Pick up FISH")
   other.click("Pick up FISH")
-  undo(one)
+  undo_edit(one)
   expect one.is_visible("Remove B") and other.is_visible("Remove B")
 }
 
@@ -226,7 +224,7 @@ test "Copy this yard takes the starting layout, and building leaves the game as 
 }
 
 test "a yard of nine cars refuses a tenth" {
-  tab = visit("/?yard=own-4.box.bird.yard.wood-4.house-4.line.day.top.light")
+  tab = visit("/?yard={nine_cars}")
   open_builder(tab)
   tab.click("Copy this yard")
   add_cars(tab, "B", "sun")
@@ -271,9 +269,9 @@ test "Undo takes back Copy this yard, and then all the typing of a name at once"
 
   tab.click("Copy this yard")
   expect tab.value("Name") == "" and verdict_of(tab) == "Par 3"
-  undo(tab)
+  undo_edit(tab)
   expect tab.value("Name") == "Snow" and verdict_of(tab) == "Par 6"
-  undo(tab)
+  undo_edit(tab)
   expect tab.value("Name") == "" and drafted(tab).ends_with("0 of 2 places: ")
 }
 
@@ -285,7 +283,7 @@ test "How to play explains the builder" {
 
 test "pressing things at random in the builder never breaks the page" {
   set_time_limit(120s)
-  tab = visit(each("/?yard=2", "/?yard=own-4.box.bird.yard.wood-4.house-4.line.day.top.light"))
+  tab = visit(each("/?yard=2", "/?yard={nine_cars}"))
   open_builder(tab)
   tab.click("Copy this yard")
   tab.run_random_steps(40)

@@ -1,4 +1,4 @@
-import ./helpers { layout_of }
+import ./helpers { layout_of, nine_cars }
 
 fn at(siding: Int, place: Int) -> Berth { Berth { siding, place } }
 
@@ -34,11 +34,7 @@ test "an edit that breaks a rule is refused for that rule" {
     ("own-4-1", Change.lengthen(0), Fault.too_long),
     ("own-4-1", Change.remove_siding(0), Fault.too_few_sidings),
     ("own-1-1-1-1", Change.add_siding, Fault.too_many_sidings),
-    (
-      "own-4.box.bird.yard.wood-4.house-4.line.day.top.light",
-      Change.add_car("SUN", 0),
-      Fault.too_many_cars,
-    ),
+    (nine_cars, Change.add_car("SUN", 0), Fault.too_many_cars),
   )
   expect refusal_of(layout_of(code), change) == fault
 }

@@ -1,5 +1,6 @@
 import test_tabs { BrowserTab, css, open_blank_tab, wait }
-import ./driver { drafted, open_builder, verdict_of, visit, with_snowball }
+import ./driver { drafted, open_builder, visit, with_snowball }
+import ./helpers { nine_cars }
 
 with test_tabs
 
@@ -31,7 +32,7 @@ test "on a phone all nine words can be read, in play and in the builder, which w
   tab = open_blank_tab()
   tab.add_touch_screen()
   tab.resize(390, 800)
-  tab.visit("/?yard=own-4.box.bird.yard.wood-4.house-4.line.day.top.light")
+  tab.visit("/?yard={nine_cars}")
   expect_legible(tab, ".stage")
   open_builder(tab)
   tab.tap("Copy this yard")
@@ -82,7 +83,7 @@ fn expect_offers_apart(tab: BrowserTab) {
 
 test "no word's compounds print over another's, however many are on offer" {
   set_time_limit(120s)
-  tab = visit("/?yard=own-4.box.bird.yard.wood-4.house-4.line.day.top.light")
+  tab = visit("/?yard={nine_cars}")
   tab.resize(1280, 800)
   open_builder(tab)
   tab.click("Copy this yard")

@@ -3,6 +3,7 @@ import json
 import test_tabs { BrowserTab, css, open_tab, wait }
 import ./game { Bookmark }
 import ./narration
+import ./panels { Panel }
 import ./yard { Move, Yard }
 
 // A low frame rate keeps long games quick, and so does silence, since sound needs a real browser.
@@ -28,9 +29,11 @@ pub fn shunt(tab: BrowserTab, letter: Str, cars: Str) {
   pull(tab, cars)
 }
 
+pub fn press_card(tab: BrowserTab, name: Str) { tab.click(css(".ticket strong", text: name)) }
+
 pub fn choose(tab: BrowserTab, name: Str) {
   tab.click("Yards")
-  tab.click(css(".ticket strong", text: name))
+  press_card(tab, name)
 }
 
 // The cards in Yards that show an unfinished game, each as its name and that line.
@@ -79,14 +82,52 @@ pub fn play_moves(tab: BrowserTab, start: Yard, moves: [Move]) {
   wait(3s)
 }
 
-// Clears the first yard in par, and waits for the train to leave.
-pub fn clear_first_yard(tab: BrowserTab) {
+// Clears the first yard in par, but doesn't wait for the train to leave.
+pub fn send_off(tab: BrowserTab) {
   for letter in ["B", "C", "A"] { enter(tab, letter) }
   tab.click("Pull out")
+}
+
+pub fn clear_first_yard(tab: BrowserTab) {
+  send_off(tab)
   wait(4s)
 }
 
+// The footer has a Next yard too, and this is the waybill's.
+pub fn press_next_yard(tab: BrowserTab) { tab.click(css("dialog .primary")) }
+
+// The ticked compounds of the whole Word list, as in "snowball ✓". Its total has to agree.
+pub fn ticks(tab: BrowserTab) -> List<Text> {
+  tab.click("Word list")
+  tab.click("The whole list")
+  ticked = tab.texts(css(".delivered"))
+  expect tab.is_visible("Your trains have delivered {ticked.size} of these 433 compounds.")
+  tab.click("Close")
+  ticked
+}
+
+// The names of the dialogs that a player opens, which are all but the waybill.
+pub fn panels_and_builder() -> List<Text> { Panel.all.map(it => Text(it.title)) + ["Build a yard"] }
+
+pub fn open_dialog(tab: BrowserTab, name: Str) {
+  match name {
+    "Build a yard" => open_builder(tab)
+    "Yard cleared" => clear_first_yard(tab)
+    else => tab.click(name)
+  }
+
+  wait(1s)
+  expect tab.name_of(css("dialog")) == name
+}
+
 pub fn open_builder(tab: BrowserTab) { choose(tab, "Build a yard") }
+
+// The game's own Undo is behind the builder, under the same name.
+const builders_undo = css("dialog button", text: "Undo")
+
+pub fn undo_edit(tab: BrowserTab) { tab.click(builders_undo) }
+
+pub fn can_undo_edit(tab: BrowserTab) -> Bool { not tab.is_disabled(builders_undo) }
 
 // Types each of these words, to add it to this siding of the draft.
 pub fn add_cars(tab: BrowserTab, letter: Str, cars: Str) {

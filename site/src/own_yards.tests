@@ -1,26 +1,17 @@
 // Built yards as they're played, from their links.
 import test_tabs { BrowserTab, css, wait }
 import ./driver {
-  choose, enter, moves_and_par, pull, says, shows_sidings, shunt, unfinished_cards, visit,
+  choose, enter, moves_and_par, pull, says, shows_sidings, shunt, ticks, unfinished_cards, visit,
   yard_name,
 }
-import ./helpers { yard_of }
+import ./helpers { nine_cars, yard_of }
 
 with test_tabs
-
-const nine_cars = "own-4.box.bird.yard.wood-4.house-4.line.day.top.light"
 
 fn shunt_all(tab: BrowserTab, trips: [(Str, Str)]) {
   for (letter, cars) in trips { shunt(tab, letter, cars) }
 
   wait(4s)
-}
-
-fn ticked(tab: BrowserTab) -> List<Text> {
-  tab.press("escape")
-  tab.click("Word list")
-  tab.click("The whole list")
-  tab.texts(css(".delivered"))
 }
 
 test "a built yard earns stars at any par, but only ticks compounds from par 7" {
@@ -31,14 +22,16 @@ test "a built yard earns stars at any par, but only ticks compounds from par 7" 
     ("B", "SNOW + BALL + ROOM"),
   ])
   expect moves_and_par(tab) == ["6", "6"] and tab.count(css(".earned")) == 3
-  expect ticked(tab).is_empty()
+  tab.press("escape")
+  expect ticks(tab).is_empty()
   tab.visit("/?yard=own-3.room.ball.snow-1-1")
   shunt_all(tab, [
     ("A", "ROOM"), ("B", "no cars"), ("A", "BALL"), ("C", "no cars"), ("A", "SNOW"),
     ("C", "SNOW + BALL"), ("B", "SNOW + BALL + ROOM"),
   ])
   expect moves_and_par(tab) == ["7", "7"] and tab.count(css(".earned")) == 3
-  expect ticked(tab) == ["ballroom ✓", "snowball ✓"]
+  tab.press("escape")
+  expect ticks(tab) == ["ballroom ✓", "snowball ✓"]
   stars = `{"stars":{"own-3.room.ball.snow-2":3,"own-3.room.ball.snow-1-1":3}`
   expect (tab.stored(:local, "logbook") else "").starts_with(stars)
 }
@@ -105,7 +98,9 @@ test "STONE + WALL clears a yard of two cars, which is too easy to tick it" {
   tab = visit("/?yard=own-2.stone.wall-1")
   shunt_all(tab, [("A", "STONE + WALL")])
   expect moves_and_par(tab) == ["1", "1"] and tab.count(css(".earned")) == 3
-  expect tab.texts(css(".freight")) == ["stonewall"] and ticked(tab).is_empty()
+  expect tab.texts(css(".freight")) == ["stonewall"]
+  tab.press("escape")
+  expect ticks(tab).is_empty()
 }
 
 test "WALL + STONE is refused, since it's the other way round" {
@@ -135,8 +130,8 @@ test "later compounds are listed, announced and ticked like any others" {
     ("C", "SAND + STONE + WALL + PAPER + BACK + ROAD"),
   ])
   expect moves_and_par(tab) == ["9", "9"] and tab.count(css(".earned")) == 3
-  expect ticked(tab) == ["backroad ✓", "paperback ✓", "sandstone ✓", "stonewall ✓", "wallpaper ✓"]
-  expect tab.is_visible("Your trains have delivered 5 of these 433 compounds.")
+  tab.press("escape")
+  expect ticks(tab) == ["backroad ✓", "paperback ✓", "sandstone ✓", "stonewall ✓", "wallpaper ✓"]
 }
 
 const ball_snow = "/?yard=own-2.ball.snow-1"

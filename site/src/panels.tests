@@ -1,18 +1,7 @@
-import test_tabs { BrowserTab, css, wait }
-import ./driver { clear_first_yard, open_builder, visit }
+import test_tabs { css }
+import ./driver { open_dialog, panels_and_builder, visit }
 
 with test_tabs
-
-fn open_dialog(tab: BrowserTab, name: Str) {
-  match name {
-    "Build a yard" => open_builder(tab)
-    "Yard cleared" => clear_first_yard(tab)
-    else => tab.click(name)
-  }
-
-  wait(1s)
-  expect tab.name_of(css("dialog")) == name
-}
 
 test "every dialog has a Close that a finger can press, which does just what Escape does" {
   set_time_limit(120s)
@@ -20,7 +9,7 @@ test "every dialog has a Close that a finger can press, which does just what Esc
   (by_key, by_finger) = (visit("/"), visit("/", browser: "phone"))
   for tab in [by_key, by_finger] { tab.resize(width, height) }
 
-  for name in Panel.all.map(it => Text(it.title)) + ["Build a yard", "Yard cleared"] {
+  for name in panels_and_builder() + ["Yard cleared"] {
     for tab in [by_key, by_finger] { open_dialog(tab, name) }
 
     by_key.press("escape")

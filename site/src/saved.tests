@@ -1,8 +1,8 @@
 import json
-import test_tabs { BrowserTab, css, open_blank_tab, open_tab, wait }
+import test_tabs { BrowserTab, css, open_blank_tab, open_tab }
 import ./driver {
-  choose, clear_first_yard, moves_and_par, play_moves, says, shows_sidings, shunt, store_game,
-  tallies, unfinished_cards, warns, yard_name, visit,
+  choose, clear_first_yard, moves_and_par, play_moves, press_next_yard, says, shows_sidings, shunt,
+  store_game, tallies, unfinished_cards, visit, warns, yard_name,
 }
 import ./game { Bookmark }
 import ./helpers { trip, yard_of }
@@ -107,7 +107,7 @@ test "the next visit shows the waybill, unless the cleared yard was left for ano
   clear_first_yard(first)
   first.close()
   tab = visit("/")
-  tab.click(css("dialog .primary"))
+  press_next_yard(tab)
   tab.visit("/?yard=1")
   expect moves_and_par(tab) == ["0", "3"] and tab.count(css("dialog")) == 0
   tab.reload()
@@ -128,7 +128,7 @@ test "Next yard carries on with the game there" {
   shunt(tab, "B", "TEA")
   choose(tab, "1. First Coupling")
   clear_first_yard(tab)
-  tab.click(css("dialog .primary"))
+  press_next_yard(tab)
   expect yard_name(tab) == "Teatime Halt" and moves_and_par(tab) == ["1", "4"]
 }
 

@@ -1,7 +1,7 @@
 import test_tabs { BrowserTab, css, open_tab, wait }
 import ./driver {
-  choose, drafted, keep_yard, moves_and_par, open_builder, shunt, unfinished_cards, visit,
-  with_snowball, yard_name,
+  choose, drafted, keep_yard, moves_and_par, open_builder, shunt, undo_edit, unfinished_cards,
+  visit, with_snowball, yard_name,
 }
 import ./helpers { layout_of }
 
@@ -99,7 +99,7 @@ test "Edit replaces the draft, and Undo brings that back" {
   tab.click("Yards")
   tab.click("Edit Snow day")
   expect drafted(tab) == "3 of 3 places: ROOM, BALL, SNOW | 0 of 2 places: "
-  tab.click(css("dialog button", text: "Undo"))
+  undo_edit(tab)
   expect drafted(tab).ends_with("0 of 2 places:  | 0 of 3 places: ")
 }
 

@@ -1,6 +1,6 @@
 import test_tabs { css, open_blank_tab, open_tab, wait }
 import ./driver {
-  choose, clear_first_yard, enter, moves_and_par, shunt, store_game, tallies, unfinished_cards,
+  choose, clear_first_yard, moves_and_par, press_card, shunt, store_game, tallies, unfinished_cards,
   visit, yard_name,
 }
 import ./game { Bookmark }
@@ -54,7 +54,7 @@ test "a hinted game that's left and then cleared earns two stars, and is no long
   tab.press("escape")
   tab.click("Yards")
   expect unfinished_cards(tab).is_empty()
-  tab.click(css(".ticket strong", text: "1. First Coupling"))
+  press_card(tab, "1. First Coupling")
   expect moves_and_par(tab) == ["0", "3"]
 }
 
@@ -69,7 +69,7 @@ test "unfinished yards with no card of their own get one, the latest played firs
   tab.click("Yards")
   expect tab.texts(css("dialog h3")) == ["Specials", "Unfinished"]
   expect unfinished_cards(tab) == [daily, "Small yard no. 7: Unfinished · 1 move"]
-  tab.click(css(".ticket strong", text: "Small yard no. 7"))
+  press_card(tab, "Small yard no. 7")
   expect tab.address() == "/?yard=small-7" and moves_and_par(tab) == ["1", "10"]
   tab.click("Restart")
   tab.click("Yards")

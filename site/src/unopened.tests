@@ -1,9 +1,9 @@
 // Each kind of saved game that this page can't replay, met by each way into its yard.
 import random
-import test_tabs { BrowserTab, css }
+import test_tabs { BrowserTab }
 import ./driver {
-  choose, clear_first_yard, keep_yard, moves_and_par, open_builder, shunt, store_game, visit, warns,
-  yard_name,
+  choose, clear_first_yard, keep_yard, moves_and_par, open_builder, press_next_yard, shunt,
+  store_game, visit, warns, yard_name,
 }
 import ./game { Bookmark }
 import ./helpers { trip }
@@ -48,7 +48,7 @@ fn run_errand(errand: Errand, tab: BrowserTab) {
     :next_yard => {
       choose(tab, "1. First Coupling")
       clear_first_yard(tab)
-      tab.click(css("dialog .primary"))
+      press_next_yard(tab)
     }
     :follow_link => tab.visit("/?yard=2")
     :open_no_yard => tab.visit("/")

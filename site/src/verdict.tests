@@ -1,5 +1,5 @@
 import random { Rng }
-import ./helpers { layout_of }
+import ./helpers { layout_of, nine_cars }
 import ./layout { Track }
 import ./plain_search
 import ./words
@@ -25,7 +25,7 @@ test "the ticket's layouts get the ticket's verdicts" {
     ("own-3.snow.ball.room-2", "par 1"),
     ("own-2.wind.pipe-4.shell.sea.bag.tail-2-2.fish.line", "par 15"),
     ("own-2.wind.pipe-4.shell.sea.bag.tail-2.fish.line", "no way"),
-    ("own-4.box.bird.yard.wood-4.house-4.line.day.top.light", "par 27"),
+    (nine_cars, "par 27"),
   )
   expect summary(Verdict.of(layout_of(code))) == wanted
 }

@@ -1,8 +1,8 @@
 // A player wanders between two tabs and several yards, and each yard's game is held to a plain
 // model. Only what the page shows is looked at, so this doesn't depend on how games are saved.
 import random { Rng }
-import test_tabs { BrowserTab, css, wait }
-import ./driver { moves_and_par, shows_sidings, shunt, unfinished_cards, visit }
+import test_tabs { BrowserTab, wait }
+import ./driver { moves_and_par, press_card, shows_sidings, shunt, unfinished_cards, visit }
 import ./helpers { trip }
 import ./jobs { Job }
 import ./narration
@@ -109,7 +109,7 @@ fn run_errand(errand: Errand, tab: BrowserTab, edit here: Int, edit model: Model
         return
       }
 
-      tab.click(css(".ticket strong", text: model.sites[to].card))
+      press_card(tab, model.sites[to].card)
       here = to
       model.latest = to
     }

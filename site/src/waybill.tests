@@ -1,13 +1,12 @@
 import random
-import test_tabs { BrowserTab, css, open_tab, wait }
+import test_tabs { BrowserTab, css, wait }
 import ./driver {
-  clear_first_yard, drafted, enter, moves_and_par, open_builder, play_moves, says, shunt,
-  store_game, yard_name, visit,
+  clear_first_yard, drafted, enter, moves_and_par, open_builder, open_dialog, panels_and_builder,
+  play_moves, press_card, press_next_yard, says, send_off, shunt, store_game, visit, yard_name,
 }
 import ./game { Bookmark }
 import ./helpers { trip }
 import ./jobs { Job }
-import ./panels { Panel }
 
 with test_tabs
 
@@ -17,7 +16,7 @@ test "the waybill lists the train and its compounds, and leads to the next yard"
   expect tab.texts(css(".consist li")) == ["FIRE", "HOUSE", "WORK", "SHOP"]
   expect tab.is_visible("firehouse, housework, workshop")
   expect tab.is_visible("3 moves. It can't be done in fewer.") and tab.count(css(".earned")) == 3
-  tab.click(css("dialog .primary"))
+  press_next_yard(tab)
   expect yard_name(tab) == "Teatime Halt" and moves_and_par(tab) == ["0", "4"]
   expect tab.address() == "/?yard=2"
 }
@@ -50,13 +49,6 @@ test "every way to make the last move ends at the waybill, even when that opens 
   }
 }
 
-// Clears the first yard in par, but doesn't wait for the train to leave.
-fn send_off(tab: BrowserTab) {
-  for letter in ["B", "C", "A"] { enter(tab, letter) }
-
-  tab.click("Pull out")
-}
-
 fn has_waybill(tab: BrowserTab) -> Bool { tab.count(css(".waybill")) == 1 }
 
 test "the waybill waits for the builder, and takes none of its keys" {
@@ -78,7 +70,7 @@ test "a waybill that was waiting for Yards never comes if another yard is chosen
   one.click("Yards")
   clear_first_yard(other)
   expect not has_waybill(one) and one.count(css(".ticket[aria-current] .earned")) == 3
-  one.click(css(".ticket strong", text: "2. Teatime Halt"))
+  press_card(one, "2. Teatime Halt")
   expect yard_name(one) == "Teatime Halt" and moves_and_par(one)[0] == "0" and not has_waybill(one)
 }
 
@@ -103,21 +95,16 @@ fn Desk.dialog(self) -> Text? {
   if @cover is none and @is_cleared and not @is_dismissed { "Yard cleared" } else { @cover }
 }
 
-fn open_cover(tab: BrowserTab, edit desk: Desk, name: Str) {
-  if name == "Build a yard" { open_builder(tab) } else { tab.click(name) }
-  desk.cover = name
-}
-
 test "whenever a yard is cleared, its waybill has the screen only if nothing else does, and once" {
   set_time_limit(120s)
-  covers = Panel.all.map(it => Text(it.title)) + ["Build a yard"]
+  covers = panels_and_builder()
   seed = each(0..covers.size)
   (tab, other) = (visit("/?yard=1"), visit("/?yard=1"))
   for it in [tab, other] { it.set_frame_rate(2) }
 
-  var desk = Desk { is_cleared: true }, rng = random.new(seed)
+  var desk = Desk { cover: covers[seed], is_cleared: true }, rng = random.new(seed)
   send_off(tab)
-  open_cover(tab, edit desk, covers[seed])
+  open_dialog(tab, covers[seed])
   for _ in 0..30 {
     wait(4s)
     expect tab.count(css("dialog")) == if desk.dialog() is none { 0 } else { 1 }
@@ -127,7 +114,9 @@ test "whenever a yard is cleared, its waybill has the screen only if nothing els
       if desk.is_cleared { other.click("Play it again") } else { clear_first_yard(other) }
       desk = Desk { cover: desk.cover, is_cleared: not desk.is_cleared }
     } else if desk.dialog() is none {
-      open_cover(tab, edit desk, covers[rng.below(covers.size)])
+      cover = covers[rng.below(covers.size)]
+      open_dialog(tab, cover)
+      desk.cover = cover
     } else if desk.cover.take() is not none {
       if rng.chance(0.5) { tab.press("escape") } else { tab.click("Close") }
     } else {
