@@ -16,6 +16,15 @@ fn stars(tab: BrowserTab) -> List<Int> {
   counts
 }
 
+test "two tabs that play side by side each keep the other's stars" {
+  second = levels.numbered(2).puzzle
+  (one, other) = (visit("/?yard=1"), visit("/?yard=2"))
+  other.click("Hint")
+  clear_first_yard(one)
+  play_moves(other, second.start, second.solution)
+  expect (one.stored(:local, "logbook") else "").starts_with(`{"stars":{"1":3,"2":2}`)
+}
+
 test "stars that the page without a backup saves are kept, before this one's and after" {
   earlier = open_blank_tab()
   earlier.store(:local, "logbook", `{"stars":{"2":2},"delivered":["SNOWBALL"]}`)

@@ -1,12 +1,14 @@
-// Each kind of saved game that this page can't replay, met by each way into its yard.
+// Saved games that this page can't read or replay.
+import json
 import random
 import test_tabs { BrowserTab }
 import ./driver {
   choose, clear_first_yard, keep_yard, moves_and_par, open_builder, press_next_yard, shunt,
-  store_game, visit, warns, yard_name,
+  store_game, unfinished_cards, visit, warns, yard_name,
 }
 import ./game { Bookmark }
 import ./helpers { trip }
+import ./yard { Move }
 
 with test_tabs
 
@@ -126,4 +128,68 @@ test "play in another yard doesn't disturb a look in this one" {
   tab.press("b")
   shunt(other, "B", "FIRE")
   expect tab.is_visible("Pull out") and warns(tab) and not warns(other)
+}
+
+test "a saved game that's refused affects only its own yard" {
+  tab = visit("/?yard=2")
+  shunt(tab, "B", "TEA")
+  choose(tab, "1. First Coupling")
+  shunt(tab, "B", "FIRE")
+  good = tab.stored(:local, "game/1") else panic("it wasn't saved")
+  (from, to, is_listed) =
+    each((`"count":1`, `"count":3`, true), (`"code":"1"`, `"code":"2"`, true), ("]", "", false))
+  tab.store(:local, "game/1", good.replace(from, to))
+  tab.reload()
+  expect moves_and_par(tab) == ["0", "3"]
+  tab.click("Yards")
+  (first, second) =
+    ("1. First Coupling: Unfinished · 1 move", "2. Teatime Halt: Unfinished · 1 move")
+  expect unfinished_cards(tab) == if is_listed { [first, second] } else { [second] }
+  tab.press("escape")
+  choose(tab, "2. Teatime Halt")
+  expect moves_and_par(tab) == ["1", "4"]
+}
+
+// SEABOAT isn't listed, so it stands for a later compound.
+const later_game = Bookmark { code: "9", moves: [trip(1, 1), trip(0, 3)] }
+
+test "a game that needs a later compound stays saved until a move is made in its yard" {
+  tab = visit("/?yard=2")
+  store_game(tab, later_game)
+  text = tab.stored(:local, "game/9")
+  expect not warns(tab)
+  choose(tab, "9. Pier Head")
+  expect tab.stored(:local, "game/9") == text and moves_and_par(tab)[0] == "0" and warns(tab)
+  shunt(tab, "C", "no cars")
+  tab.reload()
+  tab.visit("/?yard=9")
+  expect tab.stored(:local, "game/9") == text and moves_and_par(tab)[0] == "0" and warns(tab)
+  shunt(tab, "C", "WHEEL + HORSE")
+  expect not warns(tab)
+  tab.reload()
+  expect moves_and_par(tab)[0] == "1" and not warns(tab)
+}
+
+// Saves a game in yard 1, as this page does or as the earlier one did.
+fn plant(tab: BrowserTab, moves: List<Move>, is_old: Bool) {
+  if is_old {
+    tab.store(:local, "bookmark", `{"code": "1", "moves": ` + json.encode(moves) + "}")
+  } else {
+    store_game(tab, Bookmark { moves })
+  }
+}
+
+test "saved moves are only believed if they keep the rules" {
+  (count, moves) = each((1, "1"), (3, "0"))
+  tab = visit("/")
+  plant(tab, [trip(0, count)], each(false, true))
+  tab.reload()
+  expect moves_and_par(tab) == [moves, "3"]
+}
+
+test "a saved trip that moves no car isn't counted" {
+  tab = visit("/")
+  plant(tab, [trip(0, 0)], each(false, true))
+  tab.reload()
+  expect moves_and_par(tab) == ["0", "3"] and tab.is_disabled("Undo")
 }

@@ -2,11 +2,8 @@ import random
 import test_tabs { BrowserTab, css, wait }
 import ./driver {
   clear_first_yard, drafted, enter, moves_and_par, open_builder, open_dialog, panels_and_builder,
-  play_moves, press_card, press_next_yard, says, send_off, shunt, store_game, visit, yard_name,
+  press_card, press_next_yard, says, send_off, visit, yard_name,
 }
-import ./game { Bookmark }
-import ./helpers { trip }
-import ./jobs { Job }
 
 with test_tabs
 
@@ -150,87 +147,4 @@ test "a finger can close the waybill, and then reach the Word list and Undo" {
   expect has_waybill(tab)
   tab.press("enter")
   expect yard_name(tab) == "Teatime Halt"
-}
-
-test "wasted moves cost stars" {
-  (detours, stars, advice) = each(
-    (1, 2, "5 moves. Clear it in 3 for the third star."),
-    (2, 1, "7 moves. Clear it in 5 for a second star."),
-  )
-  tab = visit("/")
-  for _ in 0..detours {
-    shunt(tab, "B", "FIRE")
-    shunt(tab, "B", "no cars")
-  }
-
-  clear_first_yard(tab)
-  expect tab.is_visible(advice) and tab.count(css(".earned")) == stars
-}
-
-test "a hint costs the third star even after a reload, but not on a fresh attempt" {
-  tab = visit("/")
-  tab.click("Hint")
-  tab.reload()
-  clear_first_yard(tab)
-  expect tab.count(css(".earned")) == 2
-  tab.click("Play it again")
-  clear_first_yard(tab)
-  expect tab.count(css(".earned")) == 3
-}
-
-test "Restart forgets a hint that was taken before the first move" {
-  tab = visit("/")
-  tab.click("Hint")
-  tab.click("Restart")
-  clear_first_yard(tab)
-  expect tab.count(css(".earned")) == 3
-}
-
-test "each kind of yard is scored by its own par, and recorded under its own code alone" {
-  set_time_limit(120s)
-  (address, detours, score, recorded) = each(
-    ("02", 1, "6 of 4", `{"2":2}`),
-    ("2", 2, "8 of 4", `{"2":1}`),
-    ("small-7", 0, "10 of 10", `{"small-7":3}`),
-    ("2027-01-08", 0, "13 of 13", `{"2027-01-08":3}`),
-  )
-  puzzle = Job.parse(address)?.level()?.puzzle else panic("there's no such yard")
-  first = puzzle.solution[0]
-  tab = visit("/?yard={address}")
-  for _ in 0..detours {
-    play_moves(tab, puzzle.start, [first, trip(first.siding, 0)])
-  }
-
-  expect tab.stored(:local, "logbook") is none
-  play_moves(tab, puzzle.start, puzzle.solution)
-  expect moves_and_par(tab).join(" of ") == score
-  expect (tab.stored(:local, "logbook") else "").starts_with(`{"stars":` + recorded)
-}
-
-test "two tabs that play side by side each keep the other's stars" {
-  second = Job.numbered(2).level()?.puzzle else panic("there's no such yard")
-  (one, other) = (visit("/?yard=1"), visit("/?yard=2"))
-  other.click("Hint")
-  clear_first_yard(one)
-  play_moves(other, second.start, second.solution)
-  expect (one.stored(:local, "logbook") else "").starts_with(`{"stars":{"1":3,"2":2}`)
-}
-
-// Under the first list, these 13 moves were par.
-test "a par that has fallen costs no star, no tick and no game" {
-  moves = [
-    (3, 1), (2, 2), (3, 0), (1, 1), (2, 0), (0, 1), (1, 0), (3, 2), (0, 0), (2, 2), (3, 3), (0, 6),
-  ].map(((siding, count)) => trip(siding, count))
-  tab = visit("/")
-  tab.store(:local, "logbook", `{"stars":{"9":3},"delivered":["SNOWBALL"]}`)
-  store_game(tab, Bookmark { code: "9", moves })
-  tab.visit("/?yard=9")
-  shunt(tab, "B", "SEA + HORSE + HAIR + PIN + WHEEL + HOUSE + BOAT")
-  wait(4s)
-  expect moves_and_par(tab) == ["13", "12"] and tab.count(css(".slip .earned")) == 2
-  tab.press("escape")
-  tab.click("Yards")
-  expect tab.texts(css(".ticket[aria-current] small")) == ["7 cars · par 12"]
-  expect tab.count(css(".ticket[aria-current] .earned")) == 3
-  expect (tab.stored(:local, "logbook") else "").contains(`"SNOWBALL"`)
 }

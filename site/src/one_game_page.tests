@@ -1,0 +1,64 @@
+// What becomes of all that the one-game page saved.
+import test_tabs { BrowserTab, css, open_blank_tab, open_tab }
+import ./driver { choose, moves_and_par, play_moves, shunt, visit, yard_name }
+import ./helpers { trip }
+import ./levels
+import ./solver
+
+with test_tabs
+
+// The page that kept one game saved these after three stars in yard 1, and a hint and TEA in
+// yard 2.
+const old_logbook = `{"stars":{"1":3},"delivered":["FIREHOUSE","HOUSEWORK","WORKSHOP"]}`
+const old_bookmark = `{"code":"2","moves":[{"siding":1,"count":1}],"was_hinted":true}`
+
+fn old_browser() -> BrowserTab {
+  tab = open_blank_tab()
+  tab.store(:local, "logbook", old_logbook)
+  tab.store(:local, "bookmark", old_bookmark)
+  tab
+}
+
+test "the game, the stars and the compounds that the earlier page saved are all kept" {
+  _ = old_browser()
+  tab = visit("/")
+  expect yard_name(tab) == "Teatime Halt" and moves_and_par(tab) == ["1", "4"]
+  choose(tab, "3. Harbor Sidings")
+  shunt(tab, "C", "BOAT + HOUSE")
+  tab.reload()
+  choose(tab, "2. Teatime Halt")
+  expect moves_and_par(tab) == ["1", "4"]
+  puzzle = levels.numbered(2).puzzle
+  after_tea = puzzle.start.after([trip(1, 1)]) else panic("refused")
+  play_moves(tab, after_tea, solver.solve(after_tea) else panic("it's jammed"))
+  expect moves_and_par(tab) == ["4", "4"] and tab.count(css(".earned")) == 2
+  kept = `{"stars":{"1":3,"2":2},"delivered":["FIREHOUSE","HOUSEWORK","WORKSHOP",`
+  expect (tab.stored(:local, "logbook") else "").starts_with(kept)
+}
+
+test "the earlier page's game is kept if a link opens another yard first, and only comes back once" {
+  _ = old_browser()
+  tab = visit("/?yard=3")
+  shunt(tab, "C", "BOAT + HOUSE")
+  tab.visit("/")
+  expect yard_name(tab) == "Harbor Sidings"
+  choose(tab, "2. Teatime Halt")
+  expect moves_and_par(tab) == ["1", "4"]
+  tab.click("Restart")
+  tab.reload()
+  expect moves_and_par(tab) == ["0", "4"]
+}
+
+test "the earlier page's game isn't let go while there's no room to move it" {
+  old_browser().set_storage_full(true)
+  tab = open_tab("/")
+  expect moves_and_par(tab) == ["1", "4"] and tab.stored(:local, "bookmark") == old_bookmark
+}
+
+test "a tab that's still on the earlier page can't replace an unfinished game" {
+  tab = visit("/?yard=2")
+  shunt(tab, "B", "TEA")
+  tab.store(:local, "bookmark", `{"code":"2","moves":[],"was_hinted":false}`)
+  tab.reload()
+  expect moves_and_par(tab) == ["1", "4"]
+}
