@@ -1,8 +1,8 @@
 import test_tabs { BrowserTab, css, open_tab }
 import ./driver {
-  add_cars, can_undo_edit, drafted, guidance, in_builder, moves_and_par, open_builder, says,
-  shows_sidings, shunt, tallies, undo_edit, unfinished_cards, verdict_of, visit, with_snowball,
-  yard_name,
+  add_cars, can_undo_edit, drafted, guidance, headings, in_builder, moves_and_par, open_builder,
+  says, shows_sidings, shunt, tallies, undo_edit, unfinished_cards, verdict_of, visit,
+  with_snowball, yard_name,
 }
 import ./helpers { nine_cars, yard_of }
 
@@ -247,7 +247,7 @@ test "a copied link gives a friend the same yard, and its name exactly as it was
   expect yard_name(friend) == name
   shunt(friend, "A", "BALL")
   friend.click("Yards")
-  expect friend.texts(css("dialog h3")) == ["Specials", "Unfinished"]
+  expect headings(friend) == ["Specials", "Unfinished"]
   expect unfinished_cards(friend) == ["{name}: Unfinished · 1 move"]
 }
 

@@ -43,6 +43,15 @@ pub fn unfinished_cards(tab: BrowserTab) -> List<Text> {
   List.filled_by(lines.size, i => "{names[i]}: {lines[i]}")
 }
 
+// Opens Yards, and gives each card under "Your yards" as its name and the line below.
+pub fn own_cards(tab: BrowserTab) -> List<Text> {
+  if tab.count(css(".panel")) == 0 { tab.click("Yards") }
+  (names, details) = (tab.texts(css(".own strong")), tab.texts(css(".own small")))
+  List.filled_by(names.size, i => "{names[i]}: {details[i]}")
+}
+
+pub fn headings(tab: BrowserTab) -> List<Text> { tab.texts(css("dialog h3")) }
+
 // Puts a game in the browser as another tab would have, though the page may not hear of it.
 pub fn store_game(tab: BrowserTab, bookmark: Bookmark, is_heard: Bool = true) {
   entry = `{"bookmark":` + json.encode(bookmark) + `,"is_unfinished":true,"turn":1}`
@@ -163,13 +172,17 @@ pub fn with_snowball() -> BrowserTab {
   tab
 }
 
+pub fn play_as(tab: BrowserTab, name: Str) {
+  tab.type("Name", name)
+  tab.click("Play")
+}
+
 // Builds a yard from its link and plays it under this name, which gives it a card.
 pub fn keep_yard(tab: BrowserTab, code: Str, name: Str) {
   tab.visit("/?yard={code}")
   open_builder(tab)
   tab.click("Copy this yard")
-  tab.type("Name", name)
-  tab.click("Play")
+  play_as(tab, name)
 }
 
 // Whether the page says that the yard's saved game couldn't be opened.

@@ -1,8 +1,8 @@
 // Each yard's game, as it's kept through reloads, tabs and visits to other yards.
 import test_tabs { css }
 import ./driver {
-  choose, clear_first_yard, moves_and_par, press_next_yard, says, shunt, store_game, tallies,
-  unfinished_cards, visit, yard_name,
+  choose, clear_first_yard, headings, moves_and_par, press_next_yard, says, shunt, store_game,
+  tallies, unfinished_cards, visit, yard_name,
 }
 import ./game { Bookmark }
 import ./helpers { trip }
@@ -28,7 +28,7 @@ test "a yard keeps its game, and its Undo, while another is played" {
   tab.click("Yards")
   expect unfinished_cards(tab)
     == ["2. Teatime Halt: Unfinished · 1 move", "3. Harbor Sidings: Unfinished · 1 move"]
-  expect tab.texts(css("dialog h3")) == ["Specials"]
+  expect headings(tab) == ["Specials"]
   tab.press("escape")
   choose(tab, "2. Teatime Halt")
   expect moves_and_par(tab) == ["1", "4"] and says(tab).starts_with("The engine has TEA,")

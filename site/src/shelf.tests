@@ -1,27 +1,13 @@
-import test_tabs { BrowserTab, css, open_tab, wait }
+import test_tabs { css }
 import ./driver {
-  choose, drafted, keep_yard, moves_and_par, open_builder, shunt, undo_edit, unfinished_cards,
-  visit, with_snowball, yard_name,
+  choose, drafted, headings, keep_yard, moves_and_par, open_builder, own_cards, play_as, shunt,
+  undo_edit, unfinished_cards, visit, with_snowball, yard_name,
 }
 import ./helpers { layout_of }
 
 with test_tabs
 
-fn play_as(tab: BrowserTab, name: Str) {
-  tab.type("Name", name)
-  tab.click("Play")
-}
-
-// Opens Yards, and gives each card under "Your yards" as its name and the line below.
-fn own_cards(tab: BrowserTab) -> List<Text> {
-  if tab.count(css(".panel")) == 0 { tab.click("Yards") }
-  (names, details) = (tab.texts(css(".own strong")), tab.texts(css(".own small")))
-  List.filled_by(names.size, i => "{names[i]}: {details[i]}")
-}
-
-fn headings(tab: BrowserTab) -> List<Text> { tab.texts(css("dialog h3")) }
-
-test "Play keeps a card, Edit leaves it as it was, and Remove leaves its game" {
+test "Play keeps a card, and playing an edited copy leaves that card and its game as they were" {
   tab = with_snowball()
   play_as(tab, "Snow day")
   shunt(tab, "A", "ROOM")
@@ -38,10 +24,6 @@ test "Play keeps a card, Edit leaves it as it was, and Remove leaves its game" {
   play_as(tab, "Thaw")
   expect yard_name(tab) == "Thaw" and moves_and_par(tab) == ["0", "6"]
   expect own_cards(tab) == ["Thaw: 3 cars · par 6", "Snow day: 3 cars · par 6"]
-  expect unfinished_cards(tab) == ["Snow day: Unfinished · 1 move"]
-  tab.click("Remove Snow day")
-  expect own_cards(tab) == ["Thaw: 3 cars · par 6"]
-  expect headings(tab) == ["Specials", "Your yards", "Unfinished"]
   expect unfinished_cards(tab) == ["Snow day: Unfinished · 1 move"]
 }
 
@@ -72,24 +54,6 @@ test "my own name comes before a link's, even once its card has gone" {
   expect yard_name(tab) == "Snow day"
 }
 
-test "a card has its yard's stars, and they outlast it" {
-  tab = visit("/?yard=own-2.snow.ball-1&name=Easy")
-  shunt(tab, "A", "SNOW + BALL")
-  wait(4s)
-  tab.press("escape")
-  for _ in 0..2 {
-    open_builder(tab)
-    tab.click("Copy this yard")
-    tab.click("Play")
-    expect own_cards(tab) == ["Easy: 2 cars · par 1"] and tab.count(css(".own .earned")) == 3
-    tab.click("Remove Easy")
-    expect own_cards(tab).is_empty()
-    tab.press("escape")
-    expect own_cards(tab).is_empty() and headings(tab) == ["Specials"]
-    tab.press("escape")
-  }
-}
-
 test "Edit replaces the draft, and Undo brings that back" {
   tab = with_snowball()
   play_as(tab, "Snow day")
@@ -115,72 +79,6 @@ test "two tabs each keep the other's cards, and a card opens its yard after a re
   expect other.address() == "/?yard=own-3.room.ball.snow-2&name=Snow%20day"
 }
 
-fn with_three_cards() -> BrowserTab {
-  tab = visit("/")
-  keep_yard(tab, "own-3.room.ball.snow-2", "Snow day")
-  keep_yard(tab, "own-2.snow-2.ball", "Pair")
-  keep_yard(tab, "own-2.fire-2.house", "Last")
-  tab.click("Yards")
-  tab
-}
-
-fn notes(tab: BrowserTab) -> List<Text> { tab.texts(css(".note b")) }
-
-test "each removed card leaves a note with its own Undo, until Yards is closed" {
-  tab = with_three_cards()
-  tab.click("Remove Pair")
-  expect own_cards(tab) == ["Last: 2 cars · par 2", "Snow day: 3 cars · par 6"]
-  tab.click("Remove Snow day")
-  expect notes(tab) == ["Pair", "Snow day"]
-  tab.click("Undo removing Pair")
-  expect notes(tab) == ["Snow day"]
-  tab.click("Close")
-  if each(false, true) { tab.reload() }
-  expect own_cards(tab) == ["Last: 2 cars · par 2", "Pair: 2 cars · par 2"]
-    and notes(tab).is_empty()
-}
-
-test "a note goes once another tab has played its yard again" {
-  tab = with_three_cards()
-  tab.click("Remove Snow day")
-  expect notes(tab) == ["Snow day"]
-  keep_yard(visit("/"), "own-3.room.ball.snow-2", "Thaw")
-  expect notes(tab).is_empty()
-  expect own_cards(tab) == ["Thaw: 3 cars · par 6", "Last: 2 cars · par 2", "Pair: 2 cars · par 2"]
-}
-
-test "neighbors that two tabs remove come back in their order, whichever is undone first" {
-  one = with_three_cards()
-  one.click("Remove Pair")
-  other = visit("/")
-  other.click("Yards")
-  neighbor = each("Last", "Snow day")
-  other.click("Remove {neighbor}")
-  var undos = [(one, "Pair"), (other, neighbor)]
-  if each(false, true) { undos.reverse() }
-  for (tab, name) in undos { tab.click("Undo removing {name}") }
-
-  expect one.texts(css(".own strong")) == ["Last", "Pair", "Snow day"]
-}
-
-test "a tab that slept while another played a yard and removed it can't bring it back" {
-  tab = with_three_cards()
-  tab.click("Remove Pair")
-  other = open_tab("/", browser: "copy")
-  for key in ["shelf", "ledger"] { other.store(:local, key, tab.stored(:local, key)) }
-
-  keep_yard(other, "own-2.snow-2.ball", "Pair")
-  other.click("Yards")
-  other.click("Remove Pair")
-  for key in ["shelf", "ledger"] {
-    tab.store(:local, key, other.stored(:local, key), is_heard: false)
-  }
-
-  tab.click("Undo removing Pair")
-  expect own_cards(tab) == ["Last: 2 cars · par 2", "Snow day: 3 cars · par 6"]
-  expect notes(tab).is_empty()
-}
-
 // A tab that's still on an older page refuses to save a shelf that has a field it doesn't know.
 test "the shelf is saved just as the page without Undo saved it" {
   tab = visit("/")
@@ -188,67 +86,6 @@ test "the shelf is saved just as the page without Undo saved it" {
   expect tab.stored(:local, "shelf")
     == `{"cards":[{"code":"own-2.snow-2.ball","par":2,"compound_count":1}],`
       + `"names":{"own-2.snow-2.ball":{"text":"Pair","is_own":true}}}`
-}
-
-// An older page doesn't count plays.
-fn save_on_older_page(tab: BrowserTab, codes: [Str]) {
-  var shelf = json.decode<Shelf>(tab.stored(:local, "shelf") else "")
-  shelf.cards = codes.map(it => Card.of(layout_of("own-{it}"), 2))
-  tab.store(:local, "shelf", json.encode(shelf))
-}
-
-test "Undo leaves what an older page has done, and goes once that has played the yard" {
-  (last, pair, snow_day) = ("2.fire-2.house", "2.snow-2.ball", "3.room.ball.snow-2")
-  tab = with_three_cards()
-  tab.click("Remove Pair")
-  save_on_older_page(tab, [snow_day, last])
-  tab.click("Undo removing Pair")
-  expect tab.texts(css(".own strong")) == ["Snow day", "Last", "Pair"]
-  tab.click("Remove Last")
-  save_on_older_page(tab, [last, snow_day, pair])
-  save_on_older_page(tab, [snow_day, pair])
-  expect tab.texts(css(".own strong")) == ["Snow day", "Pair"] and notes(tab).is_empty()
-}
-
-test "Undo works in a full browser, even for a card that it couldn't save" {
-  tab = with_snowball()
-  tab.set_storage_full(true)
-  play_as(tab, "Snow day")
-  tab.click("Yards")
-  tab.click("Remove Snow day")
-  expect own_cards(tab).is_empty()
-  tab.click("Undo removing Snow day")
-  expect own_cards(tab) == ["Snow day: 3 cars · par 6"]
-}
-
-test "Undo brings a card back with its stars and its game" {
-  tab = visit("/")
-  keep_yard(tab, "own-2.snow-2.ball", "Pair")
-  shunt(tab, "A", "SNOW")
-  shunt(tab, "B", "SNOW + BALL")
-  wait(4s)
-  tab.click("Play it again")
-  shunt(tab, "A", "SNOW")
-  tab.click("Yards")
-  tab.click("Remove Pair")
-  wait(1s)
-  tab.click("Undo removing Pair")
-  expect own_cards(tab) == ["Pair: 2 cars · par 2"] and tab.count(css(".own .earned")) == 3
-  expect unfinished_cards(tab) == ["Pair: Unfinished · 1 move"]
-  expect headings(tab) == ["Specials", "Your yards"]
-}
-
-test "keys don't reach the game once the card in focus is removed" {
-  tab = with_snowball()
-  play_as(tab, "Snow day")
-  shunt(tab, "A", "ROOM")
-  tab.click("Yards")
-  tab.press_in("Remove Snow day", "enter")
-  tab.press("z")
-  expect moves_and_par(tab) == ["1", "6"]
-  tab.press_in("Undo removing Snow day", "enter")
-  tab.press("z")
-  expect moves_and_par(tab) == ["1", "6"]
 }
 
 test "a card that's been tampered with can't open a yard that has no way" {

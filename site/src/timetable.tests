@@ -1,7 +1,7 @@
 import test_tabs { css, open_blank_tab, open_tab, wait }
 import ./driver {
-  choose, clear_first_yard, moves_and_par, press_card, shunt, store_game, tallies, unfinished_cards,
-  visit, yard_name,
+  choose, clear_first_yard, headings, moves_and_par, press_card, shunt, store_game, tallies,
+  unfinished_cards, visit, yard_name,
 }
 import ./game { Bookmark }
 
@@ -67,7 +67,7 @@ test "unfinished yards with no card of their own get one, the latest played firs
   tab.visit("/?yard=medium-42")
   shunt(tab, "C", "no cars")
   tab.click("Yards")
-  expect tab.texts(css("dialog h3")) == ["Specials", "Unfinished"]
+  expect headings(tab) == ["Specials", "Unfinished"]
   expect unfinished_cards(tab) == [daily, "Small yard no. 7: Unfinished · 1 move"]
   press_card(tab, "Small yard no. 7")
   expect tab.address() == "/?yard=small-7" and moves_and_par(tab) == ["1", "10"]
