@@ -124,7 +124,7 @@ test "Undo after Restart brings back the game and its hint mark" {
   expect tab.is_visible("Yard cleared!") and tab.count(css(".earned")) == 2
 }
 
-test "a look, an Undo of a push, or a second Restart doesn't end the offer" {
+test "a Restart can still be undone after a look, an Undo of a push, or a second Restart" {
   tab = visit("/")
   shunt(tab, "B", "FIRE")
   tab.click("Restart")
@@ -135,7 +135,7 @@ test "a look, an Undo of a push, or a second Restart doesn't end the offer" {
   expect moves_and_par(tab) == ["1", "3"] and says(tab).starts_with("The engine has FIRE,")
 }
 
-test "the next move ends the offer, and the new game has no hint mark" {
+test "a Restart can't be undone after the next move, and the new game has no hint mark" {
   tab = visit("/")
   tab.click("Hint")
   shunt(tab, "B", "FIRE")
@@ -147,7 +147,7 @@ test "the next move ends the offer, and the new game has no hint mark" {
   expect moves_and_par(tab) == ["3", "3"] and tab.count(css(".earned")) == 3
 }
 
-test "a hint ends the offer too, even in another tab" {
+test "a Restart can't be undone after a hint, even one in another tab" {
   (one, other) = (visit("/"), visit("/"))
   shunt(one, "B", "FIRE")
   one.click("Restart")

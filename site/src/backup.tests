@@ -25,9 +25,9 @@ test "two tabs that play side by side each keep the other's stars" {
   expect (one.stored(:local, "logbook") else "").starts_with(`{"stars":{"1":3,"2":2}`)
 }
 
-test "stars that the page without a backup saves are kept, before this one's and after" {
-  earlier = open_blank_tab()
-  earlier.store(:local, "logbook", `{"stars":{"2":2},"delivered":["SNOWBALL"]}`)
+test "stars that the pre-backup page saves are kept, whether they come before this page's or after" {
+  blank = open_blank_tab()
+  blank.store(:local, "logbook", `{"stars":{"2":2},"delivered":["SNOWBALL"]}`)
   tab = visit("/")
   clear_first_yard(tab)
   tab.store(
@@ -57,9 +57,9 @@ test "a full browser says so, and the stars that it refused are saved with the n
 }
 
 test "a backup that can't be made is no reason to warn, or to ask before leaving" {
-  earlier = open_blank_tab()
-  earlier.store(:local, "logbook", `{"stars":{"2":2},"delivered":[]}`)
-  earlier.set_storage_full(true)
+  blank = open_blank_tab()
+  blank.store(:local, "logbook", `{"stars":{"2":2},"delivered":[]}`)
+  blank.set_storage_full(true)
   tab = open_tab("/")
   expect not tab.has_text(css("body"), "couldn't be saved on this device")
   tab.reload()
@@ -80,7 +80,7 @@ test "the files that two tabs saved at once become one, and a later version's is
   expect stars(tab) == [3, 2, 3]
 }
 
-type Happening = cleared | cleared_on_older_page | reloaded | killed
+type Happening = cleared | cleared_on_pre_backup_page | reloaded | killed
 
 // What a player would expect to see.
 data Earned { stars: List<Int> = [0, 0, 0], ticks: Set<Text> = Set() }
@@ -104,8 +104,8 @@ fn clear(tab: BrowserTab, place: Int, is_hinted: Bool) {
   tab.click("Play it again")
 }
 
-// That page knows only this one key, and adds to whatever it finds there.
-fn clear_on_older_page(tab: BrowserTab, place: Int, count: Stars) {
+// The pre-backup page knows only this one key, and adds to whatever it finds there.
+fn clear_on_pre_backup_page(tab: BrowserTab, place: Int, count: Stars) {
   var log = json.decode<Logbook>(tab.stored(:local, "logbook") else "\{}")
   log.stars["{place + 1}"] = max(log.best("{place + 1}"), count)
   for compound in freight[place] { log.delivered.add(compound) }
@@ -135,7 +135,7 @@ fn two_tabs() -> List<BrowserTab> {
   tabs
 }
 
-test "whichever page earned them, and whenever the browser is killed, all stars and ticks stay" {
+test "all stars and ticks stay, whichever page earned them and whenever the browser is killed" {
   set_time_limit(120s)
   var tabs = two_tabs(), earned = Earned {}, rng = random.new(each(0..4))
   var history: List<Map<Text, Text?>> = [texts_in(tabs[0])]
@@ -146,8 +146,8 @@ test "whichever page earned them, and whenever the browser is killed, all stars 
         clear(tabs[driven], place, count < 3)
         earned.add(place, max(count, 2))
       }
-      :cleared_on_older_page => {
-        clear_on_older_page(tabs[driven], place, Stars(count))
+      :cleared_on_pre_backup_page => {
+        clear_on_pre_backup_page(tabs[driven], place, Stars(count))
         earned.add(place, count)
       }
       :reloaded => tabs[driven].reload()

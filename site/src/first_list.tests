@@ -2,7 +2,7 @@ import codec
 import sha256
 
 // A new compound belongs in compounds.txt alone.
-test "the first list is just as it was" {
+test "the first list keeps its 424 compounds, and its very text" {
   expect compounds.size == 424
   expect codec.hex(sha256.sha256(source))[..16] == "2b511d1def54368e"
 }
@@ -12,7 +12,7 @@ test "every compound of the first list still couples" {
   for compound in compounds { expect words.couples(compound.front, compound.back) }
 }
 
-test "nine compounds have come since, and no words" {
+test "today's list is the first list with nine more compounds, and has 102 words" {
   later = words.compounds.filter(it => not couples(it.front, it.back))
   expect later.map(it => "{it.front}+{it.back}") == [
     "BACK+ROAD", "HEAD+WORK", "STONE+FISH", "STONE+FLY", "STONE+WALL", "STONE+WORK", "TOWN+HOME",

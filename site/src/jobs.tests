@@ -5,7 +5,7 @@ import ./helpers { yard_of }
 // People have shared these links, and saved moves and stars under them. If this fails, then a
 // change to the generator, the first list, the search or Stet's random numbers has sent them to
 // other yards. A separate search, written in another language, gave the pars.
-test "a link leads to the yard that it has always led to" {
+test "a daily or made-to-order link leads to the yard that it has always led to" {
   (code, par, layout) = each(
     ("small-0", 10, "yard boat | wheel _ _ | house water"),
     ("small-7", 10, "tail _ | gate _ | coat side way"),
@@ -25,7 +25,7 @@ test "a link leads to the yard that it has always led to" {
   expect puzzle.start == yard_of(layout) and puzzle.par() == par
 }
 
-test "so does a link to a numbered yard, or to a day long past" {
+test "a link to a numbered yard, or to a day long past, leads to the yard that it always has" {
   (code, layout) = each(
     ("1", "work shop _ | fire _ | house _"),
     ("2", "cup walk | tea cake | _"),
@@ -91,7 +91,7 @@ test "a job's code reads back as that job" {
   expect job.code() == code and job.level() is not none
 }
 
-test "anything else isn't a job" {
+test "a code with no such number, size, seed or date isn't a job" {
   expect Job.parse(each("", "0", "13", "-1", "huge-4", "small--4", "small-100000", "2027-02-30"))
     is none
 }

@@ -4,7 +4,7 @@ fn all_levels() -> List<Level> { List.filled_by(count, i => numbered(i + 1)) }
 
 // A separate search, written in another language, gave these pars. Pier Head's was 13 until
 // WHEELHORSE joined the list.
-test "the levels get steadily harder" {
+test "the numbered yards have their known pars, and none is lower than the one before" {
   expect all_levels().map(it => it.puzzle.par()) == [3, 4, 6, 8, 9, 10, 11, 12, 12, 15, 17, 20]
 }
 

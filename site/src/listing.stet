@@ -3,8 +3,8 @@
 import json { Json }
 import ./shelf { Card, Shelf }
 
-// What tabs have to share about the shelf for Undo. It's saved apart from the shelf, since an older
-// page's tab won't save a value that has a field it doesn't know.
+// What tabs have to share about the shelf for Undo. It's saved apart from the shelf, since a tab on
+// the pre-backup page won't save a value that has a field it doesn't know.
 pub data Ledger {
   // How often Play has kept each yard, so that even a tab that slept through one can tell.
   plays: Map<Text, Int> = Map(),

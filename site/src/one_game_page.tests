@@ -7,20 +7,19 @@ import ./solver
 
 with test_tabs
 
-// The page that kept one game saved these after three stars in yard 1, and a hint and TEA in
-// yard 2.
-const old_logbook = `{"stars":{"1":3},"delivered":["FIREHOUSE","HOUSEWORK","WORKSHOP"]}`
-const old_bookmark = `{"code":"2","moves":[{"siding":1,"count":1}],"was_hinted":true}`
+// It saved these after three stars in yard 1, and a hint and TEA in yard 2.
+const its_logbook = `{"stars":{"1":3},"delivered":["FIREHOUSE","HOUSEWORK","WORKSHOP"]}`
+const its_bookmark = `{"code":"2","moves":[{"siding":1,"count":1}],"was_hinted":true}`
 
-fn old_browser() -> BrowserTab {
+fn after_one_game_page() -> BrowserTab {
   tab = open_blank_tab()
-  tab.store(:local, "logbook", old_logbook)
-  tab.store(:local, "bookmark", old_bookmark)
+  tab.store(:local, "logbook", its_logbook)
+  tab.store(:local, "bookmark", its_bookmark)
   tab
 }
 
-test "the game, the stars and the compounds that the earlier page saved are all kept" {
-  _ = old_browser()
+test "the game, the stars and the compounds that the one-game page saved are all kept" {
+  _ = after_one_game_page()
   tab = visit("/")
   expect yard_name(tab) == "Teatime Halt" and moves_and_par(tab) == ["1", "4"]
   choose(tab, "3. Harbor Sidings")
@@ -36,8 +35,8 @@ test "the game, the stars and the compounds that the earlier page saved are all 
   expect (tab.stored(:local, "logbook") else "").starts_with(kept)
 }
 
-test "the earlier page's game is kept if a link opens another yard first, and only comes back once" {
-  _ = old_browser()
+test "the one-game page's game is kept if a link opens another yard first, and comes back once" {
+  _ = after_one_game_page()
   tab = visit("/?yard=3")
   shunt(tab, "C", "BOAT + HOUSE")
   tab.visit("/")
@@ -49,13 +48,13 @@ test "the earlier page's game is kept if a link opens another yard first, and on
   expect moves_and_par(tab) == ["0", "4"]
 }
 
-test "the earlier page's game isn't let go while there's no room to move it" {
-  old_browser().set_storage_full(true)
+test "the one-game page's game isn't let go while there's no room to move it" {
+  after_one_game_page().set_storage_full(true)
   tab = open_tab("/")
-  expect moves_and_par(tab) == ["1", "4"] and tab.stored(:local, "bookmark") == old_bookmark
+  expect moves_and_par(tab) == ["1", "4"] and tab.stored(:local, "bookmark") == its_bookmark
 }
 
-test "a tab that's still on the earlier page can't replace an unfinished game" {
+test "a tab that's still on the one-game page can't replace an unfinished game" {
   tab = visit("/?yard=2")
   shunt(tab, "B", "TEA")
   tab.store(:local, "bookmark", `{"code":"2","moves":[],"was_hinted":false}`)

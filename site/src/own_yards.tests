@@ -82,7 +82,7 @@ test "a link in capitals is the same yard, with the same game, which is listed w
   expect unfinished_cards(tab).is_empty()
 }
 
-test "a yard that's cleared at once took one move, and not one moves" {
+test "the waybill of a yard that's cleared at once says 1 move, in the singular" {
   tab = visit("/?yard=own-3.snow.ball.room-2")
   shunt_all(tab, [("A", "SNOW + BALL + ROOM")])
   expect tab.is_visible("1 move. It can't be done in fewer.")
@@ -148,7 +148,7 @@ test "a link's name stays with its yard, however that's reached afterward" {
   expect tab.texts(css(".slip small")) == ["Snow day"]
 }
 
-test "another link renames the yard and keeps its game, and a long name is cut to 30 characters" {
+test "a later link renames a yard and keeps its game, and a long name is cut to 30 characters" {
   tab = visit("{ball_snow}&name=Snow")
   shunt(tab, "A", "BALL")
   tab.visit("{ball_snow}&name={"%F0%9F%9A%82".repeat(29)}abc")

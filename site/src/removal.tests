@@ -49,7 +49,7 @@ test "Remove leaves a yard's game, which gets a card under Unfinished at once" {
   expect unfinished_cards(tab) == ["Snow day: Unfinished · 1 move"]
 }
 
-test "a card has its yard's stars, and they outlast it" {
+test "a card has its yard's stars, and they outlast its removal" {
   tab = visit("/?yard=own-2.snow.ball-1&name=Easy")
   shunt(tab, "A", "SNOW + BALL")
   wait(4s)
@@ -125,27 +125,27 @@ test "a tab that slept while another played a yard and removed it can't bring it
   expect notes(tab).is_empty()
 }
 
-// An older page doesn't count plays.
-fn save_on_older_page(tab: BrowserTab, layouts: [Str]) {
+// The pre-backup page has no ledger, and so doesn't count plays.
+fn save_on_pre_backup_page(tab: BrowserTab, layouts: [Str]) {
   var shelf = json.decode<Shelf>(tab.stored(:local, "shelf") else "")
   shelf.cards = layouts.map(it => Card.of(layout_of("own-{it}"), 2))
   tab.store(:local, "shelf", json.encode(shelf))
 }
 
-test "Undo leaves what an older page has done, and goes once that has played the yard" {
+test "Undo leaves what the pre-backup page has done, and goes once that has played the yard" {
   (last, pair, snow_day) = ("2.fire-2.house", "2.snow-2.ball", "3.room.ball.snow-2")
   tab = with_three_cards()
   tab.click("Remove Pair")
-  save_on_older_page(tab, [snow_day, last])
+  save_on_pre_backup_page(tab, [snow_day, last])
   tab.click("Undo removing Pair")
   expect tab.texts(css(".own strong")) == ["Snow day", "Last", "Pair"]
   tab.click("Remove Last")
-  save_on_older_page(tab, [last, snow_day, pair])
-  save_on_older_page(tab, [snow_day, pair])
+  save_on_pre_backup_page(tab, [last, snow_day, pair])
+  save_on_pre_backup_page(tab, [snow_day, pair])
   expect tab.texts(css(".own strong")) == ["Snow day", "Pair"] and notes(tab).is_empty()
 }
 
-test "Undo works in a full browser, even for a card that it couldn't save" {
+test "Remove can be undone in a full browser, even for a card that it couldn't save" {
   tab = with_snowball()
   tab.set_storage_full(true)
   play_as(tab, "Snow day")

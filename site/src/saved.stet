@@ -29,7 +29,7 @@ live latest_slot = storage.slot("latest", "1", shows_notice: false)
 live turn_slot = storage.slot("turn", 0, shows_notice: false)
 live tab_slot = storage.slot("yard", "", area: :session, shows_notice: false)
 
-// An earlier version of the page kept its one game here.
+// The one-game page kept its game here.
 live old_slot = storage.slot("bookmark", Bookmark {})
 
 pub live is_muted = @muted_slot.value
@@ -56,7 +56,7 @@ task catch_up {
   }
 }
 
-// An older page knows only the slot, so what it saves there is backed up too.
+// The pre-backup page knows only the slot, so what it saves there is backed up too.
 task back_up {
   restart on @logbook_slot.value
 
@@ -166,7 +166,7 @@ fn write(job: Job, latest: Bookmark, is_unfinished: Bool) -> Bool {
   false
 }
 
-// The earlier version's game moves to its yard's key, unless that yard has an unfinished game now.
+// The one-game page's game moves to its yard's key, unless that yard has an unfinished game now.
 // Any game that can't be replayed is taken to be unfinished.
 pub fn adopt_old_game() {
   old_bookmark = copy @old_slot.found else return

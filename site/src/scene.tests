@@ -66,7 +66,7 @@ test "through every level, nothing jumps between runs and nothing runs into anyt
   expect_smooth(runs, Plan(game.settled, each(Shape.wide, Shape.upright)))
 }
 
-test "nor does anything jump or collide on random trips, whether they move cars or only look" {
+test "nothing jumps or collides on random trips, whether they move cars or only look" {
   number = each(1..=levels.count)
   var game = Game.of(:numbered(number)) else panic("there's no such yard")
   var rng = random.new(number), runs = List<Run>()

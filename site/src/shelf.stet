@@ -22,7 +22,7 @@ pub data Name { text: Text, is_own: Bool }
 Name is Json
 
 // A search can take a second, so a card under "Your yards" keeps the par that was found.
-// `compound_count` is how many compounds its cars made then. Cards from the first list have none.
+// `compound_count` is how many compounds its cars made then. The first-list page didn't save that.
 pub data Card { code: Text, par: Int, compound_count: Int? = none }
 Card is Json
 

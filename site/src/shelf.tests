@@ -79,8 +79,8 @@ test "two tabs each keep the other's cards, and a card opens its yard after a re
   expect other.address() == "/?yard=own-3.room.ball.snow-2&name=Snow%20day"
 }
 
-// A tab that's still on an older page refuses to save a shelf that has a field it doesn't know.
-test "the shelf is saved just as the page without Undo saved it" {
+// A tab that's still on that page refuses to save a shelf that has a field it doesn't know.
+test "the shelf is saved just as the pre-backup page saved it" {
   tab = visit("/")
   keep_yard(tab, "own-2.snow-2.ball", "Pair")
   expect tab.stored(:local, "shelf")
@@ -97,7 +97,7 @@ test "a card that's been tampered with can't open a yard that has no way" {
   expect yard_name(tab) == "First Coupling"
 }
 
-// This is how the page saved them under the first list, when WHEEL + HORSE didn't couple.
+// This is how the first-list page saved its cards, when WHEEL + HORSE didn't couple.
 const first_list_shelf = `{"cards":[{"code":"own-2.fly-2.house.play-3.wheel.horse","par":10},`
   + `{"code":"own-3.room.ball.snow-2","par":6},{"code":"own-2.town.home-1","par":4}],`
   + `"names":{"own-2.town.home-1":{"text":"Home","is_own":true}}}`
@@ -108,7 +108,7 @@ const todays_cards: List<Text> = [
   "Home: 2 cars · par 1",
 ]
 
-test "a card from before the list grew shows today's par, even if the browser is full" {
+test "a card that the first-list page saved shows today's par, even if the browser is full" {
   tab = visit("/")
   tab.store(:local, "shelf", first_list_shelf)
   tab.set_storage_full(each(false, true))
@@ -118,7 +118,7 @@ test "a card from before the list grew shows today's par, even if the browser is
   expect moves_and_par(tab) == ["0", "1"]
 }
 
-test "so does a card that an older page saves while Yards is open in two tabs" {
+test "a card that the first-list page saves while Yards is open in two tabs shows today's par" {
   (one, other) = (visit("/"), visit("/"))
   expect own_cards(one).is_empty() and own_cards(other).is_empty()
   one.store(:local, "shelf", first_list_shelf)

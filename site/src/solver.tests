@@ -51,7 +51,7 @@ fn small_yard(seed: Int) -> Yard {
   yard_of(places.join(" "))
 }
 
-test "it finds as short a way as a plain search does, or agrees that there's none" (seed: Int) {
+test "the solver's way is as short as a plain search's, or both find none" (seed: Int) {
   start = small_yard(seed)
   found = solve(start)
   expect found?.size == fewest_moves(start)
@@ -77,7 +77,7 @@ fn yard_with(cars: Int, sidings: Int, seed: Int) -> Yard {
   yard_of(tracks.map(it => it.join(" ")).join("|"))
 }
 
-test "it agrees with a plain search on up to eight cars and four sidings" {
+test "the solver agrees with a plain search on up to eight cars and four sidings" {
   set_time_limit(120s)
   start = yard_with(each(4..=8), each(2..=4), each(0..12))
   found = solve(start)
@@ -85,7 +85,7 @@ test "it agrees with a plain search on up to eight cars and four sidings" {
   if found is some(moves) { expect start.is_cleared_by(moves) }
 }
 
-test "it goes on from a train that's already coupled" {
+test "the solver goes on from a train that's already coupled" {
   midway = yard_of("fire | work | shop | _").after([trip(0, 1)]) else panic("refused")
   expect solve(midway) == [trip(1, 2), trip(2, 3)]
 }
@@ -95,13 +95,13 @@ test "there's no way if the words make no train, or if there's no room to sort t
   expect solve(yard_of("shop work fire | camp")) is none
 }
 
-test "it gives up when its budget is spent" {
+test "the solver gives up when its budget is spent" {
   start = yard_of("shop work fire | _ _ | _")
   expect solve(start) is not none and solve(start, budget: 5) is none
 }
 
 // A search in another language found this among the hardest, at 650,000 positions.
-test "with no budget, it goes on for as long as nine cars take" {
+test "with no budget, the solver goes on for as long as nine cars take" {
   set_time_limit(120s)
   start = yard_of("pipe fish bag paper | cake work _ | way _ | walk fly")
   found = solve(start) else panic("no way was found")

@@ -41,7 +41,7 @@ pub view Timetable(on.choose: Job, on.build) {
     @unfinished = saved.unfinished()
   }
 
-  // A tab that still has an older page open may add a card at any time.
+  // A tab that's still on the first-list page may add a card at any time.
   task keep_pars_true {
     restart on saved.own_yards.cards
 

@@ -7,7 +7,7 @@ import ./game { Bookmark }
 
 with test_tabs
 
-test "a ticket has its yard's size, its par and the best stars so far" {
+test "a card has its yard's size, its par and the best stars so far" {
   tab = visit("/")
   clear_first_yard(tab)
   tab.click("Play it again")

@@ -32,7 +32,7 @@ type Errand =
   | open_no_yard
   | follow_bad_link
   | reload
-  | meet_earlier_pages_game
+  | meet_one_game_pages_game
   | look
   | undo_push
   | restart_push
@@ -56,7 +56,7 @@ fn run_errand(errand: Errand, tab: BrowserTab) {
     :open_no_yard => tab.visit("/")
     :follow_bad_link => tab.visit("/?yard=99")
     :reload => tab.reload()
-    :meet_earlier_pages_game => {
+    :meet_one_game_pages_game => {
       tab.store(:local, "bookmark", `{"code":"2","moves":[{"siding":1,"count":1}]}`)
       tab.reload()
     }
@@ -90,7 +90,7 @@ test "whatever keeps a game from being replayed, it stays as it is until the yar
   for tab in tabs { expect tab.is_enabled("Restart") and not warns(tab) }
 }
 
-test "Play in the builder leaves such a game too" {
+test "Play in the builder leaves a game that can't be replayed as it is, and warns" {
   code = "own-2.snow-2.ball"
   tab = visit("/")
   keep_yard(tab, code, "Pair")
@@ -102,7 +102,7 @@ test "Play in the builder leaves such a game too" {
   expect tab.stored(:local, "game/{code}") == text and yard_name(tab) == "Pair" and warns(tab)
 }
 
-test "the earlier page's one game is moved to its yard, even if it can't be replayed" {
+test "the one-game page's game is moved to its yard, even if it can't be replayed" {
   moves = `"moves":[{"siding":0,"count":2}]`
   tab = visit("/")
   tab.store(:local, "bookmark", `{"code":"2",` + moves + "}")
@@ -110,7 +110,7 @@ test "the earlier page's one game is moved to its yard, even if it can't be repl
   expect (tab.stored(:local, "game/2") else "").contains(moves) and warns(tab)
 }
 
-test "a tab in the yard warns for just as long as such a game is saved, even if it slept" {
+test "a tab warns for just as long as its yard's game can't be replayed, even if it slept" {
   is_heard = each(true, false)
   tab = visit("/?yard=2")
   for is_warned in [true, false] {
@@ -122,7 +122,7 @@ test "a tab in the yard warns for just as long as such a game is saved, even if 
   }
 }
 
-test "play in another yard doesn't disturb a look in this one" {
+test "play in another yard doesn't disturb a look in one whose game can't be replayed" {
   (tab, other) = (visit("/?yard=2"), visit("/?yard=1"))
   tab.store(:local, "game/2", unopenable[0])
   tab.press("b")
@@ -170,9 +170,9 @@ test "a game that needs a later compound stays saved until a move is made in its
   expect moves_and_par(tab)[0] == "1" and not warns(tab)
 }
 
-// Saves a game in yard 1, as this page does or as the earlier one did.
-fn plant(tab: BrowserTab, moves: List<Move>, is_old: Bool) {
-  if is_old {
+// Saves a game in yard 1, as this page does or as the one-game page did.
+fn plant(tab: BrowserTab, moves: List<Move>, is_one_game_page: Bool) {
+  if is_one_game_page {
     tab.store(:local, "bookmark", `{"code": "1", "moves": ` + json.encode(moves) + "}")
   } else {
     store_game(tab, Bookmark { moves })

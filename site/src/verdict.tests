@@ -13,7 +13,7 @@ fn summary(verdict: Verdict) -> Text {
   }
 }
 
-test "the ticket's layouts get the ticket's verdicts" {
+test "a layout has too few cars, no order, no way, or else a par that depends on its room" {
   (code, wanted) = each(
     ("own-3-3", "too few"),
     ("own-1.snow-1", "too few"),

@@ -3,7 +3,7 @@ import ./driver { clear_first_yard, visit }
 
 with test_tabs
 
-test "the list has this yard's compounds, and ticks those that left in a whole train" {
+test "the Word list has this yard's compounds, and ticks those that left in a whole train" {
   tab = visit("/")
   tab.click("Word list")
   expect tab.is_visible("Your trains have delivered 0 of these 5 compounds.")
