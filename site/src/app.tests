@@ -1,6 +1,7 @@
-import test_tabs { css, open_tab, wait }
+import test_tabs { css, wait }
 import ./driver {
-  clear_first_yard, enter, moves_and_par, place_of, pull, says, shunt, tallies, visit,
+  clear_first_yard, enter, moves_and_par, place_of, pull, says, shunt, tallies, unfinished_cards,
+  visit,
 }
 
 with test_tabs
@@ -82,6 +83,17 @@ test "a siding won't keep more cars than its length, and handles show where it c
   expect tallies(tab) == ["0/3", "2/2", "1/2"] and tab.count(css(".coupling")) == 0
 }
 
+test "the status line says to pull out again from an empty siding, and from a full one" {
+  tab = visit("/?yard=2")
+  enter(tab, "C")
+  expect says(tab) == "Siding C has nothing to couple to. Pull out again."
+  pull(tab, "no cars")
+  shunt(tab, "A", "CUP")
+  enter(tab, "B")
+  expect says(tab)
+    == "CUP + TEA won't couple: TEACUP is the other way round. The siding is full, so pull out again."
+}
+
 test "the engine goes where the points lead, and they're locked while it's there" {
   tab = visit("/")
   tab.click("Switch the points between B and C")
@@ -154,6 +166,26 @@ test "a Restart can't be undone after a hint, even one in another tab" {
   expect says(other) == offer
   other.click("Hint")
   expect one.is_disabled("Undo") and other.is_disabled("Undo") and says(one) != offer
+}
+
+test "Undo brings back the game that the latest Restart set aside, even if it's only a hint" {
+  tab = visit("/?yard=2")
+  shunt(tab, "B", "TEA")
+  for label in ["Restart", "Hint", "Restart", "Undo"] { tab.click(label) }
+
+  expect moves_and_par(tab) == ["0", "4"] and tab.is_disabled("Undo")
+  tab.click("Yards")
+  expect unfinished_cards(tab) == ["2. Teatime Halt: Unfinished · 0 moves"]
+}
+
+test "Restart in a cleared yard keeps its stars, and leaves no game to undo or to list" {
+  tab = visit("/")
+  clear_first_yard(tab)
+  tab.click("Close")
+  tab.click("Restart")
+  expect moves_and_par(tab) == ["0", "3"] and tab.is_disabled("Undo")
+  tab.click("Yards")
+  expect tab.count(css(".ticket[aria-current] .earned")) == 3 and unfinished_cards(tab).is_empty()
 }
 
 test "a cleared game isn't offered back after Play it again" {

@@ -197,6 +197,22 @@ test "the keys move and remove a car, and Escape lets go of it before it closes 
   expect tab.count(css("dialog")) == 0
 }
 
+test "a car in hand can be left where it is, or removed by Backspace and brought back by Undo" {
+  tab = with_snowball()
+  before = drafted(tab)
+  tab.click("Pick up BALL")
+  expect guidance(tab) == "Press the place where BALL should go, or move it with the arrow keys."
+  tab.click("Leave it there")
+  expect drafted(tab) == before
+  tab.press_in("Pick up BALL", "enter")
+  tab.press("backspace")
+  expect drafted(tab) == "2 of 3 places: ROOM, SNOW | 0 of 2 places: "
+  expect verdict_of(tab) == "No order couples all of these cars."
+  expect tab.texts(css(".finding small")) == ["Try other words."]
+  undo_edit(tab)
+  expect drafted(tab) == before and verdict_of(tab) == "Par 6"
+}
+
 test "a car is let go if Undo or another tab takes it away" {
   (one, other) = (with_snowball(), in_builder())
   add_cars(one, "B", "fish")

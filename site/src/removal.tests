@@ -4,7 +4,7 @@ import random
 import test_tabs { BrowserTab, css, open_tab, wait }
 import ./driver {
   headings, keep_yard, moves_and_par, open_builder, own_cards, play_as, shunt, store_game,
-  unfinished_cards, visit, with_snowball,
+  unfinished_cards, visit, with_snowball, yard_name,
 }
 import ./game { Bookmark }
 import ./helpers { layout_of }
@@ -35,6 +35,23 @@ test "each removed card leaves a note with its own Undo, until Yards is closed" 
   if each(false, true) { tab.reload() }
   expect own_cards(tab) == ["Last: 2 cars · par 2", "Pair: 2 cars · par 2"]
     and notes(tab).is_empty()
+}
+
+test "the heading stays while only notes are left, and a card can be removed and put back twice" {
+  tab = visit("/")
+  keep_yard(tab, "own-2.snow-2.ball", "Pair")
+  keep_yard(tab, "own-2.fire-2.house", "Last")
+  for label in ["Yards", "Remove Pair", "Remove Last"] { tab.click(label) }
+
+  expect own_cards(tab).is_empty() and headings(tab) == ["Specials", "Your yards"]
+  for label in ["Undo removing Pair", "Undo removing Last", "Remove Pair", "Undo removing Pair"] {
+    tab.click(label)
+    wait(1s)
+  }
+
+  tab.reload()
+  expect yard_name(tab) == "Last"
+  expect own_cards(tab) == ["Last: 2 cars · par 2", "Pair: 2 cars · par 2"]
 }
 
 test "Remove leaves a yard's game, which gets a card under Unfinished at once" {

@@ -54,6 +54,17 @@ test "my own name comes before a link's, even once its card has gone" {
   expect yard_name(tab) == "Snow day"
 }
 
+test "a yard that's played with no name loses mine, and then takes a link's" {
+  tab = visit("/")
+  keep_yard(tab, "own-2.snow-2.ball", "Pair")
+  tab.click("Yards")
+  tab.click("Edit Pair")
+  play_as(tab, "")
+  expect yard_name(tab) == "Own yard" and tab.address() == "/?yard=own-2.snow-2.ball"
+  tab.visit("/?yard=own-2.snow-2.ball&name=Theirs")
+  expect yard_name(tab) == "Theirs" and own_cards(tab) == ["Theirs: 2 cars · par 2"]
+}
+
 test "Edit replaces the draft, and Undo brings that back" {
   tab = with_snowball()
   play_as(tab, "Snow day")

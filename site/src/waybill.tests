@@ -2,7 +2,7 @@ import random
 import test_tabs { BrowserTab, css, wait }
 import ./driver {
   clear_first_yard, drafted, enter, moves_and_par, open_builder, open_dialog, panels_and_builder,
-  press_card, press_next_yard, says, send_off, visit, yard_name,
+  press_card, press_next_yard, says, send_off, shunt, visit, yard_name,
 }
 
 with test_tabs
@@ -16,6 +16,30 @@ test "the waybill lists the train and its compounds, and leads to the next yard"
   press_next_yard(tab)
   expect yard_name(tab) == "Teatime Halt" and moves_and_par(tab) == ["0", "4"]
   expect tab.address() == "/?yard=2"
+}
+
+test "a closed waybill is back after a reload, and the footer has a Next yard too" {
+  advice = "3 moves. Clear it in 3 with no hints for the third star."
+  tab = visit("/")
+  tab.click("Hint")
+  clear_first_yard(tab)
+  expect tab.is_visible(advice)
+  tab.click("Close")
+  expect not has_waybill(tab)
+  tab.reload()
+  expect tab.is_visible(advice)
+  tab.click("Close")
+  tab.click(css(".cab button", text: "Next yard"))
+  expect yard_name(tab) == "Teatime Halt" and moves_and_par(tab) == ["0", "4"]
+}
+
+test "Next yard leads from a built yard to a large one that's made to order" {
+  tab = visit("/?yard=own-2.snow.ball-1")
+  shunt(tab, "A", "SNOW + BALL")
+  wait(4s)
+  press_next_yard(tab)
+  number = tab.address().strip_prefix("/?yard=large-")?.to_int() else panic("it isn't a large yard")
+  expect yard_name(tab) == "Large yard no. {number}" and tab.count(css(".car")) == 8
 }
 
 test "with reduced motion, the Enter that clears a yard doesn't go on to press Next yard" {
