@@ -64,6 +64,20 @@ test "the toast for a copied link leaves Play uncovered" {
   expect toast.y + toast.height < play.y and toast.x + toast.width <= play.x + play.width
 }
 
+test "a toast is at the top left while the builder is open, and otherwise at the bottom right" {
+  set_time_limit(120s)
+  tab = with_snowball()
+  tab.resize(1280, 800)
+  tab.click("Copy link")
+  wait(1s)
+  raised = tab.bounding_box(css(".toasts"))
+  expect (raised.x, raised.y) == (16.0, 72.0)
+  tab.click("Close")
+  wait(1s)
+  usual = tab.bounding_box(css(".toasts"))
+  expect (usual.x + usual.width, usual.y + usual.height) == (1264.0, 784.0)
+}
+
 // Each word and its compounds lie inside their own option, and no two options overlap.
 fn expect_offers_apart(tab: BrowserTab) {
   options = List.filled_by(tab.count(css(".makes")) + 1, i => "[role=option]:nth-child({i + 1})")

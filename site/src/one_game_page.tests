@@ -1,6 +1,8 @@
 // What becomes of all that the one-game page saved.
 import test_tabs { BrowserTab, css, open_blank_tab, open_tab }
-import ./driver { choose, moves_and_par, play_moves, shunt, visit, yard_name }
+import ./driver {
+  choose, clear_first_yard, moves_and_par, play_moves, shunt, unfinished_cards, visit, yard_name,
+}
 import ./helpers { trip }
 import ./levels
 import ./solver
@@ -60,4 +62,25 @@ test "a tab that's still on the one-game page can't replace an unfinished game" 
   tab.store(:local, "bookmark", `{"code":"2","moves":[],"was_hinted":false}`)
   tab.reload()
   expect moves_and_par(tab) == ["1", "4"]
+}
+
+test "the one-game page's game takes the place of a cleared one" {
+  tab = visit("/")
+  clear_first_yard(tab)
+  tab.store(:local, "bookmark", `{"code":"1","moves":[{"siding":1,"count":1}]}`)
+  tab.reload()
+  expect moves_and_par(tab) == ["1", "3"] and tab.stored(:local, "bookmark") is none
+}
+
+test "the one-game page's game is listed as unfinished unless it replays to a cleared yard" {
+  (moves, is_listed) = each(
+    (`[{"siding":1,"count":1}]`, true),
+    (`[{"siding":0,"count":3}]`, true),
+    (`[{"siding":1,"count":1},{"siding":2,"count":2},{"siding":0,"count":4}]`, false),
+  )
+  open_blank_tab().store(:local, "bookmark", `{"code":"1","moves":` + moves + "}")
+  tab = visit("/?yard=2")
+  tab.click("Yards")
+  expect unfinished_cards(tab)
+    == if is_listed { ["1. First Coupling: Unfinished · 1 move"] } else { [] }
 }

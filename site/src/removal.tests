@@ -101,6 +101,22 @@ test "Undo brings a card back with its stars and its game" {
   expect headings(tab) == ["Specials", "Your yards"]
 }
 
+test "Undo leaves a blank under Unfinished until Yards is closed, even if the yard is played" {
+  (card, blank) = (css(".jobs > .ticket:has(.unfinished):not(.unseen)"), css(".jobs > .unseen"))
+  tab = with_three_cards()
+  store_game(tab, Bookmark { code: "own-2.snow-2.ball", was_hinted: true })
+  tab.click("Remove Pair")
+  expect (tab.count(card), tab.count(blank)) == (1, 0)
+  wait(1s)
+  tab.click("Undo removing Pair")
+  expect (tab.count(card), tab.count(blank)) == (0, 1)
+  keep_yard(visit("/"), "own-2.snow-2.ball", "Pair")
+  expect (tab.count(card), tab.count(blank)) == (0, 1)
+  for label in ["Close", "Yards"] { tab.click(label) }
+
+  expect (tab.count(card), tab.count(blank)) == (0, 0)
+}
+
 test "a note goes once another tab has played its yard again" {
   tab = with_three_cards()
   tab.click("Remove Snow day")

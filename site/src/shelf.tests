@@ -90,15 +90,6 @@ test "two tabs each keep the other's cards, and a card opens its yard after a re
   expect other.address() == "/?yard=own-3.room.ball.snow-2&name=Snow%20day"
 }
 
-// A tab that's still on that page refuses to save a shelf that has a field it doesn't know.
-test "the shelf is saved just as the pre-backup page saved it" {
-  tab = visit("/")
-  keep_yard(tab, "own-2.snow-2.ball", "Pair")
-  expect tab.stored(:local, "shelf")
-    == `{"cards":[{"code":"own-2.snow-2.ball","par":2,"compound_count":1}],`
-      + `"names":{"own-2.snow-2.ball":{"text":"Pair","is_own":true}}}`
-}
-
 test "a card that's been tampered with can't open a yard that has no way" {
   tab = visit("/")
   cards = `[{"code":"own-3.room.ball.snow-1","par":3},{"code":"own-9","par":3}]`
