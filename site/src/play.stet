@@ -52,9 +52,7 @@ task resume {
 task follow_other_tabs {
   restart on saved.outside_changes
 
-  found = saved.resumed(@game)
-  @has_unopened_game = found is none
-  latest = found else @game.afresh()
+  latest = read_saved_game()
   if latest.bookmark() == @game.bookmark() { return }
   @game = latest
   show_at_once()
@@ -67,15 +65,20 @@ fn load(code: Str) -> Bool {
   true
 }
 
-// Takes up the saved game of the yard that was just loaded. A cleared one is dropped for every tab,
-// and one that can't be replayed is left as it is.
-fn carry_on(even_if_cleared: Bool = false) {
-  found = saved.resumed(@game)
-  @has_unopened_game = found is none
-  if found is some(resumed) {
-    if even_if_cleared or not resumed.is_cleared() { @game = resumed } else { saved.keep(@game) }
+// Gives the game to show for what's saved in this yard, and puts the warning up or takes it down.
+fn read_saved_game() -> Game {
+  found = saved.find(@game)
+  @has_unopened_game = found is :unopenable
+  match found {
+    :replayed(resumed) => resumed
+    :missing | :unopenable => @game.afresh()
   }
+}
 
+// Takes up the saved game of the yard that was just loaded. A cleared one is dropped for every tab.
+fn carry_on(even_if_cleared: Bool = false) {
+  latest = read_saved_game()
+  if even_if_cleared or not latest.is_cleared() { @game = latest } else { saved.keep(@game) }
   saved.set_tab_yard(@job)
 }
 

@@ -119,28 +119,37 @@ fn text_at(key: Str) -> Text? {
   if @unsaved.get(key) is some(held) and held.in_place_of == stored { held.text } else { stored }
 }
 
-// Gives none if this yard has no game that can be read.
-fn entry_for(job: Job) -> Entry? {
-  text = try text_at(key_of(job))
-  json.decode_saved<Entry>(text) catch _ { none }
+fn decoded(text: Str) -> Entry? { json.decode_saved<Entry>(text) catch _ { none } }
+
+// What's saved for a yard. A game that this page can't read or replay may be a later version's.
+pub type SavedGame = missing | replayed(Game) | unopenable
+
+// Here and in `find`, `current` is any game in that yard, which saves making the yard again.
+fn SavedGame.of(bookmark: Bookmark, current: Game) -> SavedGame {
+  :replayed(current.resumed(bookmark) else return :unopenable)
 }
 
-// A yard that has no saved game has an empty bookmark. Gives none if its game can't be read.
-fn bookmark(job: Job) -> Bookmark? {
-  if text_at(key_of(job)) is none { return Bookmark { code: job.code() } }
-  entry_for(job)?.bookmark
+fn SavedGame.may_be_unfinished(self) -> Bool {
+  match self {
+    :missing => false
+    :replayed(game) => game.is_unfinished()
+    :unopenable => true
+  }
 }
 
-// The saved game of this game's yard. Gives none if there's one that this page can't replay, which
-// a later version may have saved.
-pub fn resumed(game: Game) -> Game? { game.resumed(try bookmark(game.job)) }
+pub fn find(current: Game) -> SavedGame {
+  text = text_at(key_of(current.job)) else return :missing
+  entry = decoded(text) else return :unopenable
+  SavedGame.of(entry.bookmark, current)
+}
 
 // Each yard that has an unfinished game, with its number of moves, and the latest played first.
 pub fn unfinished() -> Map<Job, Int> {
   var found = List<(Job, Entry)>()
   for key in Storage.keys(:local) + @unsaved.keys() {
     job = Job.parse(key.strip_prefix(game_prefix) else continue) else continue
-    if entry_for(job) is some(entry) and entry.is_unfinished { found.push((job, entry)) }
+    text = text_at(key_of(job)) else continue
+    if decoded(text) is some(entry) and entry.is_unfinished { found.push((job, entry)) }
   }
 
   found.sort_by(((_, entry)) => entry.turn)
@@ -166,14 +175,13 @@ fn write(job: Job, latest: Bookmark, is_unfinished: Bool) -> Bool {
   false
 }
 
-// The one-game page's game moves to its yard's key, unless that yard has an unfinished game now.
-// Any game that can't be replayed is taken to be unfinished.
+// The one-game page's game moves to its yard's key, unless that would cost a game there.
 pub fn adopt_old_game() {
   old_bookmark = copy @old_slot.found else return
   fresh = Game.of(Job.parse(old_bookmark.code) else return) else return
   set_latest(fresh.job)
-  is_taken = resumed(fresh)?.is_unfinished() else true
-  is_unfinished = fresh.resumed(old_bookmark)?.is_unfinished() else true
+  is_taken = find(fresh).may_be_unfinished()
+  is_unfinished = SavedGame.of(old_bookmark, fresh).may_be_unfinished()
   if not is_taken and not write(fresh.job, old_bookmark, is_unfinished) { return }
   _ = Storage.set(:local, "bookmark", none)
 }
