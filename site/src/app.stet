@@ -6,7 +6,7 @@ import ./keys
 import ./motion
 import ./panels { Panels }
 import ./play
-import ./saved
+import ./sound
 import ./stage { Stage }
 import ./waybill { Waybill }
 
@@ -57,10 +57,10 @@ view Masthead() {
       </button>
       <button
         class="ghost icon"
-        aria-label={if saved.is_muted { "Turn the sound on" } else { "Turn the sound off" }}
-        on.click={saved.toggle_sound()}
+        aria-label={if sound.is_muted { "Turn the sound on" } else { "Turn the sound off" }}
+        on.click={sound.toggle()}
       >
-        <Icon name={if saved.is_muted { icons.volume_x } else { icons.volume_2 }}/>
+        <Icon name={if sound.is_muted { icons.volume_x } else { icons.volume_2 }}/>
       </button>
     </div>
   </header>

@@ -11,7 +11,7 @@ import ./layout { Layout }
 import ./narration
 import ./offers
 import ./play
-import ./saved
+import ./saved_shelf
 
 pub view Builder() {
   <dialog.Dialog
@@ -49,7 +49,7 @@ pub view Builder() {
 }
 
 fn copy_this_yard() {
-  draft.replace_with(Layout.copied_from(play.level.puzzle.start), saved.given_name(play.job))
+  draft.replace_with(Layout.copied_from(play.level.puzzle.start), saved_shelf.given_name(play.job))
 }
 
 fn advice() -> Text {
@@ -125,7 +125,7 @@ view Finding() {
 
 fn play_draft() {
   found = draft.verdict.puzzle() else return
-  saved.keep_card(draft.layout, found.par(), draft.name)
+  saved_shelf.keep_card(draft.layout, found.par(), draft.name)
   draft.close()
   play.open(:own(draft.layout))
 }

@@ -3,18 +3,22 @@ import router
 import widgets/toasts
 import ./game { Bookmark, Game }
 import ./jobs { Job }
+import ./last_yard
 import ./logbook
 import ./motion
 import ./narration
+import ./one_game_page
 import ./points { Fork }
-import ./saved
+import ./saved_games
+import ./saved_shelf
+import ./saved_stars
 import ./scene { Run }
 import ./yard { Move, Yard }
 
 pub var game = Game.of(:numbered(1)) else panic("there's no first yard")
 pub live job = @game.job
 pub live level = @game.level
-pub live name = saved.name_of(@job)
+pub live name = saved_shelf.name_of(@job)
 
 // Whether the yard has a saved game that this page can't replay, and so is shown from the
 // beginning.
@@ -34,23 +38,23 @@ pub live stars = logbook.stars_earned(@game)
 
 // A yard that the address names comes before the one that was last chosen or played.
 task resume {
-  saved.adopt_old_game()
-  code = router.query("yard") else saved.latest_code
+  one_game_page.adopt_its_game()
+  code = router.query("yard") else last_yard.latest_code
   if not load(code) {
     toasts.show(narration.bad_link(code), kind: :warning)
-    _ = load(saved.latest_code)
+    _ = load(last_yard.latest_code)
     show_address()
   } else if router.query("yard") is not none and router.query("name") is some(given) {
-    saved.take_name_from_link(@job, given)
+    saved_shelf.take_name_from_link(@job, given)
   }
 
   // A reload still shows the waybill, but a link to a yard that was cleared and left doesn't.
-  carry_on(even_if_cleared: @job.code() == saved.tab_code or @job.code() == saved.latest_code)
+  carry_on(even_if_cleared: last_yard.was_last_in(@job))
 }
 
 // A tab keeps up with what another does in its yard, or it would save older moves over that.
 task follow_other_tabs {
-  restart on saved.outside_changes
+  restart on saved_games.outside_changes
 
   latest = read_saved_game()
   if latest.bookmark() == @game.bookmark() { return }
@@ -67,7 +71,7 @@ fn load(code: Str) -> Bool {
 
 // Gives the game to show for what's saved in this yard, and puts the warning up or takes it down.
 fn read_saved_game() -> Game {
-  found = saved.find(@game)
+  found = saved_games.find(@game)
   @has_unopened_game = found is :unopenable
   match found {
     :replayed(resumed) => resumed
@@ -78,8 +82,8 @@ fn read_saved_game() -> Game {
 // Takes up the saved game of the yard that was just loaded. A cleared one is dropped for every tab.
 fn carry_on(even_if_cleared: Bool = false) {
   latest = read_saved_game()
-  if even_if_cleared or not latest.is_cleared() { @game = latest } else { saved.keep(@game) }
-  saved.set_tab_yard(@job)
+  if even_if_cleared or not latest.is_cleared() { @game = latest } else { saved_games.keep(@game) }
+  last_yard.set_tab_yard(@job)
 }
 
 // An unfinished game in the chosen yard carries on, and a cleared yard starts afresh.
@@ -94,21 +98,21 @@ pub fn open(chosen: Job) {
     show_at_once()
   }
 
-  saved.set_latest(@job)
+  last_yard.set_latest(@job)
   show_address()
 }
 
-fn show_address() { router.replace(@job.link(saved.given_name(@job))) }
+fn show_address() { router.replace(@job.link(saved_shelf.given_name(@job))) }
 
 pub fn open_next() { open(@job.next(Random.below(jobs.seed_count))) }
 
 // A step that changed nothing, such as a look, doesn't count as playing the yard.
 fn save_if_changed(earlier: Bookmark) {
   if @game.bookmark() == earlier { return }
-  saved.keep(@game)
+  saved_games.keep(@game)
   @has_unopened_game = false
-  saved.set_latest(@job)
-  if @game.is_cleared() { saved.record(@game) }
+  last_yard.set_latest(@job)
+  if @game.is_cleared() { saved_stars.record(@game) }
 }
 
 fn commentary() -> Text {

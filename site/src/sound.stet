@@ -1,11 +1,16 @@
 // The yard's few sounds, which are made up on the spot from plain tones.
 import browser
-import ./saved
+import storage
 import ./scene { Run }
 import ./words
 
+live muted_slot = storage.slot("muted", false)
+pub live is_muted = @muted_slot.value
+
 // A browser allows sound only after a click or a key press, so this is made for the first note.
 var audio: AudioContext? = none
+
+pub fn toggle() { @muted_slot.set(not @is_muted) }
 
 // The whistle blows as a whole train sets off.
 pub fn set_off(run: Run) {
@@ -29,7 +34,7 @@ pub fn arrive(run: Run) {
 }
 
 fn note(frequency: F64, seconds: F64, delay: F64 = 0.0) {
-  if saved.is_muted { return }
+  if @is_muted { return }
   if @audio is none and window.supports("AudioContext") { @audio = AudioContext() }
   context = @audio else return
   start = context.current_time + delay

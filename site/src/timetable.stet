@@ -10,13 +10,15 @@ import ./levels
 import ./listing { Listing }
 import ./play
 import ./puzzle { Puzzle }
-import ./saved
+import ./saved_games
+import ./saved_shelf
+import ./saved_stars
 import ./waybill { StarRow }
 
 pub view Timetable(on.choose: Job, on.build) {
   var today = locale.local_date(Clock.now())
-  var unfinished = saved.unfinished()
-  var listing = Listing(saved.own_yards, saved.ledger)
+  var unfinished = saved_games.unfinished()
+  var listing = Listing(saved_shelf.own_yards, saved_shelf.ledger)
   live own_rows = @listing.rows.filter(it => it.showing is not :nothing)
 
   // A yard whose card is put back leaves a blank under "Unfinished". If the list got shorter, it
@@ -25,27 +27,27 @@ pub view Timetable(on.choose: Job, on.build) {
   live strays = @unfinished.keys().filter(job => not has_card(job, @today) or @put_back.has(job))
 
   fn undo_removal(job: Job) {
-    saved.put_card_back(job, @listing)
+    saved_shelf.put_card_back(job, @listing)
     @put_back.add(job)
   }
 
   task follow_shelf {
-    restart on saved.own_yards, saved.ledger
+    restart on saved_shelf.own_yards, saved_shelf.ledger
 
-    @listing = @listing.following(saved.own_yards, saved.ledger)
+    @listing = @listing.following(saved_shelf.own_yards, saved_shelf.ledger)
   }
 
   task follow_other_tabs {
-    restart on saved.outside_changes
+    restart on saved_games.outside_changes
 
-    @unfinished = saved.unfinished()
+    @unfinished = saved_games.unfinished()
   }
 
   // A tab that's still on the first-list page may add a card at any time.
   task keep_pars_true {
-    restart on saved.own_yards.cards
+    restart on saved_shelf.own_yards.cards
 
-    saved.refresh_pars()
+    saved_shelf.refresh_pars()
   }
 
   <div class="jobs">
@@ -99,7 +101,7 @@ pub view Timetable(on.choose: Job, on.build) {
             par={card.par}
             moves={@unfinished.get(:own(built))}
             is_removed={row.showing is :note(_)}
-            on.remove={@listing = saved.remove_card(value, @listing)}
+            on.remove={@listing = saved_shelf.remove_card(value, @listing)}
             on.undo={undo_removal(value)}
             on.choose={on.choose(value)}
             on.build={on.build()}
@@ -114,7 +116,7 @@ pub view Timetable(on.choose: Job, on.build) {
       for job in @strays key job.code() {
         <Ticket
           job={job}
-          name={saved.name_of(job)}
+          name={saved_shelf.name_of(job)}
           moves={@unfinished.get(job)}
           is_unseen={has_card(job, @today)}
           on.choose={on.choose(value)}
@@ -129,7 +131,7 @@ fn has_card(job: Job, today: Date?) -> Bool {
     :numbered(_) => true
     :daily(date) => date == today
     :random(_, _) => false
-    :own(_) => saved.own_yards.has_card(job.code())
+    :own(_) => saved_shelf.own_yards.has_card(job.code())
   }
 }
 
@@ -149,10 +151,10 @@ view OwnTicket(
   on.build,
 ) {
   live job = Job.own(built)
-  live name = saved.name_of(@job)
+  live name = saved_shelf.name_of(@job)
 
   fn edit_a_copy() {
-    draft.replace_with(built, saved.given_name(@job))
+    draft.replace_with(built, saved_shelf.given_name(@job))
     on.build()
   }
 
@@ -203,6 +205,6 @@ view Ticket(
       </span>
     }
     if detail is some(words) { <small>{words}</small> }
-    <StarRow stars={saved.log.best(job.code())}/>
+    <StarRow stars={saved_stars.log.best(job.code())}/>
   </button>
 }

@@ -1,7 +1,7 @@
 // The built-in list, so that nobody has to guess what counts as a compound.
 import widgets/tabs
 import ./play
-import ./saved
+import ./saved_stars
 import ./words
 
 table Scope  | title: Str {
@@ -16,7 +16,7 @@ pub view WordList() {
     :whole_list => words.compounds
   }
 
-  live delivered = @listed.count(it => saved.log.delivered.has(it.spelling()))
+  live delivered = @listed.count(it => saved_stars.log.delivered.has(it.spelling()))
 
   <tabs.Tabs
     id="scope"
@@ -31,7 +31,7 @@ pub view WordList() {
     <p>"Your trains have delivered {@delivered} of these {@listed.size} compounds."</p>
     <ul class="compounds">
       for compound in @listed.sorted_by(it => it.spelling()) key compound.spelling() {
-        is_delivered = saved.log.delivered.has(compound.spelling())
+        is_delivered = saved_stars.log.delivered.has(compound.spelling())
         <li class.delivered={is_delivered}>
           <b>{compound.front.lower_ascii()}</b>
           {compound.back.lower_ascii()}

@@ -1,0 +1,48 @@
+// The cards and the names of built yards, as the browser keeps them.
+import storage
+import ./jobs { Job }
+import ./layout { Layout }
+import ./listing { Ledger, Listing }
+import ./shelf { Card, Shelf }
+
+live shelf_slot = storage.slot("shelf", Shelf {})
+live ledger_slot = storage.slot("ledger", Ledger {}, shows_notice: false)
+
+pub live own_yards = @shelf_slot.value
+pub live ledger = @ledger_slot.value
+
+pub fn name_of(job: Job) -> Text { @own_yards.name(job.code()) else job.name() }
+
+// This is empty unless it's a built yard that has been named.
+pub fn given_name(job: Job) -> Text { @own_yards.name(job.code()) else "" }
+
+pub fn take_name_from_link(job: Job, name: Str) {
+  if job is not :own(_) { return }
+  @shelf_slot.change(it => it.take_name_from_link(job.code(), shelf.shortened(name)))
+}
+
+pub fn keep_card(built: Layout, par: Int, name: Str) {
+  @shelf_slot.change(it => it.keep(Card.of(built, par), name))
+  @ledger_slot.change(it => it.count_play(built.code()))
+}
+
+pub fn refresh_pars() {
+  if @own_yards.cards.any(it => it.is_stale()) { @shelf_slot.change(it => it.refresh_pars()) }
+}
+
+fn newest_ledger() -> Ledger {
+  @ledger_slot.read_again()
+  @ledger
+}
+
+pub fn remove_card(job: Job, shown: Listing) -> Listing {
+  newest = newest_ledger()
+  next = @shelf_slot.change(it => shown.remove(job.code(), edit it, newest))
+  @ledger_slot.change(it => it.order = next.rows.map(row => row.code))
+  next
+}
+
+pub fn put_card_back(job: Job, shown: Listing) {
+  newest = newest_ledger()
+  @shelf_slot.change(it => shown.undo(job.code(), edit it, newest))
+}
