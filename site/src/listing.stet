@@ -41,26 +41,33 @@ pub fn Listing.following(self, shelf: Shelf, ledger: Ledger) -> Listing {
   on_shelf = Set.of(shelf.cards.map(it => it.code))
 
   // Play moves a card to the front, so its old row is forgotten, and any Undo with it.
-  var earlier = @rows.filter(it => ledger.play_count(it.code) <= it.play_count), rows = List<Row>()
+  var unplaced = @rows.filter(it => ledger.play_count(it.code) <= it.play_count)
 
-  // New cards come at the front, so the two lists are matched from the back.
+  // New cards come at the front, so the rows are placed from the back. `placed` has the new rows so
+  // far, the last one first, and `unplaced` has the old rows that are still ahead of all those.
+  var placed = List<Row>()
   for card in reverse shelf.cards {
-    own_row = earlier.find_last_where(it => it.code == card.code)
-    last_card = earlier.find_last_where(it => on_shelf.has(it.code))
-    from = own_row else last_card.map(it => it + 1) else 0
-    rows.append(without_cards(earlier[from..], on_shelf).reversed())
-    rows.push(Row {
-      code: card.code,
-      play_count: ledger.play_count(card.code),
-      showing: :card(card),
-    })
-
-    earlier.truncate(from)
+    place = place_among(unplaced, card.code, on_shelf)
+    placed.append(without_cards(unplaced[place..], on_shelf).reversed())
+    placed.push(Row { code: card.code, play_count: ledger.play_count(card.code), showing: :card(card) })
+    unplaced.truncate(place)
   }
 
-  Listing { rows: without_cards(earlier, on_shelf) + rows.reversed() }
+  Listing { rows: without_cards(unplaced, on_shelf) + placed.reversed() }
 }
 
+// How many of these rows stay ahead of this yard's card.
+fn place_among(rows: [Row], code: Str, on_shelf: Set<Text>) -> Int {
+  if rows.find_last_where(it => it.code == code) is some(own_row) { return own_row }
+
+  // A card with no row is new, or has moved. It goes as far forward as it can, which is just behind
+  // the cards that have yet to be placed, or at the very front if there are none.
+  last_card = rows.find_last_where(it => on_shelf.has(it.code)) else return 0
+  last_card + 1
+}
+
+// Those of the rows whose yards aren't on the shelf. One that still shows a card has just lost it
+// in another tab.
 fn without_cards(rows: [Row], on_shelf: Set<Text>) -> List<Row> {
   rows
     .filter(it => not on_shelf.has(it.code))
