@@ -1,5 +1,5 @@
-// What one tab shows under "Your yards" while Yards is open: the shelf's cards, and a note in place
-// of each that was removed here.
+// What one tab shows of the built yards while Yards is open: the shelf's cards, and the marks that
+// Remove and Undo leave so that no other card moves. removal.stet has the steps of those two.
 import json { Json }
 import ./shelf { Card, Shelf }
 
@@ -28,7 +28,9 @@ pub type Showing = card(Card) | note(Card) | nothing
 // `play_count` is the yard's when its card was last seen.
 pub data Row { code: Text, play_count: Int, showing: Showing }
 
-pub data Listing { rows: List<Row> }
+// `undone` has each yard whose Undo was pressed in this tab, even if its row has since been
+// forgotten.
+pub type Listing { pub readonly rows: List<Row>, undone: Set<Text> = Set() }
 
 pub fn Listing.new(shelf: Shelf, ledger: Ledger) -> Listing {
   rows =
@@ -49,11 +51,16 @@ pub fn Listing.following(self, shelf: Shelf, ledger: Ledger) -> Listing {
   for card in reverse shelf.cards {
     place = place_among(unplaced, card.code, on_shelf)
     placed.append(without_cards(unplaced[place..], on_shelf).reversed())
-    placed.push(Row { code: card.code, play_count: ledger.play_count(card.code), showing: :card(card) })
+    placed.push(Row {
+      code: card.code,
+      play_count: ledger.play_count(card.code),
+      showing: :card(card),
+    })
+
     unplaced.truncate(place)
   }
 
-  Listing { rows: without_cards(unplaced, on_shelf) + placed.reversed() }
+  Listing { rows: without_cards(unplaced, on_shelf) + placed.reversed(), undone: @undone }
 }
 
 // How many of these rows stay ahead of this yard's card.
@@ -74,21 +81,27 @@ fn without_cards(rows: [Row], on_shelf: Set<Text>) -> List<Row> {
     .map(it => if it.showing is :card(_) { Row { ..it, showing: :nothing } } else { it })
 }
 
-// Takes a yard's card off the shelf, and gives the listing with a note in its place.
-pub fn Listing.remove(self, code: Str, edit shelf: Shelf, ledger: Ledger) -> Listing {
-  var next = @following(shelf, ledger)
-  for edit row in next.rows {
+pub fn Listing.leave_note(edit self, code: Str) {
+  for edit row in @rows {
     if row.code == code and row.showing is :card(card) { row.showing = :note(card) }
   }
-
-  shelf.remove_card(code)
-  next
 }
 
-// Puts a card back where its note is, unless another tab has played its yard since.
-pub fn Listing.undo(self, code: Str, edit shelf: Shelf, ledger: Ledger) {
-  rows = @following(shelf, ledger).rows
-  at = rows.find_where(it => it.code == code) else return
-  :note(card) = rows[at].showing else return
-  shelf.put_back(card, rows[..at].count(it => it.showing is :card(_)))
+// The card that this yard's note stands for, and how many cards are ahead of it.
+pub fn Listing.noted(self, code: Str) -> (Card, Int)? {
+  at = try @rows.find_where(it => it.code == code)
+  :note(card) = @rows[at].showing else return none
+  (card, @rows[..at].count(it => it.showing is :card(_)))
+}
+
+pub fn Listing.leave_blank(edit self, code: Str) { @undone.add(code) }
+
+// What "Unfinished" has for a yard's unfinished game.
+pub type Mention = card | blank | nothing
+
+// A yard whose card is put back leaves a blank. If the list got shorter, it could scroll, and move
+// the cards above.
+pub fn Listing.mention(self, code: Str) -> Mention {
+  if not @rows.any(it => it.code == code and it.showing is :card(_)) { return :card }
+  if @undone.has(code) { :blank } else { :nothing }
 }

@@ -2,11 +2,12 @@
 import storage
 import ./jobs { Job }
 import ./layout { Layout }
-import ./listing { Ledger, Listing }
+import ./listing { Ledger }
 import ./shelf { Card, Shelf }
 
-live shelf_slot = storage.slot("shelf", Shelf {})
-live ledger_slot = storage.slot("ledger", Ledger {}, shows_notice: false)
+// These are only changed here and in removal.stet.
+pub live shelf_slot = storage.slot("shelf", Shelf {})
+pub live ledger_slot = storage.slot("ledger", Ledger {}, shows_notice: false)
 
 pub live own_yards = @shelf_slot.value
 pub live ledger = @ledger_slot.value
@@ -28,21 +29,4 @@ pub fn keep_card(built: Layout, par: Int, name: Str) {
 
 pub fn refresh_pars() {
   if @own_yards.cards.any(it => it.is_stale()) { @shelf_slot.change(it => it.refresh_pars()) }
-}
-
-fn newest_ledger() -> Ledger {
-  @ledger_slot.read_again()
-  @ledger
-}
-
-pub fn remove_card(job: Job, shown: Listing) -> Listing {
-  newest = newest_ledger()
-  next = @shelf_slot.change(it => shown.remove(job.code(), edit it, newest))
-  @ledger_slot.change(it => it.order = next.rows.map(row => row.code))
-  next
-}
-
-pub fn put_card_back(job: Job, shown: Listing) {
-  newest = newest_ledger()
-  @shelf_slot.change(it => shown.undo(job.code(), edit it, newest))
 }

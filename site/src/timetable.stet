@@ -7,9 +7,10 @@ import ./generator { Scale }
 import ./jobs { Job }
 import ./layout { Layout }
 import ./levels
-import ./listing { Listing }
+import ./listing { Listing, Mention }
 import ./play
 import ./puzzle { Puzzle }
+import ./removal
 import ./saved_games
 import ./saved_shelf
 import ./saved_stars
@@ -18,24 +19,7 @@ import ./waybill { StarRow }
 pub view Timetable(on.choose: Job, on.build) {
   var today = locale.local_date(Clock.now())
   var unfinished = saved_games.unfinished()
-  var listing = Listing(saved_shelf.own_yards, saved_shelf.ledger)
-  live own_rows = @listing.rows.filter(it => it.showing is not :nothing)
-
-  // A yard whose card is put back leaves a blank under "Unfinished". If the list got shorter, it
-  // could scroll, and move the cards above.
-  var put_back = Set<Job>()
-  live strays = @unfinished.keys().filter(job => not has_card(job, @today) or @put_back.has(job))
-
-  fn undo_removal(job: Job) {
-    saved_shelf.put_card_back(job, @listing)
-    @put_back.add(job)
-  }
-
-  task follow_shelf {
-    restart on saved_shelf.own_yards, saved_shelf.ledger
-
-    @listing = @listing.following(saved_shelf.own_yards, saved_shelf.ledger)
-  }
+  live removals = removal.removals()
 
   task follow_other_tabs {
     restart on saved_games.outside_changes
@@ -43,13 +27,29 @@ pub view Timetable(on.choose: Job, on.build) {
     @unfinished = saved_games.unfinished()
   }
 
-  // A tab that's still on the first-list page may add a card at any time.
-  task keep_pars_true {
-    restart on saved_shelf.own_yards.cards
+  <NumberedYards unfinished={@unfinished} on.choose={on.choose(value)}/>
+  <Specials
+    today={@today}
+    unfinished={@unfinished}
+    on.choose={on.choose(value)}
+    on.build={on.build()}
+  />
+  <YourYards
+    removals={@removals}
+    unfinished={@unfinished}
+    on.choose={on.choose(value)}
+    on.build={on.build()}
+  />
+  <Unfinished
+    today={@today}
+    listing={@removals.listing}
+    unfinished={@unfinished}
+    on.choose={on.choose(value)}
+  />
+}
 
-    saved_shelf.refresh_pars()
-  }
-
+// In each list, `unfinished` has the number of moves of every unfinished game.
+view NumberedYards(unfinished: Map<Job, Int>, on.choose: Job) {
   <div class="jobs">
     for number in 1..=levels.count {
       level = levels.numbered(number)
@@ -57,19 +57,22 @@ pub view Timetable(on.choose: Job, on.build) {
         job={:numbered(number)}
         name="{number}. {level.name}"
         detail={summary(level.puzzle)}
-        moves={@unfinished.get(:numbered(number))}
+        moves={unfinished.get(:numbered(number))}
         on.choose={on.choose(value)}
       />
     }
   </div>
+}
+
+view Specials(today: Date?, unfinished: Map<Job, Int>, on.choose: Job, on.build) {
   <h3>"Specials"</h3>
   <div class="jobs">
-    if @today is some(date) and Job.daily(date).level() is some(daily) {
+    if today is some(date) and Job.daily(date).level() is some(daily) {
       <Ticket
         job={:daily(date)}
         name="Today's yard"
         detail={summary(daily.puzzle)}
-        moves={@unfinished.get(:daily(date))}
+        moves={unfinished.get(:daily(date))}
         on.choose={on.choose(value)}
       />
     }
@@ -87,22 +90,33 @@ pub view Timetable(on.choose: Job, on.build) {
       <small>"Set a puzzle for a friend"</small>
     </button>
   </div>
+}
+
+view YourYards(removals: removal.removals, unfinished: Map<Job, Int>, on.choose: Job, on.build) {
+  live rows = removals.listing.rows.filter(it => it.showing is not :nothing)
+
+  // A tab that's still on the first-list page may add a card at any time.
+  task keep_pars_true {
+    restart on saved_shelf.own_yards.cards
+
+    saved_shelf.refresh_pars()
+  }
 
   // This takes the focus when a card is removed, so that keys don't reach the game behind.
   <div class="shelf" tabindex="-1">
-    if not @own_rows.is_empty() {
+    if not @rows.is_empty() {
       <h3>"Your yards"</h3>
       <div class="jobs">
-        for row in @own_rows key row.code {
+        for row in @rows key row.code {
           :card(card) | :note(card) = row.showing else continue
           built = Layout.parse(card.code) else continue
           <OwnTicket
             built={built}
             par={card.par}
-            moves={@unfinished.get(:own(built))}
+            moves={unfinished.get(:own(built))}
             is_removed={row.showing is :note(_)}
-            on.remove={@listing = saved_shelf.remove_card(value, @listing)}
-            on.undo={undo_removal(value)}
+            on.remove={removals.remove(value.code())}
+            on.undo={removals.undo(value.code())}
             on.choose={on.choose(value)}
             on.build={on.build()}
           />
@@ -110,15 +124,23 @@ pub view Timetable(on.choose: Job, on.build) {
       </div>
     }
   </div>
-  if not @strays.is_empty() {
-    <h3 class.unseen={@strays.all(job => has_card(job, @today))}>"Unfinished"</h3>
+}
+
+// The unfinished games of the yards that have no card in the lists above.
+view Unfinished(today: Date?, listing: Listing, unfinished: Map<Job, Int>, on.choose: Job) {
+  live mentions = unfinished.keys()
+    .map(job => (job, mention_of(job, today, listing)))
+    .filter(it => it.1 != :nothing)
+
+  if not @mentions.is_empty() {
+    <h3 class.unseen={@mentions.all(it => it.1 == :blank)}>"Unfinished"</h3>
     <div class="jobs">
-      for job in @strays key job.code() {
+      for (job, mention) in @mentions key job.code() {
         <Ticket
           job={job}
           name={saved_shelf.name_of(job)}
-          moves={@unfinished.get(job)}
-          is_unseen={has_card(job, @today)}
+          moves={unfinished.get(job)}
+          is_unseen={mention == :blank}
           on.choose={on.choose(value)}
         />
       }
@@ -126,12 +148,12 @@ pub view Timetable(on.choose: Job, on.build) {
   }
 }
 
-fn has_card(job: Job, today: Date?) -> Bool {
+fn mention_of(job: Job, today: Date?, listing: Listing) -> Mention {
   match job {
-    :numbered(_) => true
-    :daily(date) => date == today
-    :random(_, _) => false
-    :own(_) => saved_shelf.own_yards.has_card(job.code())
+    :numbered(_) => :nothing
+    :daily(date) if date == today => :nothing
+    :daily(_) | :random(_, _) => :card
+    :own(_) => listing.mention(job.code())
   }
 }
 
