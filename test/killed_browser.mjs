@@ -112,7 +112,7 @@ async function killAfter(seconds) {
     await runAndKill(profile, async (tab) => {
       await tab.visit(3, "Harbor Sidings");
       await tab.click("Yards");
-      await tab.expect(`document.querySelector(".ticket .stars")?.ariaLabel`, "3 of 3 stars");
+      await tab.expect(`document.querySelector(".yard-card .stars")?.ariaLabel`, "3 of 3 stars");
       await tab.click("Close");
       await tab.click("Word list");
       await tab.click("The whole list");

@@ -185,7 +185,8 @@ test "Restart in a cleared yard keeps its stars, and leaves no game to undo or t
   tab.click("Restart")
   expect moves_and_par(tab) == ["0", "3"] and tab.is_disabled("Undo")
   tab.click("Yards")
-  expect tab.count(css(".ticket[aria-current] .earned")) == 3 and unfinished_cards(tab).is_empty()
+  expect tab.count(css(".yard-card[aria-current] .earned")) == 3
+    and unfinished_cards(tab).is_empty()
 }
 
 test "a cleared game isn't offered back after Play it again" {

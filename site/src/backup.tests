@@ -11,7 +11,7 @@ with test_tabs
 // The stars on the cards of yards 1, 2 and 3.
 fn stars(tab: BrowserTab) -> List<Int> {
   tab.click("Yards")
-  counts = [1, 2, 3].map(it => tab.count(css(".jobs > .ticket:nth-child({it}) .earned")))
+  counts = [1, 2, 3].map(it => tab.count(css(".jobs > .yard-card:nth-child({it}) .earned")))
   tab.click("Close")
   counts
 }

@@ -29,7 +29,7 @@ pub fn shunt(tab: BrowserTab, letter: Str, cars: Str) {
   pull(tab, cars)
 }
 
-pub fn press_card(tab: BrowserTab, name: Str) { tab.click(css(".ticket strong", text: name)) }
+pub fn press_card(tab: BrowserTab, name: Str) { tab.click(css(".yard-card strong", text: name)) }
 
 pub fn choose(tab: BrowserTab, name: Str) {
   tab.click("Yards")
@@ -38,7 +38,7 @@ pub fn choose(tab: BrowserTab, name: Str) {
 
 // The cards in Yards that show an unfinished game, each as its name and that line.
 pub fn unfinished_cards(tab: BrowserTab) -> List<Text> {
-  names = tab.texts(css(".ticket:has(.unfinished) strong"))
+  names = tab.texts(css(".yard-card:has(.unfinished) strong"))
   lines = tab.texts(css(".unfinished"))
   List.filled_by(lines.size, i => "{names[i]}: {lines[i]}")
 }

@@ -3,6 +3,8 @@ import ./words
 import ./yard { Siding, Yard, max_length, max_sidings }
 
 pub const min_sidings = 2
+
+// The solver has to be able to search this many, as verdict.stet claims.
 pub const max_cars = 9
 
 // A siding as it's built. Its cars are listed from the mouth, which is where they start.

@@ -5,76 +5,76 @@ import ./yard { Move, Yard }
 
 pub data Level { name: Text, puzzle: Puzzle, advice: Text }
 
-data Draft { name: Text, layout: Text, advice: Text, solution: List<Move> }
+data SolvedLevel { name: Text, layout: Text, advice: Text, solution: List<Move> }
 
-pub const count: Int = drafts.size
+pub const count: Int = solved_levels.size
 
-const drafts: List<Draft> = [
-  draft(
+const solved_levels: List<SolvedLevel> = [
+  solved(
     "First Coupling",
     "work shop _ | fire _ | house _",
     "Cars couple only if they make a compound word. Gather all four: press siding B to fetch FIRE.",
   ),
-  draft(
+  solved(
     "Teatime Halt",
     "cup walk | tea cake | _",
     "TEACAKE is a fine word, but where would CUP go? Some trains have to be broken apart.",
   ),
-  draft(
+  solved(
     "Harbor Sidings",
     "yard moon light | _ _ | boat house",
     "Order matters. BOATHOUSE and HOUSEBOAT both couple, but only one of them helps.",
   ),
-  draft(
+  solved(
     "Sleepy Hollow",
     "mark sun | day dream _ | land",
     "The engine can push anything, so you can park a car against any other.",
   ),
-  draft(
+  solved(
     "Miller's Spur",
     "wind note _ _ | book mill | wood worm _",
     "Work out the whole train before you move. Which word can't follow any other?",
   ),
-  draft(
+  solved(
     "Pinewood Camp",
     "yard _ _ | fly paper | camp back fire",
     "Cars only join the back of the train, so the front one has to be dug out first.",
   ),
-  draft(
+  solved(
     "Four Lamps Junction",
     "board head | card lamp | egg post | _",
     "There's one free place in the whole yard. The engine itself can hold a car or two.",
   ),
-  draft(
+  solved(
     "Carpenter's Cut",
     "time sand day | work top paper | table _ _",
     "Coupled cars move in one trip, so it pays to build pieces of the train in the sidings.",
   ),
-  draft(
+  solved(
     "Pier Head",
     "boat house _ | sea | wheel horse | pin hair _",
     "A full siding takes no more cars, but a train can still couple to what's in it.",
   ),
-  draft(
+  solved(
     "Wet Weather Wharf",
     "side back water | _ _ | road rail hand | rain fall",
     "Not everything that's coupled belongs together.",
   ),
-  draft(
+  solved(
     "The Tangle",
     "work book house _ | tea shop | play horse",
     "These seven cars make twelve compounds, and only one whole train.",
   ),
-  draft(
+  solved(
     "Land's End",
     "wind pipe | shell sea bag tail | _ | fish line",
     "The end of the line: eight cars, and one free place.",
   ),
 ]
 
-fn draft(name: Str, layout: Str, advice: Str) -> Draft {
+fn solved(name: Str, layout: Str, advice: Str) -> SolvedLevel {
   solution = solver.solve(lay_out(layout)) else panic("a level can't be cleared")
-  Draft { name, layout, advice, solution }
+  SolvedLevel { name, layout, advice, solution }
 }
 
 fn lay_out(layout: Str) -> Yard {
@@ -83,7 +83,7 @@ fn lay_out(layout: Str) -> Yard {
 
 // Numbers count from 1, as the player sees them.
 pub fn numbered(number: Int) -> Level {
-  entry = drafts[number - 1]
+  entry = solved_levels[number - 1]
   checked =
     Puzzle.checked(lay_out(entry.layout), entry.solution) else panic("a level's answer is wrong")
   Level { name: entry.name, advice: entry.advice, puzzle: checked }

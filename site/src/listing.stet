@@ -1,7 +1,7 @@
 // What one tab shows of the built yards while Yards is open: the shelf's cards, and the marks that
 // Remove and Undo leave so that no other card moves. removal.stet has the steps of those two.
 import json { Json }
-import ./shelf { Card, Shelf }
+import ./shelf { SavedCard, Shelf }
 
 // What tabs have to share about the shelf for Undo. It's saved apart from the shelf, since a tab on
 // the pre-backup page won't save a value that has a field it doesn't know.
@@ -23,7 +23,7 @@ pub fn Ledger.count_play(edit self, code: Str) {
 }
 
 // A card that another tab removed isn't drawn, but has its place in case that tab undoes it.
-pub type Showing = card(Card) | note(Card) | nothing
+pub type Showing = card(SavedCard) | note(SavedCard) | nothing
 
 // `play_count` is the yard's when its card was last seen.
 pub data Row { code: Text, play_count: Int, showing: Showing }
@@ -88,7 +88,7 @@ pub fn Listing.leave_note(edit self, code: Str) {
 }
 
 // The card that this yard's note stands for, and how many cards are ahead of it.
-pub fn Listing.noted(self, code: Str) -> (Card, Int)? {
+pub fn Listing.noted(self, code: Str) -> (SavedCard, Int)? {
   at = try @rows.find_where(it => it.code == code)
   :note(card) = @rows[at].showing else return none
   (card, @rows[..at].count(it => it.showing is :card(_)))

@@ -8,7 +8,7 @@ import ./driver {
 }
 import ./game { Bookmark }
 import ./helpers { layout_of }
-import ./shelf { Card, Shelf }
+import ./shelf { SavedCard, Shelf }
 
 with test_tabs
 
@@ -102,7 +102,7 @@ test "Undo brings a card back with its stars and its game" {
 }
 
 test "Undo leaves a blank under Unfinished until Yards is closed, even if the yard is played" {
-  (card, blank) = (css(".jobs > .ticket:has(.unfinished):not(.unseen)"), css(".jobs > .unseen"))
+  (card, blank) = (css(".jobs > .yard-card:has(.unfinished):not(.unseen)"), css(".jobs > .unseen"))
   tab = with_three_cards()
   store_game(tab, Bookmark { code: "own-2.snow-2.ball", was_hinted: true })
   tab.click("Remove Pair")
@@ -161,7 +161,7 @@ test "a tab that slept while another played a yard and removed it can't bring it
 // The pre-backup page has no ledger, and so doesn't count plays.
 fn save_on_pre_backup_page(tab: BrowserTab, layouts: [Str]) {
   var shelf = json.decode<Shelf>(tab.stored(:local, "shelf") else "")
-  shelf.cards = layouts.map(it => Card.of(layout_of("own-{it}"), 2))
+  shelf.cards = layouts.map(it => SavedCard.of(layout_of("own-{it}"), 2))
   tab.store(:local, "shelf", json.encode(shelf))
 }
 

@@ -3,7 +3,7 @@ import storage
 import ./jobs { Job }
 import ./layout { Layout }
 import ./listing { Ledger }
-import ./shelf { Card, Shelf }
+import ./shelf { SavedCard, Shelf }
 
 // These are only changed here and in removal.stet.
 pub live shelf_slot = storage.slot("shelf", Shelf {})
@@ -23,7 +23,7 @@ pub fn take_name_from_link(job: Job, name: Str) {
 }
 
 pub fn keep_card(built: Layout, par: Int, name: Str) {
-  @shelf_slot.change(it => it.keep(Card.of(built, par), name))
+  @shelf_slot.change(it => it.keep(SavedCard.of(built, par), name))
   @ledger_slot.change(it => it.count_play(built.code()))
 }
 

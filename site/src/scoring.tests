@@ -76,7 +76,7 @@ test "a par that has fallen costs no star, no tick and no game" {
   expect moves_and_par(tab) == ["13", "12"] and tab.count(css(".slip .earned")) == 2
   tab.press("escape")
   tab.click("Yards")
-  expect tab.texts(css(".ticket[aria-current] small")) == ["7 cars · par 12"]
-  expect tab.count(css(".ticket[aria-current] .earned")) == 3
+  expect tab.texts(css(".yard-card[aria-current] small")) == ["7 cars · par 12"]
+  expect tab.count(css(".yard-card[aria-current] .earned")) == 3
   expect (tab.stored(:local, "logbook") else "").contains(`"SNOWBALL"`)
 }

@@ -21,22 +21,22 @@ pub fn shortened(name: Str) -> Text {
 pub data Name { text: Text, is_own: Bool }
 Name is Json
 
-// A search can take a second, so a card under "Your yards" keeps the par that was found.
+// What's saved of a card under "Your yards". A search can take a second, so this keeps its par.
 // `compound_count` is how many compounds its cars made then. The first-list page didn't save that.
-pub data Card { code: Text, par: Int, compound_count: Int? = none }
-Card is Json
+pub data SavedCard { code: Text, par: Int, compound_count: Int? = none }
+SavedCard is Json
 
-pub fn Card.of(built: Layout, par: Int) -> Card {
-  Card { code: built.code(), par, compound_count: words.among(built.cars()).size }
+pub fn SavedCard.of(built: Layout, par: Int) -> SavedCard {
+  SavedCard { code: built.code(), par, compound_count: words.among(built.cars()).size }
 }
 
 // The list only grows, so a par stands until its cars make more compounds than they did.
-pub fn Card.is_stale(self) -> Bool {
+pub fn SavedCard.is_stale(self) -> Bool {
   cars = Layout.parse(@code)?.cars() else return false
   words.among(cars).size != (@compound_count else first_list.among(cars).size)
 }
 
-fn Card.refreshed(self) -> Card {
+fn SavedCard.refreshed(self) -> SavedCard {
   claim result.code == @code
   claim if not @is_stale() { result == self }
   claim if @is_stale()
@@ -48,11 +48,11 @@ fn Card.refreshed(self) -> Card {
   if not @is_stale() { return self }
   built = Layout.parse(@code) else return self
   found = Verdict.of(built).puzzle() else return self
-  Card { ..Card.of(built, found.par()), code: @code }
+  SavedCard { ..SavedCard.of(built, found.par()), code: @code }
 }
 
 // The newest card is first, and `names` is keyed by a job's code.
-pub data Shelf { cards: List<Card> = [], names: Map<Text, Name> = Map() }
+pub data Shelf { cards: List<SavedCard> = [], names: Map<Text, Name> = Map() }
 Shelf is Json
 
 pub fn Shelf.name(self, code: Str) -> Text? { @names.get(code)?.text }
@@ -70,7 +70,7 @@ pub fn Shelf.take_name_from_link(edit self, code: Str, name: Str) {
 pub fn Shelf.has_card(self, code: Str) -> Bool { @cards.any(it => it.code == code) }
 
 // A blank name leaves the yard with none.
-pub fn Shelf.keep(edit self, card: Card, name: Str) {
+pub fn Shelf.keep(edit self, card: SavedCard, name: Str) {
   // The yard has one card, at the front, and no other yard loses its card, its place or its name.
   claim @cards == [card] + (old @cards).filter(it => it.code != card.code)
   claim every other: Text {
@@ -102,7 +102,7 @@ pub fn Shelf.remove_card(edit self, code: Str) {
   @cards.retain(it => it.code != code)
 }
 
-pub fn Shelf.put_back(edit self, card: Card, place: Int) {
+pub fn Shelf.put_back(edit self, card: SavedCard, place: Int) {
   require 0 <= place <= @cards.size
   claim if not (old self).has_card(card.code) { @cards.get(place) == card }
 

@@ -133,5 +133,5 @@ test "a card is only stale if its cars have gained a compound, and only until it
   expect shelf.cards.map(it => it.is_stale()) == [true, false, true]
   shelf.refresh_pars()
   expect not json.decode<Shelf>(json.encode(shelf)).cards.any(it => it.is_stale())
-  expect not Card.of(layout_of("own-2.stone.wall-1"), 1).is_stale()
+  expect not SavedCard.of(layout_of("own-2.stone.wall-1"), 1).is_stale()
 }

@@ -7,10 +7,11 @@ import ./search { Position, Search }
 import ./words
 import ./yard { Move, Yard }
 
-// For speed, each car is a digit from 1 to 9, and a track is the number that its cars spell.
-const max_cars = 9
+// For speed, each car is a digit from 1 to 9, and a track is the number that its cars spell. So no
+// yard with more cars than there are digits can be searched.
+pub const max_digits = 9
 
-const powers_of_ten: List<i32> = List.filled_by(max_cars + 1, n => i32(10.pow(n)))
+const powers_of_ten: List<i32> = List.filled_by(max_digits + 1, n => i32(10.pow(n)))
 
 // `couplings` is indexed by a track of two cars.
 data Rules { car_count: Int, lengths: List<Int>, couplings: List<Bool> }
@@ -22,14 +23,14 @@ pub fn solve(
   budget: Int? = none,
   couples: fn(Str, Str) -> Bool = words.couples,
 ) -> List<Move>? {
-  if yard.roster.size > max_cars { return none }
+  if yard.roster.size > max_digits { return none }
   rules = rules_of(yard, couples)
   moves_along(try rules.find_path(position_of(yard), budget, (edit it) => rules.spread(edit it)))
 }
 
 // Whether all the cars couple in some order, wherever they stand.
 pub fn has_an_order(yard: Yard) -> Bool {
-  require yard.roster.size <= max_cars
+  require yard.roster.size <= max_digits
 
   not rules_of(yard, words.couples).finished_trains().is_empty()
 }
@@ -41,7 +42,7 @@ pub fn has_an_order(yard: Yard) -> Bool {
 // and the cars nearest the buffers. The others are loose, and any of them can be taken at any time.
 // Each real move can be made there too, a car at a time, so it has a way if the real yard has one.
 pub fn is_too_cramped(yard: Yard) -> Bool {
-  require yard.roster.size <= max_cars
+  require yard.roster.size <= max_digits
 
   rules = rules_of(yard, words.couples)
   spare = rules.lengths.sum() - rules.car_count

@@ -1,7 +1,8 @@
 .jobs { display: grid; grid-template-columns: repeat(auto-fill, minmax(min(11rem, 45%), 1fr)); gap: 0.6rem }
 h3 { margin: 1.25rem 0 0.6rem; font: 700 1.2rem var(--font-heading) }
 
-.ticket {
+/* Stet's look has a .card of its own. */
+.yard-card {
   display: flex;
   flex-wrap: wrap;
   align-items: baseline;
@@ -14,18 +15,18 @@ h3 { margin: 1.25rem 0 0.6rem; font: 700 1.2rem var(--font-heading) }
   border-radius: 0.5rem;
 }
 
-.ticket:hover { background: rgb(190 160 80 / 0.3) }
-.ticket[aria-current] { border-color: var(--primary-text); box-shadow: 0 0 0 1px var(--primary-text) }
+.yard-card:hover { background: rgb(190 160 80 / 0.3) }
+.yard-card[aria-current] { border-color: var(--primary-text); box-shadow: 0 0 0 1px var(--primary-text) }
 strong, .note b { width: 100%; font: 700 1.05rem/1.15 var(--font-heading); overflow-wrap: anywhere }
 .unfinished { width: 100%; font-size: 0.85rem; font-weight: 700; color: var(--primary-text) }
 .unfinished span { white-space: nowrap }
-.blank { border-style: dashed; border-color: var(--primary-text) }
+.build { border-style: dashed; border-color: var(--primary-text) }
 
 .unseen { visibility: hidden }
 
 .shelf, .own { outline: none }
 .own { position: relative; display: grid; grid-template: 1fr auto / auto auto; gap: 0.15rem }
-.own .ticket { grid-column: 1 / -1 }
+.own .yard-card { grid-column: 1 / -1 }
 .own .small { min-height: 2.25rem; padding-inline: 0.3rem }
 
 /* Undo is where Remove was, so a second press there can't lose anything. */

@@ -14,7 +14,7 @@ import ./removal
 import ./saved_games
 import ./saved_shelf
 import ./saved_stars
-import ./waybill { StarRow }
+import ./star_row { StarRow }
 
 pub view Timetable(on.choose: Job, on.build) {
   var today = locale.local_date(Clock.now())
@@ -53,7 +53,7 @@ view NumberedYards(unfinished: Map<Job, Int>, on.choose: Job) {
   <div class="jobs">
     for number in 1..=levels.count {
       level = levels.numbered(number)
-      <Ticket
+      <Card
         job={:numbered(number)}
         name="{number}. {level.name}"
         detail={summary(level.puzzle)}
@@ -68,7 +68,7 @@ view Specials(today: Date?, unfinished: Map<Job, Int>, on.choose: Job, on.build)
   <h3>"Specials"</h3>
   <div class="jobs">
     if today is some(date) and Job.daily(date).level() is some(daily) {
-      <Ticket
+      <Card
         job={:daily(date)}
         name="Today's yard"
         detail={summary(daily.puzzle)}
@@ -78,14 +78,14 @@ view Specials(today: Date?, unfinished: Map<Job, Int>, on.choose: Job, on.build)
     }
     for scale in Scale.all {
       <button
-        class="plain ticket"
+        class="plain yard-card"
         on.click={on.choose(:random(scale, Random.below(jobs.seed_count)))}
       >
         <strong>"New {scale.name} yard"</strong>
         <small>"{scale.cars} cars, made to order"</small>
       </button>
     }
-    <button class="plain ticket blank" on.click={on.build()}>
+    <button class="plain yard-card build" on.click={on.build()}>
       <strong>"Build a yard"</strong>
       <small>"Set a puzzle for a friend"</small>
     </button>
@@ -110,7 +110,7 @@ view YourYards(removals: removal.removals, unfinished: Map<Job, Int>, on.choose:
         for row in @rows key row.code {
           :card(card) | :note(card) = row.showing else continue
           built = Layout.parse(card.code) else continue
-          <OwnTicket
+          <OwnCard
             built={built}
             par={card.par}
             moves={unfinished.get(:own(built))}
@@ -136,7 +136,7 @@ view Unfinished(today: Date?, listing: Listing, unfinished: Map<Job, Int>, on.ch
     <h3 class.unseen={@mentions.all(it => it.1 == :blank)}>"Unfinished"</h3>
     <div class="jobs">
       for (job, mention) in @mentions key job.code() {
-        <Ticket
+        <Card
           job={job}
           name={saved_shelf.name_of(job)}
           moves={unfinished.get(job)}
@@ -162,7 +162,7 @@ fn summary(puzzle: Puzzle) -> Text { size_and_par(puzzle.start.roster.size, puzz
 fn size_and_par(cars: Int, par: Int) -> Text { "{cars} cars · par {par}" }
 
 // A removed card is still laid out under its note, so that the note takes up just the same room.
-view OwnTicket(
+view OwnCard(
   built: Layout,
   par: Int,
   moves: Int?,
@@ -181,7 +181,7 @@ view OwnTicket(
   }
 
   <div class="own" tabindex="-1">
-    <Ticket
+    <Card
       job={@job}
       name={@name}
       detail={size_and_par(built.cars().size, par)}
@@ -206,7 +206,7 @@ view OwnTicket(
 }
 
 // `moves` is none unless the yard has an unfinished game.
-view Ticket(
+view Card(
   job: Job,
   name: Str,
   detail: Str? = none,
@@ -215,7 +215,7 @@ view Ticket(
   on.choose: Job,
 ) {
   <button
-    class="plain ticket"
+    class="plain yard-card"
     class.unseen={is_unseen}
     aria-current={if job == play.job { "true" }}
     on.click={on.choose(job)}

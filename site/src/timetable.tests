@@ -15,8 +15,8 @@ test "a card has its yard's size, its par and the best stars so far" {
   clear_first_yard(tab)
   tab.press("escape")
   tab.click("Yards")
-  expect tab.texts(css(".ticket small"))[11] == "8 cars · par 20"
-  expect tab.count(css(".ticket .earned")) == 3 and tab.count(css("[aria-current] .earned")) == 3
+  expect tab.texts(css(".yard-card small"))[11] == "8 cars · par 20"
+  expect tab.count(css(".yard-card .earned")) == 3 and tab.count(css("[aria-current] .earned")) == 3
 }
 
 test "another yard can be chosen while the engine is moving" {

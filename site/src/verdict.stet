@@ -1,6 +1,6 @@
 // What the builder says about a layout, which also decides whether its link opens.
 import ./generator { Scale }
-import ./layout { Layout }
+import ./layout { Layout, max_cars }
 import ./puzzle { Puzzle }
 import ./solver
 import ./yard { Yard }
@@ -9,6 +9,9 @@ pub const min_cars = 2
 
 // An easier built yard would tick off the whole Word list for nothing.
 pub const least_par_to_tick: Int = Scale.small.least_par
+
+// The solver has a digit for each car of any layout that can be built.
+claim max_cars <= solver.max_digits
 
 pub type Verdict = too_few_cars | no_order | no_way | clearable(Puzzle)
 

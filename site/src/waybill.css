@@ -1,6 +1,3 @@
-.stars { color: rgb(140 135 115 / 0.35); letter-spacing: 0.06em; white-space: nowrap }
-.earned { color: #e0a316 }
-
 .waybill { width: min(40rem, 100vw - 2rem); max-width: none; padding: 0.6rem }
 .close { position: absolute; inset: 0.9rem 0.9rem auto auto; width: 2.75rem; height: 2.75rem }
 
@@ -17,10 +14,10 @@
 .slip > * { margin: 0 }
 .slip small { padding-inline: 2.25rem; letter-spacing: 0.14em; text-transform: uppercase; overflow-wrap: anywhere }
 .slip h2 { font: 700 2.2rem/1 var(--font-heading) }
-.slip .stars { font-size: 3rem; line-height: 1 }
-.slip .earned { display: inline-block; animation: stamp 350ms backwards }
-.slip .earned:nth-child(2) { animation-delay: 180ms }
-.slip .earned:nth-child(3) { animation-delay: 360ms }
+.slip :global(.stars) { font-size: 3rem; line-height: 1 }
+.slip :global(.earned) { display: inline-block; animation: stamp 350ms backwards }
+.slip :global(.earned):nth-child(2) { animation-delay: 180ms }
+.slip :global(.earned):nth-child(3) { animation-delay: 360ms }
 .slip button { min-height: 2.75rem; padding-inline: 1.25rem }
 .freight { font: italic 1.2rem/1.4 var(--font-heading); text-wrap: balance }
 

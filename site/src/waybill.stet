@@ -2,15 +2,10 @@
 import icons { Icon }
 import widgets/dialog
 import ./jobs { Job }
-import ./logbook { Stars, allowance }
+import ./logbook { allowance }
 import ./play
+import ./star_row { StarRow }
 import ./words
-
-pub view StarRow(stars: Stars) {
-  <span class="stars" role="img" aria-label="{stars} of 3 stars">
-    for star in 1..=3 { <span class.earned={star <= stars}>"★"</span> }
-  </span>
-}
 
 pub view Waybill(on.close) {
   live train = play.game.settled.train
@@ -27,7 +22,7 @@ pub view Waybill(on.close) {
         for car in @train { <li>{car}</li> }
       </ol>
       <p class="freight">{words.spelled_by(@train).join(", ").lower_ascii()}</p>
-      <p class="verdict">{verdict()}</p>
+      <p>{score_line()}</p>
       <div class="row">
         <button on.click={play.restart()}>"Play it again"</button>
         <button class="primary" autofocus on.click={play.open_next()}>"Next yard"</button>
@@ -36,7 +31,7 @@ pub view Waybill(on.close) {
   </dialog.AlertDialog>
 }
 
-fn verdict() -> Text {
+fn score_line() -> Text {
   (moves, par) = (play.game.moves.size.with_noun("move", "moves"), play.level.puzzle.par())
   match play.stars {
     3 => "{moves}. It can't be done in fewer."

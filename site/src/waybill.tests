@@ -90,7 +90,7 @@ test "a waybill that was waiting for Yards never comes if another yard is chosen
   (one, other) = (visit("/?yard=1"), visit("/?yard=1"))
   one.click("Yards")
   clear_first_yard(other)
-  expect not has_waybill(one) and one.count(css(".ticket[aria-current] .earned")) == 3
+  expect not has_waybill(one) and one.count(css(".yard-card[aria-current] .earned")) == 3
   press_card(one, "2. Teatime Halt")
   expect yard_name(one) == "Teatime Halt" and moves_and_par(one)[0] == "0" and not has_waybill(one)
 }
@@ -165,7 +165,7 @@ test "a finger can close the waybill, and then reach the Word list and Undo" {
   expect moves_and_par(tab)[0] == "3" and tab.count(css("dialog")) == 0
   tap_each(tab, ["Undo", "Yards"])
   expect moves_and_par(tab)[0] == "2" and says(tab).starts_with("The engine has FIRE + HOUSE,")
-  expect tab.count(css(".ticket[aria-current] .earned")) == 3
+  expect tab.count(css(".yard-card[aria-current] .earned")) == 3
   tap_each(tab, ["Close", "Push into siding A", "Pull out"])
   wait(4s)
   expect has_waybill(tab)
