@@ -1,44 +1,26 @@
 main { display: grid; grid-template: auto minmax(11rem, 1fr) auto / minmax(0, 1fr); height: 100dvh }
 
-.masthead {
-  display: flex;
-  align-items: center;
-  gap: 0.25rem 2rem;
-  padding: 0.6rem 1.5rem;
-  color: #fffaea;
-  background: #16332a;
-  border-bottom: 3px solid #d9ac3a;
-}
+.masthead { gap: 0.25rem 2rem; padding: 0.6rem 1.5rem }
 
 hgroup { flex: 1; min-width: 0; display: grid; gap: 0 }
 h1 { font: 700 0.75rem var(--font-sans); letter-spacing: 0.16em; text-transform: uppercase; color: #e9c45f }
-h2 { font: 700 1.6rem/1.25 var(--font-heading); overflow-wrap: anywhere }
+h2 { overflow-wrap: anywhere }
 
 .tools { display: flex; gap: 0.25rem }
-.tools button { color: inherit }
 
 .score { display: flex; gap: 1.25rem; margin: 0; text-align: center }
 .score div { display: block }
 .score dt { font-size: 0.7rem; letter-spacing: 0.1em; text-transform: uppercase; color: #b9cdbf }
 .score dd { margin: 0; font: 700 1.5rem/1.1 var(--font-sans); font-variant-numeric: tabular-nums }
 
-.unopened { margin: 0; padding: 0.4rem 0.75rem; text-align: center; font-weight: 700; color: #fffaea; background: #a52a1a }
+.unopened { margin: 0; padding: 0.4rem 0.75rem; text-align: center; font-weight: 700; color: var(--cream); background: #a52a1a }
 
-.cab {
-  display: flex;
-  align-items: center;
-  gap: 0.4rem 1.5rem;
-  padding: 0.7rem 1.5rem;
-  background: var(--paper);
-  border-top: 3px solid #16332a;
-}
+.cab { background: var(--paper) }
 
 /* The line keeps room for its longest message, so that the yard doesn't jump as it changes. */
 .cab p { flex: 1; margin: 0; display: flex; align-items: center; min-height: 2lh; font: 1.25rem/1.25 var(--font-heading) }
 .cab .objection { color: var(--alarm) }
 .cab .row { flex-wrap: nowrap }
-.cab button { min-height: 2.75rem }
-.cab .primary { min-width: 8.5rem; font-size: 1.05rem }
 
 @media (max-width: 36rem), (max-width: 52rem) and (orientation: portrait) {
   .masthead { flex-wrap: wrap; gap: 0 0.75rem; padding: 0.4rem 0.75rem 0 }

@@ -38,7 +38,7 @@ view Ending() {
 }
 
 view Masthead() {
-  <header class="masthead dark">
+  <header class="masthead top-bar dark">
     <hgroup>
       <h1>"The Compound Word Yard"</h1>
       <h2>{play.name}</h2>
@@ -68,7 +68,7 @@ view Masthead() {
 
 // The driver's controls, and a line that says what's going on.
 view Cab() {
-  <footer class="cab">
+  <footer class="cab bottom-bar">
     <p role="status" class.objection={play.objection is not none}>{play.message}</p>
     <div class="row">
       <button disabled={play.game.is_cleared()} on.click={play.ask_for_hint()}>

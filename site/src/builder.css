@@ -14,23 +14,12 @@
 
 .builder > * { margin: 0 }
 
-header {
-  display: flex;
-  flex-wrap: nowrap;
-  align-items: center;
-  gap: 0.25rem;
-  padding: 0.75rem 1.5rem;
-  color: #fffaea;
-  background: #16332a;
-  border-bottom: 3px solid #d9ac3a;
-}
-
-header button { color: inherit }
-h2 { flex: 1; margin: 0; font: 700 1.6rem/1.25 var(--font-heading); white-space: nowrap }
+header { gap: 0.25rem; padding: 0.75rem 1.5rem }
+h2 { flex: 1; margin: 0; white-space: nowrap }
 
 .bench { display: grid; grid-template: minmax(0, 1fr) / minmax(0, 1fr) 21rem; overflow-y: auto }
 
-.kit { display: flex; flex-direction: column; gap: 0.6rem; padding: 0.9rem 1rem; border-inline-start: 3px solid #16332a; overflow-y: auto }
+.kit { display: flex; flex-direction: column; gap: 0.6rem; padding: 0.9rem 1rem; border-inline-start: var(--divider); overflow-y: auto }
 
 /* The line keeps room for its longest message, so that the buttons don't jump as it changes. */
 .guidance { display: flex; align-items: center; min-height: 3lh; margin: 0; font: 1.05rem/1.2 var(--font-heading) }
@@ -65,7 +54,7 @@ b {
   font: 700 0.95rem var(--font-heading);
   text-align: center;
   color: #26221c;
-  background: #fffaea;
+  background: var(--cream);
   border: 2px solid #8a5a36;
   border-radius: 0.3rem;
 }
@@ -74,28 +63,18 @@ b:has(+ .makes) { border-color: #1d6a48; box-shadow: 0 0 0 1px #1d6a48 }
 .taken { opacity: 0.45 }
 .makes { font: italic 700 1rem/1.15 var(--font-heading); color: var(--primary-text); white-space: normal }
 
-footer {
-  display: flex;
-  flex-wrap: nowrap;
-  align-items: center;
-  gap: 0.4rem 1.5rem;
-  padding: 0.7rem 1.5rem;
-  border-top: 3px solid #16332a;
-}
-
 .finding { flex: 1; display: grid; align-content: center; min-height: 3rem; margin: 0 }
 .finding strong { font: 700 1.25rem/1.25 var(--font-heading) }
 .clearable strong { color: var(--primary-text) }
 
 .sharing { display: grid; grid-template-columns: minmax(0, 16rem) auto auto; gap: 0.4rem }
-.sharing > :is(input, button) { min-height: 2.75rem }
-.sharing .primary { min-width: 8.5rem; font-size: 1.05rem }
+.sharing > input { min-height: 2.75rem }
 .sharing label { grid-column: 1 / -1 }
 
 /* On an upright screen the tools go under the picture, and the words in a row above their field, where the keyboard can't cover them. */
 @media (orientation: portrait) {
   .bench { grid-template: minmax(21rem, 1fr) auto / minmax(0, 1fr) }
-  .kit { gap: 0.35rem; padding: 0.3rem 0.75rem 0.5rem; border-inline-start: 0; border-top: 3px solid #16332a; overflow: visible }
+  .kit { gap: 0.35rem; padding: 0.3rem 0.75rem 0.5rem; border-inline-start: 0; border-top: var(--divider); overflow: visible }
   .guidance { min-height: 2lh; font-size: 0.95rem; line-height: 1.1 }
   .tools { display: flex; flex-wrap: wrap; gap: 0.3rem }
   .tools button { flex: auto }

@@ -19,7 +19,7 @@ pub view Builder() {
     aria-label="Build a yard"
     on.close={if draft.held is none { draft.close() } else { draft.let_go() }}
   >
-    <header class="dark">
+    <header class="top-bar dark">
       <h2>"Build a yard"</h2>
       <button class="ghost" on.click={copy_this_yard()}>
         <Icon name={icons.copy_plus}/>"Copy this yard"
@@ -41,7 +41,7 @@ pub view Builder() {
         <WordPicker/>
       </div>
     </div>
-    <footer>
+    <footer class="bottom-bar">
       <Finding/>
       <Sharing/>
     </footer>

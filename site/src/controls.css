@@ -4,21 +4,21 @@
 
 .route { fill: none; stroke: #ffd23f; stroke-width: 9; stroke-linecap: round; transition: opacity 500ms }
 
-.disc { fill: #fffaea; stroke: #1c2b24; stroke-width: 3; transition: scale 120ms, fill 120ms }
+.disc { fill: var(--cream); stroke: #1c2b24; stroke-width: 3; transition: scale 120ms, fill 120ms }
 .arrow, .blades { fill: none; stroke: #1c2b24; stroke-linecap: round; stroke-linejoin: round }
 .arrow { stroke-width: 4; transition: rotate 160ms }
 .blades { stroke-width: 2.4 }
 .lever .disc { fill: #ffd23f }
 .lever.locked .disc { fill: #b9b6a8 }
 .route.locked { opacity: 0 }
-.chosen .disc { fill: #17603f; stroke: #fffaea }
-.chosen :is(.arrow, .blades) { stroke: #fffaea }
-.parting { stroke: light-dark(#1c2b24, #fffaea); stroke-width: 2.5 }
+.chosen .disc { fill: #17603f; stroke: var(--cream) }
+.chosen :is(.arrow, .blades) { stroke: var(--cream) }
+.parting { stroke: light-dark(#1c2b24, var(--cream)); stroke-width: 2.5 }
 
-text { text-anchor: middle; fill: #fffaea }
+text { text-anchor: middle; fill: var(--cream) }
 .letter { font: 700 26px var(--font-heading) }
 .tally { font: 600 15px var(--font-sans) }
-.sign { fill: #1c3a2e; stroke: #fffaea; stroke-width: 2.5 }
+.sign { fill: #1c3a2e; stroke: var(--cream); stroke-width: 2.5 }
 [aria-current] .sign { fill: #ffd23f; stroke: #1c2b24 }
 [aria-current] text { fill: #1c2b24 }
 

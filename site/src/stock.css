@@ -12,7 +12,7 @@
 .buffers { stroke: #25282a; stroke-width: 7 }
 .body { fill: var(--paint); stroke: color-mix(in srgb, var(--paint) 60%, black); stroke-width: 2 }
 .ribs { stroke: rgb(0 0 0 / 0.16); stroke-width: 48; stroke-dasharray: 2 10 }
-.board { fill: #fffaea; stroke: color-mix(in srgb, var(--paint) 60%, black); stroke-width: 1.5 }
+.board { fill: var(--cream); stroke: color-mix(in srgb, var(--paint) 60%, black); stroke-width: 1.5 }
 .brass { fill: #f4c542; stroke: #7d5a10; stroke-width: 1.5 }
 
 text { text-anchor: middle }

@@ -28,7 +28,7 @@
   margin: 0;
   padding: 0.45rem 0.55rem;
   font: 700 1rem var(--font-heading);
-  color: #fffaea;
+  color: var(--cream);
   background: #1d6a48;
   border-radius: 0.3rem;
 }
