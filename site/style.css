@@ -28,6 +28,3 @@ dialog { background: var(--paper) }
 :where(.bottom-bar) { gap: 0.4rem 1.5rem; padding: 0.7rem 1.5rem; border-top: var(--divider) }
 :where(.bottom-bar) button { min-height: 2.75rem }
 :where(.bottom-bar) .primary { min-width: 8.5rem; font-size: 1.05rem }
-
-/* In its usual corner, a toast would cover the builder's Play button. */
-:root:has(.builder) .toasts { --toasts-inset: 4.5rem auto auto 1rem }

@@ -22,6 +22,9 @@ h2 { overflow-wrap: anywhere }
 .cab .objection { color: var(--alarm) }
 .cab .row { flex-wrap: nowrap }
 
+/* In its usual corner, a toast would cover the builder's Play button. */
+.over-builder { --toasts-inset: 4.5rem auto auto 1rem }
+
 @media (max-width: 36rem), (max-width: 52rem) and (orientation: portrait) {
   .masthead { flex-wrap: wrap; gap: 0 0.75rem; padding: 0.4rem 0.75rem 0 }
   .tools { width: 100%; justify-content: space-between; gap: 0 }

@@ -24,7 +24,7 @@ view Page() {
     if play.game.is_cleared() and not motion.is_moving { <Ending/> }
     <Panels/>
     if draft.is_open { <Builder/> }
-    <toasts.ToastList/>
+    <toasts.ToastList class.over-builder={draft.is_open}/>
   </main>
 }
 
