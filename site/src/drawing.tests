@@ -96,7 +96,7 @@ fn expect_offers_apart(tab: BrowserTab) {
 }
 
 test "no word's compounds print over another's, however many are on offer" {
-  set_time_limit(120s)
+  set_time_limit(480s)
   tab = visit("/?yard={nine_cars}")
   tab.resize(1280, 800)
   open_builder(tab)

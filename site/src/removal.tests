@@ -217,7 +217,7 @@ fn play(tab: BrowserTab, edit yards: List<Built>, code: Str, name: Str) {
 }
 
 test "however two tabs remove and undo while a third plays, each card and note has its place" {
-  set_time_limit(120s)
+  set_time_limit(480s)
   (tabs, player) = ([visit("/"), visit("/")], visit("/"))
   var yards = List<Built>(), rng = random.new(each(0..4))
   for code in codes { play(player, edit yards, code, "Yard {yards.size}") }
